@@ -1,0 +1,125 @@
+// Works out what happens to one request. Faults don't come and go, so every attempt of a call goes
+// the same way, and one Run describes them all, however many there are.
+import ./calls { Call, CallTree, Order }
+import ./health { Faults, Health, health_of }
+
+const refusal_time = 1
+
+// How an attempt ends, as its caller sees it. It has `failed` if a call beneath it did.
+pub type Ending = answered | failed | refused | timed_out
+
+pub type Run {
+  pub readonly call: Call,
+  pub readonly health: Health,
+  pub readonly ending: Ending,
+  // The time that the service spends on its own work, in each attempt.
+  pub readonly work: Int,
+  // How long the service holds each attempt, which can be long after the caller has left.
+  pub readonly held: Int,
+  // The calls that each attempt makes. Those that it never gets to are left out.
+  pub readonly children: List<Run>,
+}
+  claim 0 <= @work <= @held
+  // Only a required call can fail its parent, and nothing is answered without one that it requires.
+  claim if @ending == :failed {
+    any child in @children { child.call.need == :required and child.ending != :answered }
+  }
+  claim if @ending == :answered {
+    every child in @children { child.call.need != :required or child.ending == :answered }
+  }
+  claim (@ending == :refused) == (@health == :down)
+  claim (@ending == :timed_out) == (@health == :hung or @held > @call.timeout)
+  // The wait for each call counts, whether or not it's optional, and whether or not it failed.
+  claim if @call.order == :sequential { @held >= @work + @children.sum(child => child.waited()) }
+  claim if not @children.any(child => child.fails_caller()) {
+    every child in @children { @held >= @work + child.waited() }
+  }
+
+pub fn Run.fails_caller(self) -> Bool { @ending != :answered and @call.need == :required }
+
+// How many attempts the caller makes, each time that it makes this call.
+pub fn Run.attempts(self) -> Int {
+  if @ending == :answered { 1 } else { @call.retries + 1 }
+}
+
+// How long the caller waits for one attempt.
+pub fn Run.attempt_wait(self) -> Int { min(@held, @call.timeout) }
+
+// When an attempt is sent, counted from the first, which is attempt 0.
+pub fn Run.attempt_start(self, attempt: Int) -> Int {
+  attempt * @attempt_wait() + @call.pauses(attempt)
+}
+
+// How long the caller is held up in all, by attempts, pauses and any fallback.
+pub fn Run.waited(self) -> Int {
+  claim 0 <= result <= @call.worst_wait()
+
+  if @ending == :answered { @held } else { @call.worst_wait_with(@attempt_wait()) }
+}
+
+// When the call at this index of `children` is made, counted from the start of the attempt.
+pub fn Run.child_start(self, index: Int) -> Int {
+  match @call.order {
+    :sequential => @work + @children[..index].sum(child => child.waited())
+    :parallel => @work
+  }
+}
+
+pub fn simulate(tree: CallTree, faults: Faults) -> Run {
+  claim result.call == tree.call and result.health == health_of(faults, tree.call.service)
+
+  // A service that's up makes every one of its calls, unless a required one fails first.
+  claim if result.health is :healthy | :slow(_) {
+    result.children.size == tree.children.size or result.children.any(child => child.fails_caller())
+  }
+
+  call = tree.call
+  health = health_of(faults, call.service)
+  work = match health {
+    :healthy => Int(call.work)
+    :slow(times) => call.work * times
+    :down => return Run {
+      call,
+      health,
+      ending: :refused,
+      work: 0,
+      held: refusal_time,
+      children: [],
+    }
+    :hung => return Run {
+      call,
+      health,
+      ending: :timed_out,
+      work: 0,
+      held: call.timeout,
+      children: [],
+    }
+  }
+
+  var children = List<Run>()
+  for child in tree.children {
+    run = simulate(child, faults)
+    children.push(run)
+    if call.order == :sequential and run.fails_caller() { break }
+  }
+
+  held = work + wait_for(children, call.order)
+  ending: Ending = if held > call.timeout {
+    :timed_out
+  } else if children.any(child => child.fails_caller()) {
+    :failed
+  } else {
+    :answered
+  }
+
+  Run { call, health, ending, work, held, children }
+}
+
+// A service that calls in parallel gives up at the first required call to fail, and leaves the
+// others running.
+fn wait_for(children: [Run], order: Order) -> Int {
+  if order == :sequential { return children.sum(child => child.waited()) }
+
+  first_failure = children.filter(child => child.fails_caller()).map(child => child.waited()).min()
+  first_failure else children.map(child => child.waited()).max() else 0
+}

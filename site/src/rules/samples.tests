@@ -1,0 +1,97 @@
+// Short ways for tests to write trees and faults, by hand or from generated values.
+import ./calls { Backoff, Call, CallTree, Need, Order }
+import ./health { Faults, Health }
+
+// A call to the service of the same name.
+pub fn node(
+  name: Str,
+  work: Int,
+  timeout: Int = 1000,
+  retries: Int = 0,
+  pause: Int = 0,
+  need: Need = :required,
+  order: Order = :sequential,
+  children: List<CallTree> = [],
+) -> CallTree {
+  id = Int(name[0])
+  call = Call {
+    id,
+    name,
+    service: name,
+    work,
+    timeout,
+    retries,
+    pause,
+    need,
+    order,
+    fallback_work: 5,
+  }
+
+  CallTree { call, children }
+}
+
+pub fn only(service: Str, health: Health) -> Faults {
+  var faults = Faults()
+  faults[service] = health
+  faults
+}
+
+// The ranges are narrow, so that ties are common, and services are shared.
+pub type Short = Int where 0 <= it <= 12
+pub type Patience = Int where 1 <= it <= 60
+pub type Few = Int where 0 <= it <= 2
+pub type Service = a | b | c | d | e
+
+pub data Sketch {
+  levels_up: Few,
+  service: Service,
+  work: Short,
+  timeout: Patience,
+  retries: Few,
+  pause: Short,
+  backoff: Backoff,
+  need: Need,
+  fallback_work: Short,
+  order: Order,
+}
+
+pub data World { top: Sketch, rest: List<Sketch>, troubles: List<(Service, Health)> }
+
+pub fn World.tree(self) -> CallTree {
+  var tree = @top.leaf(0), depth = 0
+  for index, sketch in @rest[..min(@rest.size, 12)] {
+    depth = (depth + 1 - sketch.levels_up).clamp(1, 4)
+    append(edit tree, depth, sketch.leaf(index + 1))
+  }
+
+  tree
+}
+
+pub fn World.faults(self) -> Faults {
+  var faults = Faults()
+  for (service, health) in @troubles[..min(@troubles.size, 2)] { faults[service.name] = health }
+  faults
+}
+
+fn append(edit tree: CallTree, depth: Int, leaf: CallTree) {
+  if depth == 1 { return tree.children.push(leaf) }
+  append(edit tree.children[tree.children.size - 1], depth - 1, leaf)
+}
+
+fn Sketch.leaf(self, id: Int) -> CallTree {
+  call = Call {
+    id,
+    name: "Call {id}",
+    service: @service.name,
+    work: @work,
+    timeout: @timeout,
+    retries: @retries,
+    pause: @pause,
+    backoff: @backoff,
+    need: @need,
+    fallback_work: @fallback_work,
+    order: @order,
+  }
+
+  CallTree { call }
+}
