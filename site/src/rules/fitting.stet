@@ -1,0 +1,31 @@
+// What it means for timeouts to fit. These definitions are only for claims, and are never built.
+import ./calls { Call, CallTree }
+
+// Every attempt runs to its timeout, every pause is taken, and then the fallback runs.
+pub spec fn longest_wait(call: Call, timeout: Int) -> Int {
+  fallback = if call.need == :fallback { call.fallback_work } else { 0 }
+  (call.retries + 1) * timeout + call.pauses(call.retries) + fallback
+}
+
+// At every level, a timeout covers the service's usual work, and the longest waits for its calls.
+pub spec fn fits(tree: CallTree) -> Bool {
+  room = tree.call.timeout - tree.call.work
+  has_room = match tree.call.order {
+    :sequential => tree.children.sum(child => longest_wait(child.call, child.call.timeout)) <= room
+    :parallel => every child in tree.children {
+      longest_wait(child.call, child.call.timeout) <= room
+    }
+  }
+
+  room >= 0 and has_room and every child in tree.children { fits(child) }
+}
+
+pub spec fn fits_deadline(tree: CallTree, deadline: Int) -> Bool {
+  fits(tree) and longest_wait(tree.call, tree.call.timeout) <= deadline
+}
+
+pub spec fn same_but_for_timeouts(a: CallTree, b: CallTree) -> Bool {
+  b.call == Call { ..a.call, timeout: b.call.timeout }
+    and a.children.size == b.children.size
+    and every i in 0..a.children.size { same_but_for_timeouts(a.children[i], b.children[i]) }
+}

@@ -1,0 +1,114 @@
+// Proposes timeouts that fit a deadline. Each service is allowed its usual work times a headroom,
+// plus the worst case of every call beneath it, and the headroom is as large as the deadline
+// allows.
+import ./calls { Call, CallTree, Timeout }
+import ./fitting { fits, fits_deadline, longest_wait, same_but_for_timeouts }
+
+pub const no_headroom = 100
+
+// Beyond this, a longer timeout would only keep the shopper waiting for a service that's in
+// trouble.
+pub const max_headroom = 500
+
+// A percentage of a service's usual work.
+pub type Headroom = Int where no_headroom <= it <= max_headroom
+
+pub type Proposal = timeouts(tree: CallTree, headroom: Headroom) | conflict(least_deadline: Int)
+
+pub fn propose(tree: CallTree, deadline: Timeout) -> Proposal {
+  claim match result {
+    :timeouts(proposed, _) =>
+      fits_deadline(proposed, deadline) and same_but_for_timeouts(tree, proposed)
+    :conflict(least) =>
+      least > deadline and least == longest_wait(tree.call, allowance(tree, no_headroom))
+  }
+
+  least = wait_with(tree, no_headroom)
+  if least > deadline { return :conflict(least) }
+
+  :timeouts(fit(tree, deadline, no_headroom), most_headroom(tree, deadline, no_headroom))
+}
+
+// Sets the timeouts of a tree that's known to fit in `room` with the headroom `assured`.
+fn fit(tree: CallTree, room: Timeout, assured: Headroom) -> CallTree {
+  proved require longest_wait(tree.call, allowance(tree, assured)) <= room
+  claim fits_deadline(result, room) and same_but_for_timeouts(tree, result)
+
+  headroom = most_headroom(tree, room, assured)
+  timeout = timeout_with(tree, headroom)
+  var children = List<CallTree>()
+  for at, child in tree.children {
+    invariant if tree.call.order == :sequential {
+      children.sum(done => longest_wait(done.call, done.call.timeout))
+        <= allowance_beneath(tree, at, headroom)
+    }
+
+    // A call that runs beside a longer one can have more headroom for free.
+    share = match tree.call.order {
+      :sequential => wait_with(child, headroom)
+      :parallel => timeout - padded_work(tree.call, headroom)
+    }
+
+    children.push(fit(child, share, headroom))
+  }
+
+  CallTree { call: Call { ..tree.call, timeout }, children }
+}
+
+fn most_headroom(tree: CallTree, room: Timeout, assured: Headroom) -> Headroom {
+  proved require longest_wait(tree.call, allowance(tree, assured)) <= room
+  claim longest_wait(tree.call, allowance(tree, result)) <= room
+
+  var enough = assured, too_much = max_headroom + 1
+  while too_much - enough > 1 {
+    middle = (enough + too_much) / 2
+    if wait_with(tree, middle) <= room { enough = middle } else { too_much = middle }
+  }
+
+  enough
+}
+
+fn padded_work(call: Call, headroom: Headroom) -> Int { (call.work * headroom).ceil_div(100) }
+
+// The worst wait for a call, if it and every call beneath it had this headroom.
+pub fn wait_with(tree: CallTree, headroom: Headroom) -> Int {
+  claim result == longest_wait(tree.call, allowance(tree, headroom))
+
+  tree.call.worst_wait_with(timeout_with(tree, headroom))
+}
+
+pub fn timeout_with(tree: CallTree, headroom: Headroom) -> Int {
+  claim result == allowance(tree, headroom)
+
+  var beneath = 0
+  for at, child in tree.children {
+    invariant beneath == allowance_beneath(tree, at, headroom)
+
+    wait = wait_with(child, headroom)
+    beneath = if tree.call.order == :sequential { beneath + wait } else { max(beneath, wait) }
+  }
+
+  max(1, padded_work(tree.call, headroom) + beneath)
+}
+
+pub spec fn allowance(tree: CallTree, headroom: Headroom) -> Int {
+  claim result >= 1
+
+  max(1, padded_work(tree.call, headroom) + allowance_beneath(tree, tree.children.size, headroom))
+}
+
+// The time that's set aside for the first `count` of a call's children.
+pub spec fn allowance_beneath(tree: CallTree, count: Int, headroom: Headroom) -> Int {
+  require 0 <= count <= tree.children.size
+  claim result >= 0
+  claim every i in 0..count {
+    longest_wait(tree.children[i].call, allowance(tree.children[i], headroom)) <= result
+  }
+
+  if count == 0 { return 0 }
+
+  earlier = allowance_beneath(tree, count - 1, headroom)
+  child = tree.children[count - 1]
+  wait = longest_wait(child.call, allowance(child, headroom))
+  if tree.call.order == :sequential { earlier + wait } else { max(earlier, wait) }
+}

@@ -1,0 +1,61 @@
+import ./samples { World, node }
+
+fn timeouts(tree: CallTree, deadline: Timeout) -> List<Int> {
+  :timeouts(proposed, _) = propose(tree, deadline) else return []
+  proposed.calls().map(call => Int(call.timeout))
+}
+
+fn retrying() -> CallTree {
+  node("A", 10, retries: 1, pause: 30, children: [
+    node("B", 20, retries: 2, pause: 5),
+    node("C", 15, need: :fallback),
+  ])
+}
+
+test "timeouts leave room for every retry, pause and fallback" {
+  // A needs 10 + (3 × 20 + 2 × 5) + (15 + 5) = 100, twice, with a pause of 30.
+  expect timeouts(retrying(), 230) == [100, 20, 15]
+  expect propose(retrying(), 229) == :conflict(230)
+}
+
+test "spare time is shared in proportion to usual work" {
+  expect timeouts(retrying(), 400) == [185, 40, 30]
+  expect propose(retrying(), 400) is :timeouts(_, 200)
+}
+
+test "headroom stops at five times the usual work" {
+  expect timeouts(node("A", 10), 60_000) == [50]
+}
+
+test "a call beside a longer one gets more headroom" {
+  tree = node("A", 0, order: :parallel, children: [
+    node("B", 100),
+    node("C", 25, retries: 1),
+    node("D", 2),
+  ])
+  expect timeouts(tree, 150) == [150, 150, 75, 10]
+}
+
+test "a call that takes no time still gets a timeout" {
+  expect timeouts(node("A", 0), 1) == [1]
+  expect propose(node("A", 0, retries: 1), 1) == :conflict(2)
+}
+
+test "the largest tree's conflict is worked out exactly" {
+  call = Call {
+    ..node("A", 60_000, retries: 9, pause: 60_000, need: :fallback).call,
+    backoff: :doubling,
+    fallback_work: 60_000,
+  }
+
+  var tree = CallTree { call, children: List.filled(191, CallTree { call }) }
+  for _ in 2..10 { tree = CallTree { call, children: [tree] } }
+
+  // Each time that a call is made, it costs 10 + 511 + 1 minutes of its own.
+  expect propose(tree, 60_000) == :conflict(522 * 60_000 * 191_111_111_111)
+}
+
+test "no more headroom would have fitted" (world: World, deadline: u8) {
+  :timeouts(_, headroom) = propose(world.tree(), Int(deadline) + 1) else return
+  expect headroom == max_headroom or wait_with(world.tree(), headroom + 1) > Int(deadline) + 1
+}
