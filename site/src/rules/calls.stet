@@ -40,6 +40,8 @@ pub data CallTree { call: Call, children: List<CallTree> = [] }
 // The time spent pausing before the first `retries` retries, all together.
 pub fn Call.pauses(self, retries: Retries) -> Int {
   claim result >= 0
+  claim result == range_list(0, retries)
+    .sum(retry => if @backoff == :doubling { @pause * pow2(retry) } else { @pause })
 
   match @backoff {
     :fixed => @pause * retries

@@ -1,6 +1,7 @@
 // Works out what happens to one request. Faults don't come and go, so every attempt of a call goes
 // the same way, and one Run describes them all, however many there are.
 import ./calls { Call, CallTree, Order }
+import ./fitting { fits, longest_wait }
 import ./health { Faults, Health, health_of }
 
 const refusal_time = 1
@@ -69,9 +70,15 @@ pub fn simulate(tree: CallTree, faults: Faults) -> Run {
   claim result.call == tree.call and result.health == health_of(faults, tree.call.service)
 
   // A service that's up makes every one of its calls, unless a required one fails first.
+  claim result.children.size <= tree.children.size
+  claim every i in 0..result.children.size { result.children[i].call == tree.children[i].call }
   claim if result.health is :healthy | :slow(_) {
     result.children.size == tree.children.size or result.children.any(child => child.fails_caller())
   }
+
+  // With timeouts that fit, a healthy service never times out, whatever goes wrong beneath it.
+  claim if fits(tree) and result.health == :healthy { result.ending != :timed_out }
+  claim if fits(tree) and faults.is_empty() { result.ending == :answered }
 
   call = tree.call
   health = health_of(faults, call.service)
@@ -97,13 +104,20 @@ pub fn simulate(tree: CallTree, faults: Faults) -> Run {
   }
 
   var children = List<Run>()
-  for child in tree.children {
+  for at, child in tree.children {
+    invariant children.sum(made => made.waited())
+      <= tree.children[..at].sum(made => longest_wait(made.call, made.call.timeout))
+
     run = simulate(child, faults)
     children.push(run)
     if call.order == :sequential and run.fails_caller() { break }
   }
 
   held = work + wait_for(children, call.order)
+  prove if fits(tree) and call.order == :parallel {
+    every child in children { child.waited() <= call.timeout - call.work }
+  }
+
   ending: Ending = if held > call.timeout {
     :timed_out
   } else if children.any(child => child.fails_caller()) {
@@ -118,6 +132,16 @@ pub fn simulate(tree: CallTree, faults: Faults) -> Run {
 // A service that calls in parallel gives up at the first required call to fail, and leaves the
 // others running.
 fn wait_for(children: [Run], order: Order) -> Int {
+  claim result >= 0
+  claim match order {
+    :sequential => result == children.sum(child => child.waited())
+    :parallel => result == 0 or any child in children { result == child.waited() }
+  }
+
+  claim if not children.any(child => child.fails_caller()) {
+    every child in children { result >= child.waited() }
+  }
+
   if order == :sequential { return children.sum(child => child.waited()) }
 
   first_failure = children.filter(child => child.fails_caller()).map(child => child.waited()).min()
