@@ -1,0 +1,49 @@
+// What the shopper gets, and why.
+import ./calls { Call }
+import ./run { Run }
+
+pub type Outcome = complete | partial | error | gave_up
+
+pub data Verdict {
+  outcome: Outcome,
+  waited: Int,
+  // The calls that a partial page went without, or used a fallback for.
+  missing: List<Call> = [],
+}
+
+pub fn judge(run: Run, deadline: Int) -> Verdict {
+  claim result.waited == min(run.waited(), deadline)
+  claim (result.outcome is :complete | :partial)
+    == (run.ending == :answered and run.waited() <= deadline)
+
+  waited = run.waited()
+  if waited > deadline { return Verdict { outcome: :gave_up, waited: deadline } }
+  if run.ending != :answered { return Verdict { outcome: :error, waited } }
+
+  missing = unanswered(run)
+  Verdict { outcome: if missing.is_empty() { :complete } else { :partial }, waited, missing }
+}
+
+fn unanswered(run: Run) -> List<Call> {
+  if run.ending != :answered { return [run.call] }
+
+  run.children.flat_map(child => unanswered(child))
+}
+
+// The chain of calls from the top down to the trouble that cost the most. It's empty if all is
+// well.
+pub fn trail(run: Run) -> List<Run> {
+  if not has_trouble(run) { return [] }
+
+  next = if run.ending == :failed {
+    run.children.filter(child => child.fails_caller()).min_by(child => child.waited())
+  } else {
+    run.children.filter(has_trouble).max_by(child => child.waited())
+  }
+
+  [run] + trail(next else return [run])
+}
+
+fn has_trouble(run: Run) -> Bool {
+  run.ending != :answered or run.health != :healthy or run.children.any(child => has_trouble(child))
+}
