@@ -1,0 +1,43 @@
+import ./health { Faults }
+import ./model { play }
+import ./run { simulate }
+import ./samples { Patience, World, node, only }
+
+test "retries that overlap get lanes of their own, and a lane is used again once it's free" {
+  run = simulate(node("A", 100, timeout: 40, retries: 2, pause: 10, need: :fallback), Faults())
+  tracks = lay_out(run, 1000)
+  track = tracks.get('A') else panic("the call is made")
+  expect track.bars.map(bar => (bar.start, bar.left_at, bar.moved_on_at, bar.lane))
+    == [(0, 40, 50, 0), (50, 90, 100, 1), (100, 140, 145, 0)]
+  expect track.lanes == 2
+}
+
+test "a row with ten billion attempts draws only the first few" {
+  var tree = node("Z", 1, retries: 9)
+  for _ in 1..10 { tree = node("A", 1, retries: 9, children: [tree]) }
+
+  expect lay_out(simulate(tree, only("Z", :down)), 1000).get('Z')?.bars.size == max_bars
+}
+
+test "the bars are the earliest attempts that are played out" (world: World, deadline: Patience) {
+  tracks = lay_out(simulate(world.tree(), world.faults()), deadline)
+  log = play(world.tree(), world.faults(), deadline).log
+  for call in world.tree().calls() {
+    played = log
+      .filter(entry => entry.id == call.id)
+      .map(entry => (entry.start, entry.end, entry.wanted_until))
+      .sorted()
+    drawn = (tracks.get(call.id)?.bars else [])
+      .map(bar => (bar.start, bar.end, bar.wanted_until))
+      .sorted()
+    if played.size <= max_bars {
+      expect drawn == played
+    } else {
+      expect drawn.map(times => times.0) == played[..max_bars].map(times => times.0)
+    }
+  }
+}
+
+expect ticks(430) == [0, 100, 200, 300, 400]
+expect ticks(3300) == [0, 500, 1000, 1500, 2000, 2500, 3000]
+expect ticks(1) == [0, 1]
