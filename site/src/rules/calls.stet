@@ -74,3 +74,12 @@ pub fn CallTree.services(self) -> List<Text> {
 
   services
 }
+
+// Gives each call its place in the outline as its id.
+pub fn CallTree.number_calls(edit self, first: Int = 0) -> ignorable Int {
+  @call.id = first
+  var next = first + 1
+  for edit child in @children { next = child.number_calls(first: next) }
+
+  next
+}
