@@ -1,3 +1,4 @@
+import ./calls { CallTree }
 import ./health { Faults }
 import ./model { play }
 import ./run { simulate }
@@ -19,10 +20,10 @@ test "a row with ten billion attempts draws only the first few" {
   expect lay_out(simulate(tree, only("Z", :down)), 1000).get('Z')?.bars.size == max_bars
 }
 
-test "the bars are the earliest attempts that are played out" (world: World, deadline: Patience) {
-  tracks = lay_out(simulate(world.tree(), world.faults()), deadline)
-  log = play(world.tree(), world.faults(), deadline).log
-  for call in world.tree().calls() {
+fn compare_with_model(tree: CallTree, faults: Faults, deadline: Int) {
+  tracks = lay_out(simulate(tree, faults), deadline)
+  log = play(tree, faults, deadline).log
+  for call in tree.calls() {
     played = log
       .filter(entry => entry.id == call.id)
       .map(entry => (entry.start, entry.end, entry.wanted_until))
@@ -36,6 +37,19 @@ test "the bars are the earliest attempts that are played out" (world: World, dea
       expect drawn.map(times => times.0) == played[..max_bars].map(times => times.0)
     }
   }
+}
+
+test "the bars are the attempts that are played out" (world: World, deadline: Patience) {
+  compare_with_model(world.tree(), world.faults(), deadline)
+}
+
+test "a crowded row keeps its earliest attempts, even where their callers overlap" {
+  var tree = node("C", 30, timeout: 20, retries: 4)
+  for name in ["B", "A"] {
+    tree = node(name, 1, timeout: 7, retries: 4, children: [tree])
+  }
+
+  compare_with_model(tree, Faults(), 1000)
 }
 
 expect ticks(430) == [0, 100, 200, 300, 400]
