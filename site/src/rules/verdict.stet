@@ -1,6 +1,6 @@
 // What the shopper gets, and why.
 import ./calls { Call }
-import ./run { Run }
+import ./run { Ending, Run }
 
 pub type Outcome = complete | partial | error | gave_up
 
@@ -30,9 +30,11 @@ fn unanswered(run: Run) -> List<Call> {
   run.children.flat_map(child => unanswered(child))
 }
 
+pub data Step { call: Call, ending: Ending, attempt_wait: Int }
+
 // The chain of calls from the top down to the trouble that cost the most. It's empty if all is
 // well.
-pub fn trail(run: Run) -> List<Run> {
+pub fn trail(run: Run) -> List<Step> {
   if not has_trouble(run) { return [] }
 
   next = if run.ending == :failed {
@@ -41,7 +43,8 @@ pub fn trail(run: Run) -> List<Run> {
     run.children.filter(has_trouble).max_by(child => child.waited())
   }
 
-  [run] + trail(next else return [run])
+  step = Step { call: run.call, ending: run.ending, attempt_wait: run.attempt_wait() }
+  if next is some(child) { [step] + trail(child) } else { [step] }
 }
 
 fn has_trouble(run: Run) -> Bool {

@@ -1,0 +1,17 @@
+// Ways for page tests to read the page back.
+import test_tabs { BrowserTab, css }
+
+pub fn attempts(tab: BrowserTab, call_id: Int) -> Text {
+  tab.texts(css("[data-call='{call_id}'] .count")).join("")
+}
+
+// Where a piece is drawn from and to, in milliseconds, on a timeline that's `span` long.
+pub fn drawn_times(tab: BrowserTab, selector: Str, span: Int) -> (Int, Int) {
+  style = tab.attribute(css(selector), "style") else panic("a piece has a style")
+  times = style.words().list().filter_map(word => word.strip_suffix("%;")).map(share => {
+    percent = share.to_float() else panic("a share is a number")
+    (percent * F64(span) / 100.0).round().to_int() else panic("a time is finite")
+  })
+
+  (times[0], times[0] + times[1])
+}

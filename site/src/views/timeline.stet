@@ -1,0 +1,140 @@
+// The outline of calls, with each call's attempts drawn beside it.
+import extra/tree_view
+import extra/viewers/trees
+import ../rules/attempts { count_attempts }
+import ../rules/bars { Track, lay_out, max_bars, ticks }
+import ../rules/calls { Call, CallTree }
+import ../rules/health { health_of }
+import ../workspace
+import ./strip { Attempts, Piece, Strip, percent }
+import ./words { health_words, limit_words, ms, outcome_words }
+
+table Zoom | label: Str {
+  work     | "All the work"
+  wait     | "The shopper's wait"
+  deadline | "The deadline"
+}
+
+fn span_of(zoom: Zoom) -> Int {
+  end = match zoom {
+    :work => workspace.work_ends_at
+    :wait => workspace.shopper.waited
+    :deadline => Int(workspace.plan.deadline)
+  }
+
+  // The margin keeps a line at the very end in sight.
+  end + end / 50 + 1
+}
+
+fn outline_item(tree: CallTree) -> trees.Item {
+  children = tree.children.map(child => outline_item(child))
+  trees.Item { id: "{tree.call.id}", label: tree.call.name, children, starts_open: true }
+}
+
+pub view Timeline() {
+  var zoom = Zoom.work
+  live span = span_of(@zoom)
+  live tracks = lay_out(workspace.request, workspace.plan.deadline)
+  live calls_by_id = Map.of(workspace.plan.tree.calls(), call => ("{call.id}", call))
+  live outline = trees.from_items([outline_item(workspace.plan.tree)])
+  live tree = tree_view.tree(@outline)
+
+  <div class="row tools">
+    <Legend/>
+    <label class="inline end">
+      "Fit"
+      <select value={edit @zoom}>
+        for choice in Zoom.all { <option value={choice.name}>{choice.label}</option> }
+      </select>
+    </label>
+  </div>
+  <div class="timeline">
+    <Heading span={@span}/>
+    <tree_view.Rows tree={@tree} label="Calls">
+      view row(it) {
+        call = @calls_by_id.get(it.id) else return
+        <tree_view.TreeRow tree={@tree} row={it}>
+          <CallRow
+            call={call}
+            has_children={it.is_open is not none}
+            track={@tracks.get(call.id)}
+            span={@span}
+          />
+        </tree_view.TreeRow>
+      }
+    </tree_view.Rows>
+  </div>
+}
+
+view Heading(span: Int) {
+  shopper = workspace.shopper
+  story = "The shopper {outcome_words(shopper.outcome)} at {ms(shopper.waited)}."
+
+  <div class="heading">
+    <div class="line axis">
+      <span class="about">"Call and service"</span>
+      <span class="limit">"Timeout"</span>
+      <span class="count">"Attempts"</span>
+      <span class="strip" aria-hidden="true">
+        for time in ticks(span) {
+          <span
+            class="tick"
+            class.last={percent(time, span) > 90.0}
+            style.left="{percent(time, span)}%"
+          >
+            if time == 0 { "0 ms" } else { {time.with_commas()} }
+          </span>
+        }
+      </span>
+    </div>
+    <div class="line shopper">
+      <span class="about">
+        <b>"Shopper"</b><span class="muted">{outcome_words(shopper.outcome)}</span>
+      </span>
+      <span class="limit">{ms(workspace.plan.deadline)}</span>
+      <span class="count"></span>
+      <Strip span={span}>
+        <span class="lanes">
+          <Piece class={shopper.outcome.name} from={0} to={shopper.waited} span={span} tip={story}/>
+        </span>
+      </Strip>
+    </div>
+  </div>
+}
+
+view CallRow(call: Call, has_children: Bool, track: Track?, span: Int) {
+  attempts = count_attempts(workspace.request, :call(call.id))
+  health = health_of(workspace.plan.faults, call.service)
+
+  <span class="line" data-call={call.id}>
+    <span class="about">
+      <span class="name">{call.name}</span>
+      <span class="service">{call.service}</span>
+      if health != :healthy { <span class="tag fault">{health_words(health)}</span> }
+      if has_children { <span class="tag">{call.order.name}</span> }
+      if call.need != :required { <span class="tag need">{call.need.name}</span> }
+    </span>
+    <span class="limit">{limit_words(call)}</span>
+    <span class="count" class.many={attempts > 1}><b>{attempts.with_commas()}</b></span>
+    <Strip span={span}>
+      if track is some(made) {
+        <Attempts track={made} span={span}/>
+      } else {
+        <span class="remark">"never called"</span>
+      }
+      if attempts > max_bars { <span class="remark capped">"first {max_bars} drawn"</span> }
+    </Strip>
+  </span>
+}
+
+view Legend() {
+  <ul class="legend" aria-label="Legend">
+    <li><i class="answered"></i>"Answered"</li>
+    <li><i class="timed_out"></i>"Times out"</li>
+    <li><i class="failed"></i>"Fails"</li>
+    <li><i class="abandoned"></i>"Runs on after a caller left"</li>
+    <li><i class="fallback"></i>"Fallback"</li>
+    <li><i class="pause"></i>"Pause"</li>
+    <li><i class="deadline"></i>"Deadline"</li>
+  </ul>
+}
