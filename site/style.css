@@ -1,4 +1,6 @@
 @import "stet/look";
+@import "./styles/side.css";
+@import "./styles/summary.css";
 @import "./styles/timeline.css";
 
 @palette { color: #0f766e; gray: cool }
@@ -13,7 +15,7 @@
   --spare: light-dark(#2f7de1, #6aa9f7);
 }
 
-.app { display: grid; grid-template-columns: minmax(0, 1fr); grid-template-rows: auto 1fr; min-height: 100dvh }
+.app { display: grid; grid-template-columns: minmax(0, 1fr) 320px; grid-template-rows: auto 1fr; min-height: 100dvh }
 main { display: grid; gap: 14px; grid-template-columns: minmax(0, 1fr); align-content: start; padding: 16px 24px 48px }
 
 .top { grid-column: 1 / -1; display: flex; align-items: center; gap: 4px; padding: 8px 16px 8px 24px; border-bottom: 1px solid var(--border) }

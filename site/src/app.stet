@@ -1,5 +1,7 @@
 import icons { Icon }
 import widgets/tooltips
+import ./views/services { Services }
+import ./views/summary { Summary }
 import ./views/timeline { Timeline }
 
 view Page() {
@@ -8,8 +10,10 @@ view Page() {
       <h1><Icon name={icons.chart_no_axes_gantt}/>"Timeouts Down the Call Tree"</h1>
     </header>
     <main>
-      <Timeline/>
+      <Summary/>
+      <div><Timeline/></div>
     </main>
+    <Services/>
     <tooltips.Tooltips/>
   </div>
 }

@@ -1,7 +1,14 @@
 // The plans to start from. In the checkout, each timeout looks generous beside the usual time, as
 // they do in most real systems.
 import ./calls { Call, CallTree }
+import ./health { Health }
 import ./plan { Plan }
+
+pub table Incident | service: Str  | health: Health | lesson: Str {
+  storm            | "Fraud"       | :slow(20)      | "Retries multiply"
+  extra            | "Suggestions" | :hung          | "An optional call sinks the page"
+  rescue           | "Carriers"    | :slow(10)      | "A fallback saves the sale"
+}
 
 // It starts in the middle of an incident, so that the first screen has something to show.
 pub fn checkout() -> Plan {

@@ -15,3 +15,5 @@ pub fn drawn_times(tab: BrowserTab, selector: Str, span: Int) -> (Int, Int) {
 
   (times[0], times[0] + times[1])
 }
+
+pub fn headline(tab: BrowserTab) -> Text { tab.texts(css(".verdict h2")).join("") }

@@ -1,0 +1,21 @@
+aside { position: sticky; top: 0; height: 100dvh; overflow-y: auto; padding: 14px 16px 64px; border-left: 1px solid var(--border); background: var(--card) }
+aside > header { display: flex; align-items: center; justify-content: space-between; gap: 8px; margin-bottom: 10px }
+aside h2 { margin: 0; font-size: 15px; overflow-wrap: anywhere }
+
+.incidents { display: grid; gap: 5px; margin-bottom: 14px }
+.incidents button { display: grid; justify-content: start; gap: 0; height: auto; padding: 5px 10px; border: 1px solid var(--border); background: none; text-align: left; font-size: 13px; line-height: 1.3 }
+.incidents button:hover { background: var(--muted) }
+.incidents button[aria-pressed="true"] { border-color: var(--primary); background: color-mix(in srgb, var(--primary) 9%, var(--card)) }
+.incidents small { font-size: 11.5px; font-weight: 400; color: var(--muted-foreground) }
+
+.services ul { margin: 0; padding: 0 }
+.services li { display: grid; grid-template-columns: minmax(0, 1fr) auto; align-items: center; gap: 0 8px; margin: 0; padding: 3px 0 }
+.services .name { overflow-wrap: anywhere; line-height: 1.2 }
+
+.health { display: flex; padding: 2px; border-radius: 7px; background: var(--muted) }
+.health button { flex: auto; min-height: 24px; height: auto; padding: 0 8px; border: 0; border-radius: 5px; box-shadow: none; background: none; color: var(--muted-foreground); font-size: 12px }
+.health button[aria-pressed="true"] { background: #c9302c; color: white }
+.health .healthy[aria-pressed="true"] { background: var(--card); color: var(--primary-text); box-shadow: 0 0 0 1px var(--border) }
+
+.slowdown { grid-column: 1 / -1; display: grid; grid-template-columns: 1fr 36px; align-items: center; text-align: right; font-weight: 600 }
+.slowdown input { grid-column: 1; --primary: #c9302c }
