@@ -1,0 +1,99 @@
+// Changes to the outline. Each one either leaves a tree within the limits, or fails and changes
+// nothing.
+import unicode
+import ./calls { Call, CallTree, max_calls, max_levels }
+
+pub table Refusal | reason: Str {
+  too_many        | "An outline can have at most 200 calls."
+  too_deep        | "Calls can be nested at most 10 levels deep."
+  no_such_call    | "That call is no longer in the outline."
+  outside_top     | "The top call is the page itself, so every other call stays inside it."
+}
+
+pub fn check_limits(tree: CallTree) {
+  if tree.calls().size > max_calls { fail Refusal.too_many }
+  if tree.levels() > max_levels { fail Refusal.too_deep }
+}
+
+pub fn find(tree: CallTree, id: Int) -> read CallTree? {
+  if tree.call.id == id { return tree }
+  for child in tree.children {
+    if find(child, id) is some(found) { return found }
+  }
+
+  none
+}
+
+// A place among a parent's calls: just before one of them, or else at the end.
+pub data Place { parent: Int, before: Int? = none }
+
+// The place just after a call. The top call has none.
+pub fn place_after(tree: CallTree, id: Int) -> Place? {
+  for index, child in tree.children {
+    if child.call.id == id {
+      return Place { parent: tree.call.id, before: tree.children.get(index + 1)?.call.id }
+    }
+
+    if place_after(child, id) is some(place) { return place }
+  }
+
+  none
+}
+
+// Replaces the call that has this one's id.
+pub fn update(edit tree: CallTree, call: Call) {
+  change_at(edit tree, call.id, found => found.call = call)
+}
+
+// Returns the new call's id.
+pub fn add(edit tree: CallTree, place: Place) -> Int {
+  ids = tree.calls().map(call => call.id)
+  var id = ids.size
+  while ids.has(id) { id += 1 }
+
+  tree = with_branch(
+    tree,
+    CallTree { call: Call { id, name: "New call", service: "Service {id}" } },
+    place,
+  )
+  id
+}
+
+// Removes a call, with all that's beneath it.
+pub fn remove(edit tree: CallTree, id: Int) {
+  tree.children.retain(child => child.call.id != id)
+  for edit child in tree.children { remove(edit child, id) }
+}
+
+pub fn move(edit tree: CallTree, id: Int, place: Place) {
+  if id == tree.call.id { fail Refusal.outside_top }
+
+  branch = find(tree, id) else fail Refusal.no_such_call
+  var rest = tree
+  remove(edit rest, id)
+  tree = with_branch(rest, branch, place)
+}
+
+fn with_branch(take tree: CallTree, branch: CallTree, place: Place) -> CallTree {
+  if find(tree, place.parent) is none { fail Refusal.no_such_call }
+  change_at(edit tree, place.parent, parent => {
+    index = parent.children.find_where(child => child.call.id == place.before)
+    parent.children.insert(index else parent.children.size, branch)
+  })
+
+  check_limits(tree)
+  tree
+}
+
+fn change_at(edit tree: CallTree, id: Int, change: fn(edit CallTree)) {
+  if tree.call.id == id { return change(edit tree) }
+  for edit child in tree.children { change_at(edit child, id, change) }
+}
+
+// Spells a call's service as the other calls do, so that "catalog" doesn't split Catalog's load.
+pub fn service_spelling(tree: CallTree, id: Int, typed: Str) -> Text {
+  name = unicode.trim(typed)
+  same = tree.calls()
+    .first_where(call => call.id != id and unicode.lower(call.service) == unicode.lower(name))
+  same?.service else name
+}

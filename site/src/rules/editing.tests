@@ -1,0 +1,51 @@
+import ./samples { Short, World, node }
+
+fn shape(tree: CallTree) -> Text {
+  if tree.children.is_empty() { return tree.call.name }
+
+  "{tree.call.name}({tree.children.map(child => shape(child)).join(" ")})"
+}
+
+fn outline() -> CallTree {
+  node("A", 1, children: [node("B", 1, children: [node("C", 1)]), node("D", 1)])
+}
+
+test "a call is added, moved and removed with all that's beneath it" {
+  var tree = outline()
+  _ = add(edit tree, place_after(tree, 'B') else panic("B has a parent"))
+  expect shape(tree) == "A(B(C) New call D)"
+  move(edit tree, 'B', Place { parent: 'D' })
+  expect shape(tree) == "A(New call D(B(C)))"
+  remove(edit tree, 'B')
+  expect shape(tree) == "A(New call D)"
+}
+
+test "a call can't be moved inside itself" {
+  var tree = outline()
+  expect move(edit tree, 'B', Place { parent: 'C' }) fails Refusal.no_such_call
+  expect tree == outline()
+}
+
+test "an outline stops at 10 levels and 200 calls" {
+  var tree = node("A", 1), deepest = Int('A')
+  for _ in 1..10 { deepest = add(edit tree, Place { parent: deepest }) }
+  expect add(edit tree, Place { parent: deepest }) fails Refusal.too_deep
+
+  for _ in 10..200 { _ = add(edit tree, Place { parent: 'A' }) }
+  expect add(edit tree, Place { parent: 'A' }) fails Refusal.too_many
+  expect Set.of(tree.calls().map(call => call.id)).size == 200
+}
+
+test "no move loses or repeats a call" (world: World, moves: List<(Short, Short, Short)>) {
+  var tree = world.tree()
+  for (id, parent, before) in moves {
+    move(edit tree, id, Place { parent, before }) catch Refusal(_) {}
+  }
+
+  expect tree.calls().sorted_by(call => call.id) == world.tree().calls()
+}
+
+test "a service is spelled as other calls spell it, but its only call can respell it" {
+  expect service_spelling(outline(), 'B', " d ") == "D"
+  expect service_spelling(outline(), 'D', " d ") == "d"
+}
