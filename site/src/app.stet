@@ -1,8 +1,11 @@
 import icons { Icon }
+import widgets/toasts
 import widgets/tooltips
+import ./views/inspector { Inspector }
 import ./views/services { Services }
 import ./views/summary { Summary }
 import ./views/timeline { Timeline }
+import ./workspace
 
 view Page() {
   <div class="app">
@@ -13,7 +16,12 @@ view Page() {
       <Summary/>
       <div><Timeline/></div>
     </main>
-    <Services/>
+    if workspace.selected is some(tree) {
+      <Inspector key={tree.call.id} tree={tree}/>
+    } else {
+      <Services/>
+    }
     <tooltips.Tooltips/>
+    <toasts.ToastList/>
   </div>
 }

@@ -1,12 +1,22 @@
 // The plan that's open, and what follows from it. Other files change it only through this one.
-import ./rules/calls { Timeout }
+import widgets/toasts
+import ./rules/calls { Call, CallTree, Timeout }
+import ./rules/editing { Place, Refusal }
 import ./rules/examples
 import ./rules/health { Faults, Health }
+import ./rules/plan { Plan }
 import ./rules/run { simulate }
 import ./rules/verdict { judge }
 import ./rules/waste { quiet_at, tally_calls }
 
 pub var plan = examples.checkout()
+var selected_id: Int? = none
+
+pub live selected: CallTree? = if @selected_id is some(id) {
+  editing.find(@plan.tree, id)
+} else {
+  none
+}
 
 pub live request = simulate(@plan.tree, @plan.faults)
 pub live healthy_request = simulate(@plan.tree, Faults())
@@ -14,6 +24,25 @@ pub live tallies = tally_calls(@request, @plan.deadline)
 pub live shopper = judge(@request, @plan.deadline)
 pub live work_ends_at = quiet_at(@request)
 
-pub fn set_health(service: Str, health: Health) { @plan.set_health(service, health) }
-pub fn set_faults(faults: Faults) { @plan.faults = faults }
-pub fn set_deadline(deadline: Timeout) { @plan.deadline = deadline }
+// Makes a change, or says why it was refused.
+fn change(make_change: fn(edit Plan) fails Refusal) {
+  var changed = @plan
+  make_change(edit changed) catch Refusal(refusal) {
+    return toasts.show(refusal.reason, kind: :warning)
+  }
+
+  changed.forget_uncalled_services()
+  @plan = changed
+}
+
+pub fn select(id: Int?) { @selected_id = id }
+
+pub fn set_health(service: Str, health: Health) { change(it => it.set_health(service, health)) }
+pub fn set_faults(faults: Faults) { change(it => it.faults = faults) }
+pub fn set_deadline(deadline: Timeout) { change(it => it.deadline = deadline) }
+
+pub fn change_call(id: Int, make_change: fn(edit Call)) {
+  var call = copy (editing.find(@plan.tree, id)?.call else return)
+  make_change(edit call)
+  change(it => editing.update(edit it.tree, call))
+}

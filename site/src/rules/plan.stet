@@ -16,3 +16,9 @@ pub data Plan {
 pub fn Plan.set_health(edit self, service: Str, health: Health) {
   if health == :healthy { _ = @faults.swap_remove(service) } else { @faults[service] = health }
 }
+
+// A fault on a service that nothing calls could be neither seen nor healed.
+pub fn Plan.forget_uncalled_services(edit self) {
+  services = @tree.services()
+  @faults.retain((service, _) => services.has(service))
+}

@@ -1,4 +1,4 @@
-// Ways for page tests to read the page back.
+// Ways for page tests to work the page, and to read it back.
 import test_tabs { BrowserTab, css }
 
 pub fn attempts(tab: BrowserTab, call_id: Int) -> Text {
@@ -17,3 +17,10 @@ pub fn drawn_times(tab: BrowserTab, selector: Str, span: Int) -> (Int, Int) {
 }
 
 pub fn headline(tab: BrowserTab) -> Text { tab.texts(css(".verdict h2")).join("") }
+
+pub fn select(tab: BrowserTab, name: Str) { tab.click(css(".timeline .name", text: name)) }
+
+pub fn enter(tab: BrowserTab, field: Str, text: Str) {
+  tab.type(field, text)
+  tab.press("enter")
+}

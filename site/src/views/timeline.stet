@@ -37,7 +37,13 @@ pub view Timeline() {
   live tracks = lay_out(workspace.request, workspace.plan.deadline)
   live calls_by_id = Map.of(workspace.plan.tree.calls(), call => ("{call.id}", call))
   live outline = trees.from_items([outline_item(workspace.plan.tree)])
-  live tree = tree_view.tree(@outline)
+  live selected = workspace.selected.map(it => "{it.call.id}")
+  live tree = tree_view.tree(
+    @outline,
+    selected: @selected,
+    selects_branches: true,
+    on.select: workspace.select(value.to_int()),
+  )
 
   <div class="row tools">
     <Legend/>

@@ -1,0 +1,188 @@
+// The form for the selected call. Each field takes effect as it's left, or at Enter.
+import icons { Icon }
+import text_search
+import unicode
+import widgets/combobox
+import ../rules/audit { time_needed }
+import ../rules/calls { Call, CallTree }
+import ../rules/editing { service_spelling }
+import ../workspace { change_call }
+import ./services { HealthPicker }
+import ./words { ms }
+
+pub view Inspector(tree: CallTree) {
+  call = tree.call
+
+  <aside class="inspector" aria-label="The selected call">
+    <header>
+      <h2>{call.name}</h2>
+      <button
+        class="ghost icon small"
+        aria-label="Close the call"
+        on.click={workspace.select(none)}
+      >
+        <Icon name={icons.x}/>
+      </button>
+    </header>
+    <div class="fields">
+      <NameField call={call}/>
+      <ServiceField call={call}/>
+      <HealthPicker service={call.service}/>
+    </div>
+    <WorkFields tree={tree}/>
+    <RetryFields call={call}/>
+    <Fit tree={tree}/>
+    // There's nobody above the top call to carry on without it.
+    if call.id != workspace.plan.tree.call.id { <FailureFields call={call}/> }
+  </aside>
+}
+
+view NameField(call: Call) {
+  fn rename(typed: Str) {
+    name = unicode.trim(typed)
+    if not name.is_empty() { change_call(call.id, it => it.name = name) }
+  }
+
+  <label>
+    "Call" <input id="call-name" maxlength="60" value={call.name} on.change={rename(value)}/>
+  </label>
+}
+
+view ServiceField(call: Call) {
+  // This is none unless something has been typed that isn't yet stored.
+  var typed: Text? = none
+  live matches =
+    workspace.plan.tree.services().filter(name => text_search.contains(name, @typed else ""))
+
+  fn store(name: Str) {
+    service = service_spelling(workspace.plan.tree, call.id, name)
+    if not service.is_empty() { change_call(call.id, it => it.service = service) }
+    @typed = none
+  }
+
+  <label>
+    "Service"
+    <combobox.Combobox
+      aria-label="Service"
+      maxlength="60"
+      text={@typed else call.service}
+      options={@matches}
+      on.input={@typed = value}
+      on.pick={store(value)}
+      on.change={store(copy (@typed else return))}
+    >
+      view row(name) { {name} }
+    </combobox.Combobox>
+  </label>
+}
+
+view WorkFields(tree: CallTree) {
+  call = tree.call
+
+  <div class="fields">
+    <h3>"The service"</h3>
+    <label>
+      "Own work (ms)"
+      <input
+        type="number"
+        min="0"
+        value={call.work}
+        on.change={change_call(call.id, it => it.work = value)}
+      />
+    </label>
+    if not tree.children.is_empty() {
+      <label>
+        "Then calls"
+        <select value={call.order} on.change={change_call(call.id, it => it.order = value)}>
+          <option value="sequential">"In sequence"</option>
+          <option value="parallel">"In parallel"</option>
+        </select>
+      </label>
+    }
+  </div>
+}
+
+view RetryFields(call: Call) {
+  <div class="fields">
+    <h3>"Its caller"</h3>
+    <label>
+      "Timeout (ms)"
+      <input
+        type="number"
+        min="1"
+        value={call.timeout}
+        on.change={change_call(call.id, it => it.timeout = value)}
+      />
+    </label>
+    <label>
+      "Retries"
+      <input
+        type="number"
+        min="0"
+        max="9"
+        value={call.retries}
+        on.change={change_call(call.id, it => it.retries = value)}
+      />
+    </label>
+    <label>
+      "Pause (ms)"
+      <input
+        type="number"
+        min="0"
+        value={call.pause}
+        on.change={change_call(call.id, it => it.pause = value)}
+      />
+    </label>
+    <label>
+      "Later pauses"
+      <select value={call.backoff} on.change={change_call(call.id, it => it.backoff = value)}>
+        <option value="fixed">"Stay equal"</option>
+        <option value="doubling">"Double"</option>
+      </select>
+    </label>
+  </div>
+}
+
+view Fit(tree: CallTree) {
+  needed = time_needed(tree)
+  spare = tree.call.timeout - needed
+
+  <p class="fit" class.short={spare < 0}>
+    "One attempt may need {ms(needed)}, so this timeout "
+    if spare < 0 { <b>"is {ms(-spare)} too short"</b> } else { "has {ms(spare)} to spare" }
+    ". At worst, the caller waits {ms(tree.call.worst_wait())} in all."
+  </p>
+}
+
+view FailureFields(call: Call) {
+  <div class="fields">
+    <label class="whole">
+      "If every attempt fails"
+      <select value={call.need} on.change={change_call(call.id, it => it.need = value)}>
+        <option value="required">"Fail too (required)"</option>
+        <option value="optional">"Go on without it (optional)"</option>
+        <option value="fallback">"Use a fallback"</option>
+      </select>
+    </label>
+    if call.need == :fallback {
+      <label>
+        "Fallback"
+        <input
+          maxlength="60"
+          placeholder="a cached copy"
+          value={call.fallback_name}
+          on.change={change_call(call.id, it => it.fallback_name = unicode.trim(value))}
+        />
+      </label>
+      <label>
+        "Fallback takes (ms)"
+        <input
+          type="number"
+          min="0"
+          value={call.fallback_work}
+          on.change={change_call(call.id, it => it.fallback_work = value)}
+        />
+      </label>
+    }
+  </div>
+}

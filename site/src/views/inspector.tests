@@ -1,0 +1,78 @@
+import test_tabs { css, open_tab, role }
+import ./reading { attempts, enter, headline, select }
+
+with test_tabs
+
+test "retries, pauses and timeouts change the counts and the worst wait" {
+  tab = open_tab("/")
+  select(tab, "Score risk")
+  enter(tab, "Retries", "4")
+  expect attempts(tab, 16) == "40"
+  enter(tab, "Pause (ms)", "10")
+  expect tab.texts(css(".fit")) == [
+    "One attempt may need 30 ms, so this timeout has 120 ms to spare. At worst, the caller waits 900 ms in all.",
+  ]
+
+  tab.type("Later pauses", "Stay equal")
+  enter(tab, "Timeout (ms)", "25")
+  expect tab.texts(css(".fit")) == [
+    "One attempt may need 30 ms, so this timeout is 5 ms too short. At worst, the caller waits 165 ms in all.",
+  ]
+}
+
+test "a fallback rescues the page, and takes its own time" {
+  tab = open_tab("/")
+  select(tab, "Score risk")
+  tab.click("Fraud: Down")
+  tab.type("If every attempt fails", "Use a fallback")
+  enter(tab, "Fallback", "simple rules")
+  enter(tab, "Fallback takes (ms)", "7")
+  expect headline(tab) == "The shopper gets a reduced page after {348 - 30 + 63 + 7} ms"
+  expect tab.texts(css(".missing")) == ["The page uses simple rules in place of “Score risk”."]
+}
+
+test "own work and the order of calls change the shopper's wait" {
+  tab = open_tab("/")
+  tab.click("Heal all")
+  select(tab, "Load basket")
+  tab.type("Then calls", "In sequence")
+  enter(tab, "Own work (ms)", "9")
+  expect headline(tab) == "The shopper gets the whole page after {348 + 10 + 20 + 1} ms"
+}
+
+test "a number out of range and a blank name are turned down" {
+  tab = open_tab("/")
+  select(tab, "Score risk")
+  for (field, text) in [
+    ("Retries", "10"), ("Retries", "1.5"), ("Timeout (ms)", "0"), ("Timeout (ms)", ""),
+    ("Call", " "), ("Service", " "),
+  ] {
+    enter(tab, field, text)
+  }
+
+  expect tab.texts(css("[data-call='16'] :is(.name, .service, .limit)"))
+    == ["Score risk", "Fraud", "3 × 150 ms"]
+}
+
+test "an entry that's left for another call goes to the call that it was typed for" {
+  tab = open_tab("/")
+  select(tab, "Score risk")
+  tab.type("Retries", "0")
+  select(tab, "Check session")
+  expect attempts(tab, 16) == "8" and tab.value("Retries") == "1"
+  tab.type("Service", "Login")
+  select(tab, "Score risk")
+  expect tab.texts(css("[data-call='1'] .service")) == ["Login"] and tab.value("Service") == "Fraud"
+}
+
+test "a call can move to another service, and a service with no calls loses its fault" {
+  tab = open_tab("/")
+  select(tab, "Score risk")
+  enter(tab, "Service", "catalog")
+  expect tab.value("Service") == "Catalog"
+  tab.type("Service", "loy")
+  tab.click(role(:option, "Loyalty"))
+  expect tab.texts(css("[data-call='16'] .service")) == ["Loyalty"]
+  tab.click("Close the call")
+  expect tab.is_disabled("Heal all")
+}
