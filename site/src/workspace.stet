@@ -27,13 +27,13 @@ pub live work_ends_at = quiet_at(@request)
 // Makes a change, or says why it was refused.
 fn change(make_change: fn(edit Plan) fails Refusal) {
   var changed = @plan
-  make_change(edit changed) catch Refusal(refusal) {
-    return toasts.show(refusal.reason, kind: :warning)
-  }
+  make_change(edit changed) catch Refusal(refusal) { return explain(refusal) }
 
   changed.forget_uncalled_services()
   @plan = changed
 }
+
+pub fn explain(refusal: Refusal) { toasts.show(refusal.reason, kind: :warning) }
 
 pub fn select(id: Int?) { @selected_id = id }
 
@@ -46,3 +46,10 @@ pub fn change_call(id: Int, make_change: fn(edit Call)) {
   make_change(edit call)
   change(it => editing.update(edit it.tree, call))
 }
+
+pub fn add_call(place: Place) {
+  change(it => @selected_id = editing.add(edit it.tree, place))
+}
+
+pub fn move_call(id: Int, place: Place) { change(it => editing.move(edit it.tree, id, place)) }
+pub fn remove_call(id: Int) { change(it => editing.remove(edit it.tree, id)) }

@@ -28,3 +28,6 @@ aside h2 { margin: 0; font-size: 15px; overflow-wrap: anywhere }
 
 .fit { margin: 12px 0 0; padding: 8px 10px; border-radius: 6px; background: var(--muted); font-size: 12.5px }
 .fit.short { background: color-mix(in srgb, var(--late) 20%, transparent) }
+
+.arrange { display: flex; gap: 6px; margin-top: 6px }
+.arrange button:not(.icon) { flex: auto }

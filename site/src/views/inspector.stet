@@ -7,6 +7,7 @@ import ../rules/audit { time_needed }
 import ../rules/calls { Call, CallTree }
 import ../rules/editing { service_spelling }
 import ../workspace { change_call }
+import ./arranging { ArrangeButtons }
 import ./services { HealthPicker }
 import ./words { ms }
 
@@ -24,6 +25,7 @@ pub view Inspector(tree: CallTree) {
         <Icon name={icons.x}/>
       </button>
     </header>
+    <ArrangeButtons id={call.id}/>
     <div class="fields">
       <NameField call={call}/>
       <ServiceField call={call}/>

@@ -1,11 +1,12 @@
 // The outline of calls, with each call's attempts drawn beside it.
 import extra/tree_view
-import extra/viewers/trees
+import extra/tree_view/movable
 import ../rules/attempts { count_attempts }
 import ../rules/bars { Track, lay_out, max_bars, ticks }
-import ../rules/calls { Call, CallTree }
+import ../rules/calls { Call }
 import ../rules/health { health_of }
 import ../workspace
+import ./arranging { apply_move }
 import ./strip { Attempts, Piece, Strip, percent }
 import ./words { health_words, limit_words, ms, outcome_words }
 
@@ -26,20 +27,14 @@ fn span_of(zoom: Zoom) -> Int {
   end + end / 50 + 1
 }
 
-fn outline_item(tree: CallTree) -> trees.Item {
-  children = tree.children.map(child => outline_item(child))
-  trees.Item { id: "{tree.call.id}", label: tree.call.name, children, starts_open: true }
-}
-
 pub view Timeline() {
   var zoom = Zoom.work
   live span = span_of(@zoom)
   live tracks = lay_out(workspace.request, workspace.plan.deadline)
   live calls_by_id = Map.of(workspace.plan.tree.calls(), call => ("{call.id}", call))
-  live outline = trees.from_items([outline_item(workspace.plan.tree)])
   live selected = workspace.selected.map(it => "{it.call.id}")
   live tree = tree_view.tree(
-    @outline,
+    arranging.outline,
     selected: @selected,
     selects_branches: true,
     on.select: workspace.select(value.to_int()),
@@ -56,20 +51,19 @@ pub view Timeline() {
   </div>
   <div class="timeline">
     <Heading span={@span}/>
-    <tree_view.Rows tree={@tree} label="Calls">
-      view row(it) {
-        call = @calls_by_id.get(it.id) else return
-        <tree_view.TreeRow tree={@tree} row={it}>
-          <CallRow
-            call={call}
-            has_children={it.is_open is not none}
-            track={@tracks.get(call.id)}
-            span={@span}
-          />
-        </tree_view.TreeRow>
+    <movable.Movable tree={@tree} label="Calls" into_leaves on.move={apply_move(value)}>
+      view text(row) {
+        call = @calls_by_id.get(row.id) else return
+        <CallRow
+          call={call}
+          has_children={row.is_open is not none}
+          track={@tracks.get(call.id)}
+          span={@span}
+        />
       }
-    </tree_view.Rows>
+    </movable.Movable>
   </div>
+  <p class="hint">"Click a call to edit it, or to add calls. Drag it to nest it somewhere else."</p>
 }
 
 view Heading(span: Int) {

@@ -1,0 +1,55 @@
+import test_tabs { css, open_tab }
+import ./reading { attempts, enter, headline, select }
+
+with test_tabs
+
+test "a new call is ready to be named, and its time counts" {
+  tab = open_tab("/")
+  tab.click("Heal all")
+  select(tab, "Check session")
+  tab.click("Add call inside")
+  expect tab.is_focused("Call")
+  enter(tab, "Call", "Read token")
+  tab.click("Add call after")
+  expect tab.texts(css(".timeline .name"))[1..5]
+    == ["Check session", "Read token", "New call", "Load basket"]
+  expect headline(tab) == "The shopper gets the whole page after 388 ms"
+}
+
+test "a call that's moved out of a retrying caller is attempted less often" {
+  tab = open_tab("/")
+  select(tab, "Score risk")
+  tab.click("Move out of its caller")
+  expect attempts(tab, 16) == "12"
+  tab.click("Nest in the call above")
+  expect (attempts(tab, 16), attempts(tab, 17)) == ("24", "8")
+  tab.click("Move up")
+  expect attempts(tab, 17) == "0" and tab.is_disabled("Move up")
+}
+
+test "a call is nested by dragging it onto another" {
+  tab = open_tab("/")
+  tab.click("Heal all")
+  tab.drag(css("[data-call='1'] .name"), css("[data-call='2'] .name"))
+
+  // The session is now checked beside the basket's slower calls.
+  expect headline(tab) == "The shopper gets the whole page after 336 ms"
+}
+
+test "removing a call removes those beneath it, and their faults" {
+  tab = open_tab("/")
+  select(tab, "Place the order")
+  tab.click("Remove")
+  expect headline(tab) == "The shopper gets the whole page after {348 - 167} ms"
+  expect tab.is_disabled("Heal all")
+}
+
+test "nothing can be put beside the top call, and it can't be removed" {
+  tab = open_tab("/")
+  select(tab, "Checkout page")
+  expect tab.is_disabled("Remove") and tab.is_disabled("Add call after")
+  select(tab, "Check session")
+  expect tab.is_disabled("Move out of its caller")
+  tab.press("alt+shift+left")
+  expect tab.has_text(css(".toast"), "The top call is the page itself")
+}
