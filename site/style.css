@@ -1,4 +1,5 @@
 @import "stet/look";
+@import "./styles/reports.css";
 @import "./styles/side.css";
 @import "./styles/summary.css";
 @import "./styles/timeline.css";
@@ -24,3 +25,9 @@ main { display: grid; gap: 14px; grid-template-columns: minmax(0, 1fr); align-co
 
 label.inline { display: flex; align-items: center; gap: 8px; white-space: nowrap }
 .tools { margin-bottom: 10px }
+label.inline input { width: 96px }
+.hint { margin: 10px 0 0; font-size: 12px; color: var(--muted-foreground) }
+
+.switcher { display: flex; flex-wrap: wrap; align-items: center; gap: 8px 16px }
+.switcher [role="tablist"] { flex: auto; margin: 0 }
+[role="tabpanel"] { display: block; margin: 0; padding: 0 }

@@ -1,11 +1,18 @@
 import icons { Icon }
+import widgets/tabs
 import widgets/toasts
 import widgets/tooltips
 import ./views/inspector { Inspector }
 import ./views/services { Services }
 import ./views/summary { Summary }
 import ./views/timeline { Timeline }
+import ./views/timeouts { Timeouts }
 import ./workspace
+
+table Report | label: Str {
+  timeline   | "Timeline"
+  timeouts   | "Timeouts"
+}
 
 view Page() {
   <div class="app">
@@ -14,7 +21,7 @@ view Page() {
     </header>
     <main>
       <Summary/>
-      <div><Timeline/></div>
+      <Reports/>
     </main>
     if workspace.selected is some(tree) {
       <Inspector key={tree.call.id} tree={tree}/>
@@ -24,4 +31,46 @@ view Page() {
     <tooltips.Tooltips/>
     <toasts.ToastList/>
   </div>
+}
+
+view Reports() {
+  var shown = Report.timeline
+
+  <div class="switcher">
+    <tabs.Tabs
+      id="reports"
+      aria-label="Reports"
+      items={Report.all}
+      selected={@shown}
+      on.select={@shown = value}
+    >
+      view label(report) {
+        <span>{report.label}</span>
+        if report == :timeouts { <TimeoutsTag/> }
+      }
+    </tabs.Tabs>
+    <label class="inline">
+      "Deadline (ms)"
+      <input
+        type="number"
+        min="1"
+        value={workspace.plan.deadline}
+        on.change={workspace.set_deadline(value)}
+      />
+    </label>
+  </div>
+  <tabs.Panel id="reports">
+    match @shown {
+      :timeline => <Timeline/>
+      :timeouts => <Timeouts/>
+    }
+  </tabs.Panel>
+}
+
+view TimeoutsTag() {
+  if workspace.advice is :conflict(_) {
+    <span class="tag fault">"conflict"</span>
+  } else if workspace.problem_count > 0 {
+    <span class="tag short">{workspace.problem_count.with_noun("problem", "problems")}</span>
+  }
 }

@@ -1,10 +1,12 @@
 // The plan that's open, and what follows from it. Other files change it only through this one.
 import widgets/toasts
+import ./rules/audit { misfits }
 import ./rules/calls { Call, CallTree, Timeout }
 import ./rules/editing { Place, Refusal }
 import ./rules/examples
 import ./rules/health { Faults, Health }
 import ./rules/plan { Plan }
+import ./rules/proposal { propose }
 import ./rules/run { simulate }
 import ./rules/verdict { judge }
 import ./rules/waste { quiet_at, tally_calls }
@@ -23,6 +25,14 @@ pub live healthy_request = simulate(@plan.tree, Faults())
 pub live tallies = tally_calls(@request, @plan.deadline)
 pub live shopper = judge(@request, @plan.deadline)
 pub live work_ends_at = quiet_at(@request)
+
+pub live too_short = misfits(@plan.tree)
+
+pub live problem_count = @too_short.size
+  + if @plan.tree.call.worst_wait() > @plan.deadline { 1 } else { 0 }
+
+pub live advice = propose(@plan.tree, @plan.deadline)
+pub live proposed_tree: CallTree? = if @advice is :timeouts(tree, _) { tree } else { none }
 
 // Makes a change, or says why it was refused.
 fn change(make_change: fn(edit Plan) fails Refusal) {
@@ -53,3 +63,8 @@ pub fn add_call(place: Place) {
 
 pub fn move_call(id: Int, place: Place) { change(it => editing.move(edit it.tree, id, place)) }
 pub fn remove_call(id: Int) { change(it => editing.remove(edit it.tree, id)) }
+
+pub fn use_proposal() {
+  tree = @proposed_tree else return
+  change(it => it.tree = tree)
+}

@@ -16,6 +16,7 @@
 .tag { flex: none; padding: 0 6px; border-radius: 4px; background: var(--muted); color: var(--muted-foreground); font-size: 11px; line-height: 17px; white-space: nowrap }
 .tag.need { background: color-mix(in srgb, var(--spare) 14%, transparent); color: light-dark(#1a5cb0, #9cc6fa) }
 .tag.fault { background: #c9302c; color: white; font-weight: 600 }
+.tag.short { background: color-mix(in srgb, var(--late) 26%, transparent); color: var(--foreground) }
 
 .strip { position: relative; display: flex; align-items: center; align-self: stretch; padding: 5px 0; overflow: hidden }
 .strip > .gridline, .strip > .afterward, .strip > .deadline { position: absolute; top: 0; bottom: 0 }
@@ -46,3 +47,5 @@ i.pause { background: linear-gradient(var(--muted-foreground) 0 0) center / 100%
 .legend li { display: flex; align-items: center; gap: 6px; margin: 0 }
 .legend i { width: 16px; height: 10px; border-radius: 2px }
 .legend i.deadline { width: 0; height: 14px; border-radius: 0 }
+
+.too-short { display: flex; color: light-dark(#b45309, var(--late)) }

@@ -1,3 +1,4 @@
+import ./audit { time_needed }
 import ./samples { World, node }
 
 fn timeouts(tree: CallTree, deadline: Timeout) -> List<Int> {
@@ -58,4 +59,15 @@ test "the largest tree's conflict is worked out exactly" {
 test "no more headroom would have fitted" (world: World, deadline: u8) {
   :timeouts(_, headroom) = propose(world.tree(), Int(deadline) + 1) else return
   expect headroom == max_headroom or wait_with(world.tree(), headroom + 1) > Int(deadline) + 1
+}
+
+fn has_headroom(tree: CallTree, headroom: Int) -> Bool {
+  own_time = tree.call.timeout - time_needed(tree) + tree.call.work
+  own_time * 100 >= tree.call.work * headroom
+    and tree.children.all(child => has_headroom(child, headroom))
+}
+
+test "every service gets the headroom that's reported" (world: World, deadline: u8) {
+  :timeouts(proposed, headroom) = propose(world.tree(), Int(deadline) * 4 + 1) else return
+  expect has_headroom(proposed, headroom)
 }

@@ -24,3 +24,11 @@ pub fn enter(tab: BrowserTab, field: Str, text: Str) {
   tab.type(field, text)
   tab.press("enter")
 }
+
+pub fn show_report(tab: BrowserTab, name: Str) { tab.click(css("[role=tab] span", text: name)) }
+
+// The cells of a table's row. The first row is number 0.
+pub fn cells(tab: BrowserTab, row: Int) -> List<Text> {
+  columns = tab.count(css("thead th"))
+  tab.texts(css("tbody :is(th, td)"))[row * columns..(row + 1) * columns]
+}

@@ -1,4 +1,5 @@
 // The outline of calls, with each call's attempts drawn beside it.
+import icons { Icon }
 import extra/tree_view
 import extra/tree_view/movable
 import ../rules/attempts { count_attempts }
@@ -114,7 +115,19 @@ view CallRow(call: Call, has_children: Bool, track: Track?, span: Int) {
       if has_children { <span class="tag">{call.order.name}</span> }
       if call.need != :required { <span class="tag need">{call.need.name}</span> }
     </span>
-    <span class="limit">{limit_words(call)}</span>
+    <span class="limit">
+      if workspace.too_short.first_where(misfit => misfit.call.id == call.id) is some(misfit) {
+        <span
+          class="too-short"
+          role="img"
+          aria-label="Too short"
+          data-tip="Gives up too soon: one attempt may need {ms(misfit.needed)}"
+        >
+          <Icon name={icons.triangle_alert}/>
+        </span>
+      }
+      {limit_words(call)}
+    </span>
     <span class="count" class.many={attempts > 1}><b>{attempts.with_commas()}</b></span>
     <Strip span={span}>
       if track is some(made) {

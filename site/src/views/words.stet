@@ -33,3 +33,5 @@ pub fn health_words(health: Health) -> Text {
 pub fn limit_words(call: Call) -> Text {
   if call.retries == 0 { ms(call.timeout) } else { "{call.retries + 1} × {ms(call.timeout)}" }
 }
+
+pub fn headroom_words(percent: Int) -> Text { "{percent / 100}.{(percent % 100).zero_pad(2)}×" }

@@ -1,0 +1,63 @@
+// A line for each call, that sets its timeout beside the proposed one.
+import fields
+import ./audit { time_needed }
+import ./calls { CallTree }
+import ./proposal { no_headroom, timeout_with }
+
+pub data BudgetLine {
+  id: Int,
+  depth: Int,
+  name: Text,
+  timeout: Int,
+  // How much longer than that timeout one attempt may need, if it's positive.
+  shortfall: Int,
+  // In a conflict, this is the least timeout that could work.
+  proposed: Int,
+  attempts: Int,
+  pauses: Int,
+  fallback: Int,
+  worst_wait: Int,
+  // What that wait has to fit in. It's the parent's proposed timeout, or else the deadline.
+  room: Int,
+}
+
+pub BudgetLine is fields.Fields
+
+pub fn budget_lines(
+  tree: CallTree,
+  proposed: read CallTree?,
+  room: Int,
+  depth: Int = 0,
+) -> List<BudgetLine> {
+  call = tree.call
+  timeout = if proposed is some(it) {
+    Int(it.call.timeout)
+  } else {
+    timeout_with(tree, no_headroom)
+  }
+
+  var lines: List<BudgetLine> = [
+    BudgetLine {
+      id: call.id,
+      depth,
+      name: call.name,
+      timeout: call.timeout,
+      shortfall: time_needed(tree) - call.timeout,
+      proposed: timeout,
+      attempts: call.retries + 1,
+      pauses: call.pauses(call.retries),
+      fallback: call.fallback_time(),
+      worst_wait: call.worst_wait_with(timeout),
+      room,
+    },
+  ]
+
+  for index, child in tree.children {
+    lines += match proposed {
+      some(it) => budget_lines(child, it.children[index], timeout, depth: depth + 1)
+      none => budget_lines(child, none, room, depth: depth + 1)
+    }
+  }
+
+  lines
+}

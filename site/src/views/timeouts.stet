@@ -1,0 +1,82 @@
+// The proposed timeouts, or the conflict that rules them out.
+import ../rules/attempts { count_attempts }
+import ../rules/calls { CallTree }
+import ../rules/run { simulate }
+import ../rules/verdict { judge }
+import ../rules/waste { tally_calls }
+import ../workspace
+import ./budget_table { BudgetTable }
+import ./words { headroom_words, ms, outcome_words }
+
+pub view Timeouts() {
+  <div class="advice">
+    <Findings/>
+    match workspace.advice {
+      :timeouts(tree, headroom) => <Offer tree={tree} headroom={headroom}/>
+      :conflict(least) => <Conflict least={least}/>
+    }
+  </div>
+  <BudgetTable/>
+}
+
+view Findings() {
+  short = workspace.too_short.size
+  worst = workspace.plan.tree.call.worst_wait()
+  over = worst - workspace.plan.deadline
+
+  <section class="findings">
+    <h3>
+      if workspace.problem_count == 0 { "Your timeouts fit" } else { "Your timeouts don't fit" }
+    </h3>
+    <p>
+      if short == 0 {
+        "Each covers every retry and pause beneath it. "
+      } else {
+        "{short.with_noun("caller", "callers")} can give up while a healthy service is still working, or waiting for its own calls. "
+      }
+      "At worst the page takes {ms(worst)}, "
+      if over > 0 {
+        "which is {ms(over)} past the deadline."
+      } else {
+        "which is within the deadline."
+      }
+    </p>
+  </section>
+}
+
+view Offer(tree: CallTree, headroom: Int) {
+  deadline = workspace.plan.deadline
+  request = simulate(tree, workspace.plan.faults)
+  shopper = judge(request, deadline)
+  abandoned = tally_calls(request, deadline).values().sum(tally => tally.abandoned)
+  is_in_use = tree == workspace.plan.tree
+
+  <section class="offer">
+    <h3>"A proposal for {ms(deadline)}"</h3>
+    <p>
+      "Every service gets at least "
+      <b>{headroom_words(headroom)}</b>
+      " its usual time, plus room for each retry, pause and fallback beneath it."
+    </p>
+    <p>
+      "With the services as marked, the shopper then {outcome_words(shopper.outcome)} after {ms(shopper.waited)}. "
+      "That takes {count_attempts(request, :everything).with_noun("attempt", "attempts")}, with {abandoned.with_commas()} left running."
+    </p>
+    <button class="primary" disabled={is_in_use} on.click={workspace.use_proposal()}>
+      if is_in_use { "These are in use" } else { "Use these timeouts" }
+    </button>
+  </section>
+}
+
+view Conflict(least: Int) {
+  deadline = workspace.plan.deadline
+
+  <section class="conflict">
+    <h3>"Conflict: no timeouts fit {ms(deadline)}"</h3>
+    <p>
+      "Even if each service gets just its usual time, all the attempts, pauses and fallbacks need "
+      <b>{ms(least)}</b>
+      ". That's {ms(least - deadline)} too long."
+    </p>
+  </section>
+}

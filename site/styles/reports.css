@@ -1,0 +1,18 @@
+.advice { display: flex; flex-wrap: wrap; gap: 12px; margin-bottom: 14px }
+.advice section { flex: 1 1 200px; min-width: 0; padding: 14px 16px; border: 1px solid var(--border); border-radius: var(--radius); background: var(--card) }
+.advice h3 { margin: 0; font-size: 15px }
+.advice p { margin: 6px 0 0; font-size: 13px }
+.advice .primary { margin-top: 10px }
+.advice .offer { flex: 2 1 320px; border-color: var(--primary) }
+.advice .conflict { flex: 2 1 320px; border-color: var(--bad); background: color-mix(in srgb, var(--bad) 6%, var(--card)) }
+
+:is(.budget, .load) { margin: 0; border: 1px solid var(--border); border-radius: var(--radius); background: var(--card); --background: var(--card) }
+:is(.budget, .load) tbody :is(td, th) { height: auto; padding-block: 5px; font-size: 13px }
+.budget .link { color: inherit; text-decoration: none }
+.budget .link:hover { text-decoration: underline }
+
+.gauge { display: inline-flex; flex-direction: row-reverse; align-items: center; gap: 8px; font-variant-numeric: tabular-nums; white-space: nowrap }
+.gauge .track { width: 64px; height: 8px; border-radius: 4px; background: var(--muted); overflow: hidden }
+.gauge i { display: block; height: 100%; background: var(--good) }
+.gauge.over { font-weight: 600 }
+.gauge.over i { background: var(--bad) }
