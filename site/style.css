@@ -31,3 +31,8 @@ label.inline input { width: 96px }
 .switcher { display: flex; flex-wrap: wrap; align-items: center; gap: 8px 16px }
 .switcher [role="tablist"] { flex: auto; margin: 0 }
 [role="tabpanel"] { display: block; margin: 0; padding: 0 }
+
+:is(.incidents, .remedies) button { display: grid; justify-content: start; gap: 0; height: auto; padding: 5px 10px; border: 1px solid var(--border); background: none; text-align: left; white-space: normal; font-size: 13px; line-height: 1.3 }
+:is(.incidents, .remedies) button:hover { background: var(--muted) }
+:is(.incidents, .remedies) button[aria-pressed="true"] { border-color: var(--primary); background: color-mix(in srgb, var(--primary) 9%, var(--card)) }
+:is(.incidents, .remedies) small { font-size: 11.5px; font-weight: 400; color: var(--muted-foreground) }

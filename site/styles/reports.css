@@ -1,8 +1,13 @@
+.findings { margin-bottom: 12px }
+.findings h3 { margin: 0; font-size: 15px }
+.findings p { margin: 2px 0 0; max-width: none; font-size: 13px; color: var(--muted-foreground) }
+
 .advice { display: flex; flex-wrap: wrap; gap: 12px; margin-bottom: 14px }
-.advice section { flex: 1 1 200px; min-width: 0; padding: 14px 16px; border: 1px solid var(--border); border-radius: var(--radius); background: var(--card) }
+.advice section { flex: 1 1 260px; min-width: 0; padding: 14px 16px; border: 1px solid var(--border); border-radius: var(--radius); background: var(--card) }
 .advice h3 { margin: 0; font-size: 15px }
 .advice p { margin: 6px 0 0; font-size: 13px }
 .advice .primary { margin-top: 10px }
+.remedies button { width: 100%; margin-top: 6px }
 .advice .offer { flex: 2 1 320px; border-color: var(--primary) }
 .advice .conflict { flex: 2 1 320px; border-color: var(--bad); background: color-mix(in srgb, var(--bad) 6%, var(--card)) }
 

@@ -3,10 +3,6 @@ aside > header { display: flex; align-items: center; justify-content: space-betw
 aside h2 { margin: 0; font-size: 15px; overflow-wrap: anywhere }
 
 .incidents { display: grid; gap: 5px; margin-bottom: 14px }
-.incidents button { display: grid; justify-content: start; gap: 0; height: auto; padding: 5px 10px; border: 1px solid var(--border); background: none; text-align: left; font-size: 13px; line-height: 1.3 }
-.incidents button:hover { background: var(--muted) }
-.incidents button[aria-pressed="true"] { border-color: var(--primary); background: color-mix(in srgb, var(--primary) 9%, var(--card)) }
-.incidents small { font-size: 11.5px; font-weight: 400; color: var(--muted-foreground) }
 
 .services ul { margin: 0; padding: 0 }
 .services li { display: grid; grid-template-columns: minmax(0, 1fr) auto; align-items: center; gap: 0 8px; margin: 0; padding: 3px 0 }

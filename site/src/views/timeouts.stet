@@ -6,15 +6,17 @@ import ../rules/verdict { judge }
 import ../rules/waste { tally_calls }
 import ../workspace
 import ./budget_table { BudgetTable }
+import ./remedies { Remedies }
 import ./words { headroom_words, ms, outcome_words }
 
 pub view Timeouts() {
+  <Findings/>
   <div class="advice">
-    <Findings/>
     match workspace.advice {
       :timeouts(tree, headroom) => <Offer tree={tree} headroom={headroom}/>
       :conflict(least) => <Conflict least={least}/>
     }
+    <Remedies/>
   </div>
   <BudgetTable/>
 }

@@ -56,3 +56,19 @@ test "the shopper leaves at the deadline" {
   show_report(tab, "Timeouts")
   expect tab.has_text(css(".findings"), "takes 2,100 ms, which is 100 ms past the deadline.")
 }
+
+test "each way out of a conflict leads where it says" {
+  tab = open_tab("/")
+  show_report(tab, "Timeouts")
+  enter(tab, "Deadline (ms)", "1000")
+  expect tab.texts(css(".remedies small")) == [
+    "Still needs 1,492 ms",
+    "Still needs 1,880 ms",
+    "Still needs 2,024 ms",
+    "Fits, with no headroom",
+  ]
+  tab.click(css("span", text: "Drop a retry from “Checkout page”"))
+  expect tab.texts(css(".conflict b")) == ["1,492 ms"]
+  tab.click(css("span", text: "Raise the deadline to 1,492 ms"))
+  expect tab.texts(css(".offer b")) == ["1.00×"] and tab.value("Deadline (ms)") == "1492"
+}

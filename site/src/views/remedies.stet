@@ -1,0 +1,45 @@
+// Ways out of a conflict, or to more headroom, each with what it would lead to.
+import ../rules/calls { Timeout }
+import ../rules/proposal { Proposal }
+import ../rules/remedies { Remedy, best_remedies }
+import ../workspace
+import ./words { headroom_words, ms }
+
+pub view Remedies() {
+  live offered = best_remedies(workspace.plan.tree, workspace.plan.deadline)
+    .filter(remedy => result_words(remedy.proposal) != result_words(workspace.advice))
+  live longer_deadline = if workspace.advice is :conflict(least) { Timeout.of(least) } else { none }
+
+  if @offered.is_empty() and @longer_deadline is none { return }
+  <section class="remedies">
+    <h3>
+      if workspace.advice is :conflict(_) { "Ways out" } else { "For more headroom" }
+    </h3>
+    for index, remedy in @offered key index {
+      <button on.click={workspace.change_call(remedy.call.id, it => it = remedy.call)}>
+        <span>{cut_words(remedy)}</span>
+        <small>{result_words(remedy.proposal)}</small>
+      </button>
+    }
+    if @longer_deadline is some(deadline) {
+      <button on.click={workspace.set_deadline(deadline)}>
+        <span>"Raise the deadline to {ms(deadline)}"</span>
+        <small>"Fits, with no headroom"</small>
+      </button>
+    }
+  </section>
+}
+
+fn cut_words(remedy: Remedy) -> Text {
+  match remedy.cut {
+    :one_retry => "Drop a retry from “{remedy.call.name}”"
+    :pauses => "Drop the pauses from “{remedy.call.name}”"
+  }
+}
+
+fn result_words(proposal: Proposal) -> Text {
+  match proposal {
+    :timeouts(_, headroom) => "Fits, with {headroom_words(headroom)} the usual time"
+    :conflict(least) => "Still needs {ms(least)}"
+  }
+}
