@@ -3,6 +3,7 @@ import widgets/tabs
 import widgets/toasts
 import widgets/tooltips
 import ./views/inspector { Inspector }
+import ./views/load_table { LoadTable }
 import ./views/services { Services }
 import ./views/summary { Summary }
 import ./views/timeline { Timeline }
@@ -12,6 +13,7 @@ import ./workspace
 table Report | label: Str {
   timeline   | "Timeline"
   timeouts   | "Timeouts"
+  load       | "Load"
 }
 
 view Page() {
@@ -63,6 +65,7 @@ view Reports() {
     match @shown {
       :timeline => <Timeline/>
       :timeouts => <Timeouts/>
+      :load => <LoadTable/>
     }
   </tabs.Panel>
 }

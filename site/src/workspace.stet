@@ -5,7 +5,7 @@ import ./rules/calls { Call, CallTree, Timeout }
 import ./rules/editing { Place, Refusal }
 import ./rules/examples
 import ./rules/health { Faults, Health }
-import ./rules/plan { Plan }
+import ./rules/plan { Plan, Traffic }
 import ./rules/proposal { propose }
 import ./rules/run { simulate }
 import ./rules/verdict { judge }
@@ -50,6 +50,7 @@ pub fn select(id: Int?) { @selected_id = id }
 pub fn set_health(service: Str, health: Health) { change(it => it.set_health(service, health)) }
 pub fn set_faults(faults: Faults) { change(it => it.faults = faults) }
 pub fn set_deadline(deadline: Timeout) { change(it => it.deadline = deadline) }
+pub fn set_traffic(traffic: Traffic) { change(it => it.traffic = traffic) }
 
 pub fn change_call(id: Int, make_change: fn(edit Call)) {
   var call = copy (editing.find(@plan.tree, id)?.call else return)

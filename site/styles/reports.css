@@ -21,3 +21,7 @@
 .gauge i { display: block; height: 100%; background: var(--good) }
 .gauge.over { font-weight: 600 }
 .gauge.over i { background: var(--bad) }
+
+.load-intro { display: flex; flex-wrap: wrap; align-items: center; gap: 8px 24px; margin-bottom: 12px }
+.load-intro p { flex: 1 1 320px; margin: 0; max-width: none; font-size: 13px; color: var(--muted-foreground) }
+.proposed { color: var(--primary-text); font-weight: 600 }

@@ -1,0 +1,37 @@
+import test_tabs { css, open_tab }
+import ./reading { cells, enter, show_report }
+
+with test_tabs
+
+test "the busiest service comes first, with what the proposal would change" {
+  tab = open_tab("/")
+  show_report(tab, "Load")
+  enter(tab, "Deadline (ms)", "5298")
+  enter(tab, "Shoppers a second", "1000")
+
+  // Fraud holds 24 attempts for 600 ms each. Each try of the page waits for 270 + 130 + 265 ms of
+  // that. With the proposal, each attempt is waited for for 60 ms.
+  expect cells(tab, 0) == ["Fraud 20× slow", "1", "24", "24,000", "14,400", "91% → 90%"]
+
+  // Payments holds 8 for 520 ms, of which 2 × (300 + 140 + 275) are waited for, or else for 250 ms.
+  expect cells(tab, 1) == ["Payments", "1", "8", "8,000", "4,160 → 2,000", "66% → 0%"]
+}
+
+test "a service's load adds up all of its calls" {
+  tab = open_tab("/")
+  tab.click("Heal all")
+  show_report(tab, "Load")
+  expect cells(tab, 0) == ["Catalog", "3", "3", "600", "11.0", "0%"]
+  tab.click(css("th button", text: "Service"))
+  expect cells(tab, 0)[0] == "Basket"
+}
+
+test "a tight proposal can add load, and the table says so" {
+  tab = open_tab("/")
+  tab.type("Slowdown of Fraud", "2")
+  show_report(tab, "Load")
+  tab.click(css("th button", text: "Service"))
+  expect cells(tab, 5)[..4] == ["Fraud 2× slow", "1", "1 → 24", "200 → 4,800"]
+  enter(tab, "Deadline (ms)", "1000")
+  expect cells(tab, 5)[2] == "1" and tab.has_text(css(".load-intro"), "There's a conflict")
+}
