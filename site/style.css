@@ -36,3 +36,7 @@ label.inline input { width: 96px }
 :is(.incidents, .remedies) button:hover { background: var(--muted) }
 :is(.incidents, .remedies) button[aria-pressed="true"] { border-color: var(--primary); background: color-mix(in srgb, var(--primary) 9%, var(--card)) }
 :is(.incidents, .remedies) small { font-size: 11.5px; font-weight: 400; color: var(--muted-foreground) }
+
+dialog.help { width: min(600px, 100vw - 24px) }
+.help h2 { outline: none }
+.help ul { display: grid; gap: 6px; padding-left: 18px }

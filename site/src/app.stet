@@ -1,7 +1,9 @@
 import icons { Icon }
+import widgets/shortcuts
 import widgets/tabs
 import widgets/toasts
 import widgets/tooltips
+import ./views/commands { CommandButtons, Help }
 import ./views/inspector { Inspector }
 import ./views/load_table { LoadTable }
 import ./views/services { Services }
@@ -17,9 +19,15 @@ table Report | label: Str {
 }
 
 view Page() {
-  <div class="app">
+  var keys = shortcuts.Listener()
+
+  <div
+    class="app"
+    on.keydown={if @keys.press(event, commands.all) is some(command) { commands.run(command) }}
+  >
     <header class="top">
       <h1><Icon name={icons.chart_no_axes_gantt}/>"Timeouts Down the Call Tree"</h1>
+      <CommandButtons/>
     </header>
     <main>
       <Summary/>
@@ -30,6 +38,7 @@ view Page() {
     } else {
       <Services/>
     }
+    <Help/>
     <tooltips.Tooltips/>
     <toasts.ToastList/>
   </div>

@@ -1,10 +1,11 @@
 // The plan that's open, and what follows from it. Other files change it only through this one.
+import extra/undo { History }
 import widgets/toasts
 import ./rules/audit { misfits }
 import ./rules/calls { Call, CallTree, Timeout }
 import ./rules/editing { Place, Refusal }
 import ./rules/examples
-import ./rules/health { Faults, Health }
+import ./rules/health { Faults, Health, Slowdown }
 import ./rules/plan { Plan, Traffic }
 import ./rules/proposal { propose }
 import ./rules/run { simulate }
@@ -13,6 +14,13 @@ import ./rules/waste { quiet_at, tally_calls }
 
 pub var plan = examples.checkout()
 var selected_id: Int? = none
+var history = History<Plan>.new(max_steps: 200)
+
+// The service whose slider made the latest change, so that a whole slide is undone at once.
+var sliding: Text? = none
+
+pub live can_undo = @history.can_undo()
+pub live can_redo = @history.can_redo()
 
 pub live selected: CallTree? = if @selected_id is some(id) {
   editing.find(@plan.tree, id)
@@ -36,11 +44,29 @@ pub live proposed_tree: CallTree? = if @advice is :timeouts(tree, _) { tree } el
 
 // Makes a change, or says why it was refused.
 fn change(make_change: fn(edit Plan) fails Refusal) {
-  var changed = @plan
+  var changed = copy @plan
   make_change(edit changed) catch Refusal(refusal) { return explain(refusal) }
 
   changed.forget_uncalled_services()
-  @plan = changed
+  if changed == @plan { return }
+
+  @history.record(@plan)
+  store(changed)
+}
+
+fn store(next: Plan) {
+  @sliding = none
+  @plan = next
+}
+
+pub fn step_back() {
+  var earlier = copy @plan
+  if @history.undo(edit earlier) { store(earlier) }
+}
+
+pub fn step_forward() {
+  var later = copy @plan
+  if @history.redo(edit later) { store(later) }
 }
 
 pub fn explain(refusal: Refusal) { toasts.show(refusal.reason, kind: :warning) }
@@ -51,6 +77,14 @@ pub fn set_health(service: Str, health: Health) { change(it => it.set_health(ser
 pub fn set_faults(faults: Faults) { change(it => it.faults = faults) }
 pub fn set_deadline(deadline: Timeout) { change(it => it.deadline = deadline) }
 pub fn set_traffic(traffic: Traffic) { change(it => it.traffic = traffic) }
+
+pub fn slide(service: Str, times: Slowdown) {
+  var changed = copy @plan
+  changed.set_health(service, :slow(times))
+  if @sliding != service { @history.record(@plan) }
+  store(changed)
+  @sliding = service
+}
 
 pub fn change_call(id: Int, make_change: fn(edit Call)) {
   var call = copy (editing.find(@plan.tree, id)?.call else return)

@@ -81,7 +81,7 @@ pub view HealthPicker(service: Str) {
         max="100"
         aria-label="Slowdown of {service}"
         value={times}
-        on.input={workspace.set_health(service, :slow(value))}
+        on.input={workspace.slide(service, value)}
       />
       <span>"{times}×"</span>
     </label>
