@@ -6,6 +6,7 @@ import widgets/tooltips
 import ./views/commands { CommandButtons, Help }
 import ./views/inspector { Inspector }
 import ./views/load_table { LoadTable }
+import ./views/plan_menu { PlanMenu }
 import ./views/services { Services }
 import ./views/summary { Summary }
 import ./views/timeline { Timeline }
@@ -27,9 +28,13 @@ view Page() {
   >
     <header class="top">
       <h1><Icon name={icons.chart_no_axes_gantt}/>"Timeouts Down the Call Tree"</h1>
+      <PlanMenu/>
       <CommandButtons/>
     </header>
     <main>
+      if workspace.is_save_unreadable {
+        <p class="alert warning">"Your saved plan couldn't be read, so this is the example."</p>
+      }
       <Summary/>
       <Reports/>
     </main>

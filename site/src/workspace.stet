@@ -1,4 +1,5 @@
 // The plan that's open, and what follows from it. Other files change it only through this one.
+import storage
 import extra/undo { History }
 import widgets/toasts
 import ./rules/audit { misfits }
@@ -7,12 +8,23 @@ import ./rules/editing { Place, Refusal }
 import ./rules/examples
 import ./rules/health { Faults, Health, Slowdown }
 import ./rules/plan { Plan, Traffic }
+import ./rules/plan_text { try_read_plan, write_plan }
 import ./rules/proposal { propose }
 import ./rules/run { simulate }
 import ./rules/verdict { judge }
 import ./rules/waste { quiet_at, tally_calls }
 
-pub var plan = examples.checkout()
+live saved = storage.slot(
+  "plan",
+  examples.checkout(),
+  from_text: try_read_plan,
+  to_text: write_plan,
+  on.outside_change: forget_history(),
+)
+
+pub live plan = @saved.value
+pub live is_save_unreadable = @saved.is_unreadable
+
 var selected_id: Int? = none
 var history = History<Plan>.new(max_steps: 200)
 
@@ -56,7 +68,21 @@ fn change(make_change: fn(edit Plan) fails Refusal) {
 
 fn store(next: Plan) {
   @sliding = none
-  @plan = next
+  @saved.set(next)
+}
+
+// Another tab has changed the plan, and an undo here would erase its work.
+fn forget_history() {
+  @history.clear()
+  @sliding = none
+}
+
+pub fn open(other: Plan) {
+  @selected_id = none
+  if other == @plan { return }
+
+  change(it => it = other)
+  toasts.show("The plan was replaced. Undo brings back the one before.")
 }
 
 pub fn step_back() {

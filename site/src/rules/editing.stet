@@ -52,7 +52,7 @@ pub fn add(edit tree: CallTree, place: Place) -> Int {
   while ids.has(id) { id += 1 }
 
   tree = with_branch(
-    tree,
+    copy tree,
     CallTree { call: Call { id, name: "New call", service: "Service {id}" } },
     place,
   )

@@ -10,6 +10,10 @@ pub table Incident | service: Str  | health: Health | lesson: Str {
   rescue           | "Carriers"    | :slow(10)      | "A fallback saves the sale"
 }
 
+pub fn single_call() -> Plan {
+  Plan { deadline: 2000, tree: leaf(Call { name: "Page", service: "Frontend", timeout: 2000 }) }
+}
+
 // It starts in the middle of an incident, so that the first screen has something to show.
 pub fn checkout() -> Plan {
   var plan = Plan { deadline: 4000, tree: page() }

@@ -1,4 +1,5 @@
 // Everything that the engineer enters.
+import json { Json }
 import ./calls { CallTree, Timeout }
 import ./health { Faults, Health }
 
@@ -12,6 +13,8 @@ pub data Plan {
   faults: Faults = Map(),
   tree: CallTree,
 }
+
+pub Plan is Json
 
 pub fn Plan.set_health(edit self, service: Str, health: Health) {
   if health == :healthy { _ = @faults.swap_remove(service) } else { @faults[service] = health }

@@ -38,7 +38,8 @@ fn Cut.apply(self, call: Call) -> Call {
   }
 }
 
-fn with_call(take tree: CallTree, call: Call) -> CallTree {
-  editing.update(edit tree, call)
-  tree
+fn with_call(tree: CallTree, call: Call) -> CallTree {
+  var changed = copy tree
+  editing.update(edit changed, call)
+  changed
 }

@@ -1,0 +1,28 @@
+import ./samples { World, node }
+
+test "a plan reads back as it was written" (world: World) {
+  var plan = Plan { deadline: 900, traffic: 7, faults: world.faults(), tree: world.tree() }
+  plan.tree.call.need = :required
+  plan.forget_uncalled_services()
+  expect read_plan(write_plan(plan)) == plan
+}
+
+const by_hand = `{"deadline": 900, "tree": {"call": {"name": "A", "service": "S"}, `
+  + `"children": [{"call": {"name": "B", "service": "T", "retries": 2}}]}}`
+
+test "a file that's written by hand needs no ids" {
+  expect read_plan(by_hand).tree.calls().map(call => (call.id, Int(call.retries)))
+    == [(0, 0), (1, 2)]
+}
+
+test "a file that breaks a rule is refused" {
+  expect try_read_plan(by_hand.replace("2}", "10}")) is none
+  expect try_read_plan(by_hand.replace(`"T"`, `" "`)) is none
+  expect try_read_plan(by_hand.replace(`"S"`, `"S", "need": "optional"`)) is none
+
+  var tree = node("A", 1)
+  for _ in 0..10 { tree = node("A", 1, children: [tree]) }
+  expect read_plan(write_plan(Plan { deadline: 1, tree })) fails Unreadable {
+    reason: "Calls can be nested at most 10 levels deep.",
+  }
+}

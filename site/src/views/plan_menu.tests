@@ -1,0 +1,29 @@
+import test_tabs { css, open_tab }
+import ./reading { attempts, enter, headline, select }
+
+with test_tabs
+
+test "a new plan has one call, and can be undone" {
+  tab = open_tab("/")
+  tab.click("New")
+  tab.click("Start with one call")
+  expect headline(tab) == "The shopper gets the whole page after 20 ms"
+  tab.click("Undo")
+  expect attempts(tab, 16) == "24"
+}
+
+test "a downloaded plan opens again, and a bad file changes nothing" {
+  tab = open_tab("/")
+  select(tab, "Score risk")
+  enter(tab, "Retries", "3")
+  tab.click("Download")
+  enter(tab, "Retries", "0")
+
+  tab.add_file("bad.json", "application/json", "[1, 2".bytes)
+  tab.type(css("input[type=file]"), "bad.json")
+  expect tab.has_text(css(".toast"), "That file couldn't be opened.") and attempts(tab, 16) == "8"
+
+  tab.add_file("plan.json", "application/json", tab.downloads()[0].body)
+  tab.type(css("input[type=file]"), "plan.json")
+  expect attempts(tab, 16) == "32"
+}
