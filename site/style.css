@@ -3,6 +3,7 @@
 @import "./styles/side.css";
 @import "./styles/summary.css";
 @import "./styles/timeline.css";
+@import "./styles/narrow.css";
 
 @palette { color: #0f766e; gray: cool }
 

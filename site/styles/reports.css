@@ -11,7 +11,8 @@
 .advice .offer { flex: 2 1 320px; border-color: var(--primary) }
 .advice .conflict { flex: 2 1 320px; border-color: var(--bad); background: color-mix(in srgb, var(--bad) 6%, var(--card)) }
 
-:is(.budget, .load) { margin: 0; border: 1px solid var(--border); border-radius: var(--radius); background: var(--card); --background: var(--card) }
+:is(.budget, .load) { margin: 0; border: 1px solid var(--border); border-radius: var(--radius); background: var(--card) }
+:is(.budget, .load) tr:not(:hover) > * { background: var(--card) }
 :is(.budget, .load) tbody :is(td, th) { height: auto; padding-block: 5px; font-size: 13px }
 .budget .link { color: inherit; text-decoration: none }
 .budget .link:hover { text-decoration: underline }

@@ -3,7 +3,7 @@
 .timeline .heading { position: sticky; top: 0; z-index: 2; padding-left: 14px; border-bottom: 1px solid var(--border); background: var(--card) }
 .timeline [role="treeitem"] { height: auto; padding-block: 0; padding-right: 0; border-radius: 0 }
 
-.line { display: grid; grid-template-columns: minmax(0, 1fr) auto minmax(64px, auto) max(36cqw, 100cqw - 530px); align-items: center; flex: 1; min-width: 0; min-height: 27px; white-space: nowrap }
+.line { display: grid; grid-template-columns: minmax(0, 1fr) auto minmax(64px, auto) max(300px, 100cqw - 530px); align-items: center; flex: 1; min-width: 0; min-height: 27px; white-space: nowrap }
 .line.axis { font-size: 12px; color: var(--muted-foreground) }
 .about { display: flex; align-items: center; gap: 6px; overflow: hidden }
 .about .name { overflow: hidden; text-overflow: ellipsis; font-weight: 500 }
@@ -23,8 +23,7 @@
 .gridline { border-left: 1px solid color-mix(in srgb, var(--border) 65%, transparent) }
 .afterward { right: 0; border-left: 1px solid var(--muted-foreground); background: color-mix(in srgb, var(--foreground) 5%, transparent) }
 .deadline { border-left: 2px dashed var(--bad) }
-.tick { position: absolute; padding: 0 4px; border-left: 1px solid var(--border) }
-.tick.last { translate: -100%; border-left: 0; border-right: 1px solid var(--border) }
+.tick { position: absolute; padding-left: 3px; font-size: 11px; border-left: 1px solid var(--border) }
 .remark { position: absolute; left: 8px; font-size: 11px; font-style: italic; color: var(--muted-foreground) }
 .remark.capped { inset: auto 2px 2px auto; padding: 0 4px; border-radius: 4px; background: var(--card) }
 
@@ -43,7 +42,7 @@ i.fallback, i.partial { background: var(--spare) }
 i.abandoned { background: repeating-linear-gradient(120deg, var(--waste) 0 2px, color-mix(in srgb, var(--waste) 35%, var(--card)) 2px 5px) }
 i.pause { background: linear-gradient(var(--muted-foreground) 0 0) center / 100% 1px no-repeat }
 
-.legend { display: flex; flex-wrap: wrap; gap: 2px 14px; margin: 0; padding: 0; font-size: 12px; color: var(--muted-foreground) }
+.legend { flex: 1; display: flex; flex-wrap: wrap; gap: 2px 14px; margin: 0; padding: 0; font-size: 12px; color: var(--muted-foreground) }
 .legend li { display: flex; align-items: center; gap: 6px; margin: 0 }
 .legend i { width: 16px; height: 10px; border-radius: 2px }
 .legend i.deadline { width: 0; height: 14px; border-radius: 0 }

@@ -9,7 +9,7 @@ import ../rules/health { health_of }
 import ../workspace
 import ./arranging { apply_move }
 import ./strip { Attempts, Piece, Strip, percent }
-import ./words { health_words, limit_words, ms, outcome_words }
+import ./words { health_words, limit_words, ms, outcome_words, tick_words }
 
 table Zoom | label: Str {
   work     | "All the work"
@@ -78,13 +78,10 @@ view Heading(span: Int) {
       <span class="count">"Attempts"</span>
       <span class="strip" aria-hidden="true">
         for time in ticks(span) {
-          <span
-            class="tick"
-            class.last={percent(time, span) > 90.0}
-            style.left="{percent(time, span)}%"
-          >
-            if time == 0 { "0 ms" } else { {time.with_commas()} }
-          </span>
+          // There's no room for a label at the very end.
+          if percent(time, span) < 88.0 {
+            <span class="tick" style.left="{percent(time, span)}%">{tick_words(time)}</span>
+          }
         }
       </span>
     </div>

@@ -35,3 +35,15 @@ pub fn limit_words(call: Call) -> Text {
 }
 
 pub fn headroom_words(percent: Int) -> Text { "{percent / 100}.{(percent % 100).zero_pad(2)}×" }
+
+// A time that's short enough for the axis.
+pub fn tick_words(time: Int) -> Text {
+  if time < 1000 { return ms(time) }
+
+  (size, unit) = if time < 3_600_000 { (1000.0, "s") } else { (3_600_000.0, "h") }
+  number = (F64(time) / size).to_fixed(if F64(time) < 100.0 * size { 1 } else { 0 })
+  "{number.strip_suffix(".0") else number} {unit}"
+}
+
+expect [500, 1500, 20_000, 5_000_000].map(time => tick_words(time))
+  == ["500 ms", "1.5 s", "20 s", "1.4 h"]
