@@ -11,14 +11,17 @@
 .advice .offer { flex: 2 1 320px; border-color: var(--primary) }
 .advice .conflict { flex: 2 1 320px; border-color: var(--bad); background: color-mix(in srgb, var(--bad) 6%, var(--card)) }
 
+.spending { margin: 8px 0 0; padding: 0; font-size: 13px }
+.spending li { display: flex; justify-content: space-between; gap: 8px; margin: 3px 0 }
+
 :is(.budget, .load) { margin: 0; border: 1px solid var(--border); border-radius: var(--radius); background: var(--card) }
 :is(.budget, .load) tr:not(:hover) > * { background: var(--card) }
 :is(.budget, .load) tbody :is(td, th) { height: auto; padding-block: 5px; font-size: 13px }
 .budget .link { color: inherit; text-decoration: none }
 .budget .link:hover { text-decoration: underline }
 
-.gauge { display: inline-flex; flex-direction: row-reverse; align-items: center; gap: 8px; font-variant-numeric: tabular-nums; white-space: nowrap }
-.gauge .track { width: 64px; height: 8px; border-radius: 4px; background: var(--muted); overflow: hidden }
+.gauge { display: inline-flex; align-items: center; gap: 8px; font-variant-numeric: tabular-nums; white-space: nowrap }
+.gauge .track { width: 64px; height: 8px; border-radius: 4px; background: color-mix(in srgb, var(--foreground) 9%, transparent); overflow: hidden }
 .gauge i { display: block; height: 100%; background: var(--good) }
 .gauge.over { font-weight: 600 }
 .gauge.over i { background: var(--bad) }

@@ -3,7 +3,7 @@ import extra/data_table { Query, column }
 import ../rules/budget { BudgetLine, budget_lines }
 import ../rules/calls { max_calls }
 import ../workspace
-import ./strip { percent }
+import ./gauge { Gauge }
 import ./words { ms }
 
 pub view BudgetTable() {
@@ -46,12 +46,13 @@ pub view BudgetTable() {
         </span>
         "proposed" => <b>{ms(line.proposed)}</b>
         "worst_wait" => <span class="muted">{sum_words(line)}</span>
-        else => <span class="gauge" class.over={line.worst_wait > line.room}>
-          <span class="track">
-            <i style.width="{percent(min(line.worst_wait, line.room), line.room)}%"></i>
-          </span>
+        else => <Gauge
+          part={line.worst_wait}
+          whole={line.room}
+          is_over={line.worst_wait > line.room}
+        >
           "{line.worst_wait.with_commas()} of {line.room.with_commas()}"
-        </span>
+        </Gauge>
       }
     }
   </data_table.Table>

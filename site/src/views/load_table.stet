@@ -7,7 +7,7 @@ import ../rules/health { health_of }
 import ../rules/load { Load, loads }
 import ../rules/plan { Plan }
 import ../workspace
-import ./strip { percent }
+import ./gauge { Gauge }
 import ./words { health_words }
 
 data LoadRow { service: Text, usual: Int, now: Load, proposed: Load }
@@ -71,10 +71,13 @@ pub view LoadTable() {
       match field {
         "service" => <ServiceName service={row.service}/>
         "usual" => "{row.usual.with_commas()}"
-        "now.attempts" => <span class="gauge" class.over={row.now.attempts > row.usual}>
-          <span class="track"><i style.width="{percent(row.now.attempts, @most)}%"></i></span>
+        "now.attempts" => <Gauge
+          part={row.now.attempts}
+          whole={@most}
+          is_over={row.now.attempts > row.usual}
+        >
           <Figure row={row} field={field}/>
-        </span>
+        </Gauge>
         else => <Figure row={row} field={field}/>
       }
     }

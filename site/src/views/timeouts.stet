@@ -2,10 +2,12 @@
 import ../rules/attempts { count_attempts }
 import ../rules/calls { CallTree }
 import ../rules/run { simulate }
+import ../rules/spending { where_time_goes }
 import ../rules/verdict { judge }
 import ../rules/waste { tally_calls }
 import ../workspace
 import ./budget_table { BudgetTable }
+import ./gauge { Gauge }
 import ./remedies { Remedies }
 import ./words { headroom_words, ms, outcome_words }
 
@@ -71,6 +73,7 @@ view Offer(tree: CallTree, headroom: Int) {
 }
 
 view Conflict(least: Int) {
+  costs = where_time_goes(workspace.plan.tree)
   deadline = workspace.plan.deadline
 
   <section class="conflict">
@@ -80,5 +83,18 @@ view Conflict(least: Int) {
       <b>{ms(least)}</b>
       ". That's {ms(least - deadline)} too long."
     </p>
+    <p>"These take the most, with their own work, pauses and fallbacks:"</p>
+    <ol class="spending">
+      for item in costs[..min(costs.size, 5)] key item.call.id {
+        <li>
+          <span>
+            {item.call.name} <span class="muted">
+              ", {item.attempts.with_noun("attempt", "attempts")}"
+            </span>
+          </span>
+          <Gauge part={item.time} whole={least} is_over>{ms(item.time)}</Gauge>
+        </li>
+      }
+    </ol>
   </section>
 }

@@ -32,6 +32,8 @@ test "a deadline that's a millisecond too short is shown as a conflict" {
   expect not tab.is_visible("Use these timeouts")
   expect tab.texts(css("[role=tab] .tag")) == ["conflict"]
   expect tab.has_text(css(".conflict"), "need 3,084 ms. That's 1 ms too long.")
+  expect tab.texts(css(".spending li > span"))[..4]
+    == ["Score risk, 24 attempts", "1,200 ms", "Authorize card, 8 attempts", "640 ms"]
   expect cells(tab, 0)[2..] == ["1,492 ms", "2 × 1,492 + 100 paused", "3,084 of 3,083"]
   expect cells(tab, 9)[2..] == ["145 ms", "1 × 145 + 15 fallback", "160 of 3,083"]
 }

@@ -1,0 +1,8 @@
+import ./samples { node }
+
+test "time is charged to the longest parallel call, for each retry above it" {
+  children: List<CallTree> = [node("B", 40), node("C", 20, retries: 2, pause: 5)]
+  found = where_time_goes(node("A", 10, retries: 1, pause: 3, order: :parallel, children: children))
+  expect found.map(item => (item.call.name, item.attempts, item.time))
+    == [("C", 6, 140), ("A", 2, 23)]
+}
