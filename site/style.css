@@ -23,6 +23,7 @@ main { display: grid; gap: 14px; grid-template-columns: minmax(0, 1fr); align-co
 .top { grid-column: 1 / -1; display: flex; align-items: center; gap: 4px; padding: 8px 16px 8px 24px; border-bottom: 1px solid var(--border) }
 .top h1 { display: flex; align-items: center; gap: 10px; margin: 0 auto 0 0; font-size: 17px }
 .top h1 svg { flex: none; box-sizing: content-box; padding: 5px; border-radius: 7px; background: var(--primary); color: var(--primary-foreground) }
+.tagline { flex: 1; margin: 0 0 0 12px; font-size: 13px; color: var(--muted-foreground) }
 
 label.inline { display: flex; align-items: center; gap: 8px; white-space: nowrap }
 .tools { margin-bottom: 10px }

@@ -28,6 +28,7 @@ view Page() {
   >
     <header class="top">
       <h1><Icon name={icons.chart_no_axes_gantt}/>"Timeouts Down the Call Tree"</h1>
+      <p class="tagline">"How retries multiply, and where callers give up too soon"</p>
       <PlanMenu/>
       <CommandButtons/>
     </header>

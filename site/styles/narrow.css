@@ -1,6 +1,7 @@
 /* Without room for a side panel, it becomes a dock, so that the timeline stays in sight above it. */
 @media (max-width: 1000px) {
   :root { scroll-padding-bottom: 42dvh }
+  .tagline { display: none }
   body .app { grid-template-columns: minmax(0, 1fr) }
   .app main { padding: 12px 12px 44dvh }
   .app aside { position: fixed; inset: auto 0 0; z-index: 3; height: 24dvh; padding: 8px 12px 16px; border-left: 0; border-radius: 14px 14px 0 0; box-shadow: 0 -2px 14px #0003 }

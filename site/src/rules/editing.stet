@@ -3,6 +3,8 @@
 import unicode
 import ./calls { Call, CallTree, max_calls, max_levels }
 
+pub const new_name = "New call"
+
 pub table Refusal | reason: Str {
   too_many        | "An outline can have at most 200 calls."
   too_deep        | "Calls can be nested at most 10 levels deep."
@@ -53,7 +55,7 @@ pub fn add(edit tree: CallTree, place: Place) -> Int {
 
   tree = with_branch(
     copy tree,
-    CallTree { call: Call { id, name: "New call", service: "Service {id}" } },
+    CallTree { call: Call { id, name: new_name, service: "Service {id}" } },
     place,
   )
   id

@@ -8,7 +8,7 @@ test "a new call is ready to be named, and its time counts" {
   tab.click("Heal all")
   select(tab, "Check session")
   tab.click("Add call inside")
-  expect tab.is_focused("Call")
+  expect tab.is_focused("Call") and tab.value("Call") == ""
   enter(tab, "Call", "Read token")
   tab.click("Add call after")
   expect tab.texts(css(".timeline .name"))[1..5]

@@ -5,7 +5,7 @@ import unicode
 import widgets/combobox
 import ../rules/audit { time_needed }
 import ../rules/calls { Call, CallTree }
-import ../rules/editing { service_spelling }
+import ../rules/editing { new_name, service_spelling }
 import ../workspace { change_call }
 import ./arranging { ArrangeButtons }
 import ./services { HealthPicker }
@@ -46,7 +46,14 @@ view NameField(call: Call) {
   }
 
   <label>
-    "Call" <input id="call-name" maxlength="60" value={call.name} on.change={rename(value)}/>
+    "Call"
+    <input
+      id="call-name"
+      maxlength="60"
+      placeholder={new_name}
+      value={if call.name == new_name { "" } else { call.name }}
+      on.change={rename(value)}
+    />
   </label>
 }
 

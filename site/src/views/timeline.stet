@@ -17,8 +17,19 @@ table Zoom | label: Str {
   deadline | "The deadline"
 }
 
-fn span_of(zoom: Zoom) -> Int {
-  end = match zoom {
+// These are outside the view, so that the zoom and the folds outlast a look at another report.
+var zoom = Zoom.work
+live selected = workspace.selected.map(it => "{it.call.id}")
+
+live tree = tree_view.tree(
+  arranging.outline,
+  selected: @selected,
+  selects_branches: true,
+  on.select: workspace.select(value.to_int()),
+)
+
+fn span_of(choice: Zoom) -> Int {
+  end = match choice {
     :work => workspace.work_ends_at
     :wait => workspace.shopper.waited
     :deadline => Int(workspace.plan.deadline)
@@ -29,17 +40,9 @@ fn span_of(zoom: Zoom) -> Int {
 }
 
 pub view Timeline() {
-  var zoom = Zoom.work
   live span = span_of(@zoom)
   live tracks = lay_out(workspace.request, workspace.plan.deadline)
   live calls_by_id = Map.of(workspace.plan.tree.calls(), call => ("{call.id}", call))
-  live selected = workspace.selected.map(it => "{it.call.id}")
-  live tree = tree_view.tree(
-    arranging.outline,
-    selected: @selected,
-    selects_branches: true,
-    on.select: workspace.select(value.to_int()),
-  )
 
   <div class="row tools">
     <Legend/>

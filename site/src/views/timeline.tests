@@ -1,5 +1,5 @@
 import test_tabs { css, open_tab }
-import ./reading { attempts, drawn_times }
+import ./reading { attempts, drawn_times, select, show_report }
 
 with test_tabs
 
@@ -29,4 +29,30 @@ test "the timeline can be fitted to the deadline" {
   tab = open_tab("/")
   tab.type("Fit", "The deadline")
   expect drawn_times(tab, ".shopper .error", 4081) == (0, 2100)
+}
+
+test "a fallback is drawn after the timeout, over the work that goes on" {
+  tab = open_tab("/")
+  tab.click(css(".incidents button:nth-child(3)"))
+  tab.type("Fit", "The shopper's wait")
+  expect drawn_times(tab, "[data-call='9'] .fallback", 498) == (265, 280)
+  expect drawn_times(tab, "[data-call='9'] .abandoned", 498) == (265, 65 + 25 + 520)
+}
+
+test "a folded branch stays folded after a look at another report" {
+  tab = open_tab("/")
+  select(tab, "Place the order")
+  tab.press("left")
+  show_report(tab, "Load")
+  show_report(tab, "Timeline")
+  expect (attempts(tab, 13), attempts(tab, 16)) == ("4", "")
+}
+
+test "a call that was closed can be selected again" {
+  tab = open_tab("/")
+  for _ in 0..2 {
+    select(tab, "Score risk")
+    expect tab.value("Call") == "Score risk"
+    tab.click("Close the call")
+  }
 }
