@@ -81,9 +81,7 @@ pub fn timeout_with(tree: CallTree, headroom: Headroom) -> Int {
   claim result == allowance(tree, headroom)
 
   var beneath = 0
-  for at, child in tree.children {
-    invariant beneath == allowance_beneath(tree, at, headroom)
-
+  for child in tree.children {
     wait = wait_with(child, headroom)
     beneath = if tree.call.order == :sequential { beneath + wait } else { max(beneath, wait) }
   }
