@@ -36,7 +36,9 @@ view OutcomeIcon(outcome: Outcome) {
 view Trail() {
   steps = trail(workspace.request)
 
-  if steps.is_empty() {
+  if steps.is_empty() and workspace.shopper.outcome == :gave_up {
+    <p class="trail">"Nothing fails, but the page takes {ms(workspace.request.waited())}."</p>
+  } else if steps.is_empty() {
     <p class="trail">"Every call is answered at its first attempt."</p>
   } else {
     <ol class="trail" aria-label="The way down to the trouble">

@@ -1,5 +1,5 @@
 import test_tabs { css, open_tab }
-import ./reading { attempts, headline }
+import ./reading { attempts, enter, headline }
 
 with test_tabs
 
@@ -62,4 +62,11 @@ test "each incident shows what its button says" {
   tab.click(css(".incidents button:nth-child(3)"))
   expect tab.texts(css(".missing"))
     == ["The page uses flat-rate shipping in place of “Quote shipping”."]
+}
+
+test "a healthy page that misses the deadline says how long it takes" {
+  tab = open_tab("/")
+  tab.click("Heal all")
+  enter(tab, "Deadline (ms)", "347")
+  expect tab.texts(css(".trail")) == ["Nothing fails, but the page takes 348 ms."]
 }

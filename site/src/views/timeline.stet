@@ -76,7 +76,7 @@ view Heading(span: Int) {
 
   <div class="heading">
     <div class="line axis">
-      <span class="about">"Call and service"</span>
+      <span class="about">"Calls (click one to edit it)"</span>
       <span class="limit">"Timeout"</span>
       <span class="count">"Attempts"</span>
       <span class="strip" aria-hidden="true">
