@@ -5,15 +5,19 @@ pub fn attempts(tab: BrowserTab, call_id: Int) -> Text {
   tab.texts(css("[data-call='{call_id}'] .count")).join("")
 }
 
+// Each percentage in an element's style, as that share of `whole`.
+pub fn shares(tab: BrowserTab, selector: Str, whole: Int) -> List<Int> {
+  style = tab.attribute(css(selector), "style") else panic("the element has a style")
+  style.words().list().filter_map(word => word.strip_suffix("%;")).map(share => {
+    percent = share.to_float() else panic("a share is a number")
+    (percent * F64(whole) / 100.0).round().to_int() else panic("a share is finite")
+  })
+}
+
 // Where a piece is drawn from and to, in milliseconds, on a timeline that's `span` long.
 pub fn drawn_times(tab: BrowserTab, selector: Str, span: Int) -> (Int, Int) {
-  style = tab.attribute(css(selector), "style") else panic("a piece has a style")
-  times = style.words().list().filter_map(word => word.strip_suffix("%;")).map(share => {
-    percent = share.to_float() else panic("a share is a number")
-    (percent * F64(span) / 100.0).round().to_int() else panic("a time is finite")
-  })
-
-  (times[0], times[0] + times[1])
+  [left, width] = shares(tab, selector, span) else panic("a piece has a left and a width")
+  (left, left + width)
 }
 
 pub fn headline(tab: BrowserTab) -> Text { tab.texts(css(".verdict h2")).join("") }
