@@ -46,7 +46,8 @@ shown.** These are proved:
 - A conflict is reported only if no timeouts at all could fit.
 - With timeouts that fit, the shopper gets a page or an error by the deadline whatever is broken, a
   call to a healthy service never times out, and the page is answered if nothing is broken.
-- No call is found to be too short exactly when every timeout covers what's beneath it.
+- Some timeout is reported as too short if, and only if, one doesn't cover what's beneath it. Which
+  ones are named is only tested.
 
 **Only tested:** the bars' exact times, the work that's left running, the load beyond its attempt
 counts, the headroom, a conflict's breakdown and ways out, editing, saving, and all that's drawn.
@@ -70,5 +71,7 @@ counts, the headroom, a conflict's breakdown and ways out, editing, saving, and 
 ## Stet's parts
 
 The page uses the look, tree_view with its `movable`, data_table, undo, uploads, icons, and the
-dialog, toasts, tabs, menus, tooltips, shortcuts and combobox widgets. It leaves out extra/panes,
-because the side panel becomes a dock on a narrow screen, where panes would scroll sideways.
+dialog, toasts, tabs, menus, tooltips, shortcuts and combobox widgets. It leaves out:
+- extra/panes, since the side panel becomes a dock on a narrow screen, where panes would scroll.
+- extra/zoomable, which scales a whole picture. Here only time should stretch, and not the rows.
+- extra/sortable, since `movable` already reorders calls, and nests them too.
