@@ -77,6 +77,57 @@ test "the largest plan is counted exactly in every report" {
   expect tab.texts(css(".conflict b")) == ["{(521 * 60_000 * 191_111_111_111).with_commas()} ms"]
 }
 
+// The same outline, but with every number at its limit, and one service that takes all the load.
+fn heaviest_plan() -> Plan {
+  call = Call {
+    ..largest_plan().tree.call,
+    timeout: 60_000,
+    need: :fallback,
+    fallback_work: 60_000,
+  }
+
+  var tree = CallTree { call, children: List.filled(191, CallTree { call }) }
+  for _ in 2..10 { tree = CallTree { call, children: [tree] } }
+
+  tree.call.need = :required
+  var plan = Plan { deadline: 60_000, traffic: 1_000_000, tree }
+  plan.set_health("Relay", :slow(100))
+  plan
+}
+
+// Each attempt has 100 minutes of work, and its caller waits 10 + 511 + 1 minutes in all. So the
+// 111,111,110 attempts on the top 8 levels are held for 622 minutes, the billion on the next for
+// 100 + 191 × 522, and the 1,910 billion on the last for 100. That's 290,871,111,110,420 minutes.
+test "the heaviest plan's figures are exact in every report, even beyond 64 bits" {
+  set_time_limit(120s)
+  tab = open_tab("/")
+  tab.store(:local, "plan", write_plan(heaviest_plan()))
+
+  // A call's last attempt is sent after 520 minutes, and only the very first is sent in time.
+  last_minute = 10 * (520 + 100) + 190 * 522
+  expect tab.texts(css(".costs dd")) == [
+    "1,911,111,111,110",
+    "192,111,111,110 when healthy",
+    "1,911,111,111,110",
+    "1,911,111,111,109 sent too late",
+    "{(last_minute * 60_000).with_commas()} ms",
+    "{((last_minute - 1) * 60_000).with_commas()} ms after the shopper",
+  ]
+
+  show_report(tab, "Load")
+  expect cells(tab, 0)[2..]
+    == ["1,911,111,111,110", "1,911,111,111,110,000,000", "17,452,266,666,625,200,000,000", "100%"]
+
+  // This one fits in 64 bits, but a float would still lose its last digits.
+  enter(tab, "Shoppers a second", "499")
+  expect cells(tab, 0)[4] == (290_871_111_110_420 * 60 * 499).with_commas()
+
+  // The top call has no fallback, which saves a minute.
+  show_report(tab, "Timeouts")
+  expect tab.texts(css(".conflict b"))
+    == ["{((522 * 191_111_111_111 - 1) * 60_000).with_commas()} ms"]
+}
+
 test "every report fits a phone" {
   tab = open_tab("/")
   tab.resize(360, 740)

@@ -8,8 +8,9 @@ import ./waste { Tally, tally_calls }
 pub data Load {
   attempts: Int,
   per_second: Int,
-  // How many attempts the service holds at once, on average.
-  in_flight: F64,
+  // How many attempts the service holds at once, on average. At the limits this has 26 digits,
+  // which is too many for an Int or a float.
+  in_flight_thousandths: i128,
   // The part of the time that it holds them for which nobody is waiting.
   wasted_percent: F64,
 }
@@ -38,8 +39,8 @@ fn load_on(service: Str, calls: [Call], run: Run, tallies: Map<Int, Tally>, traf
   Load {
     attempts,
     per_second: attempts * traffic,
-    // This is Little's law: the rate of arrivals, times the seconds that each one stays.
-    in_flight: F64(held * traffic) / 1000.0,
+    // This is Little's law: the rate of arrivals, times how long each one stays.
+    in_flight_thousandths: held * traffic,
     wasted_percent: if held == 0 { 0.0 } else { F64(wasted * 100) / F64(held) },
   }
 }

@@ -8,7 +8,7 @@ import ../rules/load { Load, loads }
 import ../rules/plan { Plan }
 import ../workspace
 import ./gauge { Gauge }
-import ./words { health_words }
+import ./words { average_words, health_words }
 
 data LoadRow { service: Text, usual: Int, now: Load, proposed: Load }
 pub LoadRow is fields.Fields
@@ -33,7 +33,7 @@ pub view LoadTable() {
     column("usual", "When healthy", numeric: true),
     column("now.attempts", "Attempts", numeric: true),
     column("now.per_second", "Per second", numeric: true),
-    column("now.in_flight", "In flight", numeric: true),
+    column("now.in_flight_thousandths", "In flight", numeric: true),
     column("now.wasted_percent", "Wasted", numeric: true),
   ]
   live table = data_table.table(
@@ -107,9 +107,7 @@ fn figure_words(load: Load, field: Str) -> Text {
   match field {
     "now.attempts" => load.attempts.with_commas()
     "now.per_second" => load.per_second.with_commas()
-    "now.in_flight" if load.in_flight >= 100.0 and load.in_flight.round().to_int() is some(whole) =>
-      whole.with_commas()
-    "now.in_flight" => load.in_flight.to_fixed(1)
+    "now.in_flight_thousandths" => average_words(load.in_flight_thousandths)
     else => "{load.wasted_percent.to_fixed(0)}%"
   }
 }

@@ -35,3 +35,15 @@ test "a tight proposal can add load, and the table says so" {
   enter(tab, "Deadline (ms)", "1000")
   expect cells(tab, 5)[2] == "1" and tab.has_text(css(".load-intro"), "There's a conflict")
 }
+
+test "services are sorted by how many attempts are in flight, as numbers" {
+  tab = open_tab("/")
+  show_report(tab, "Load")
+  tab.click(css("th button", text: "In flight"))
+  figures = tab.texts(css("tbody td:nth-child(5)")).map(cell => {
+    cell.cut(' ').0.replace(",", "").to_float() else panic("a figure is a number")
+  })
+
+  for row in 1..figures.size { expect figures[row - 1] <= figures[row] }
+  expect (figures.first(), figures.last()) == (some(0.0), some(2880.0))
+}

@@ -36,6 +36,24 @@ pub fn limit_words(call: Call) -> Text {
 
 pub fn headroom_words(percent: Int) -> Text { "{percent / 100}.{(percent % 100).zero_pad(2)}×" }
 
+// An average has a decimal place until it reaches 100.
+pub fn average_words(thousandths: i128) -> Text {
+  tenths = (thousandths + 50) / 100
+  if tenths < 1000 { return "{tenths / 10}.{tenths % 10}" }
+
+  ((thousandths + 500) / 1000).text().with_commas()
+}
+
+test average_words {
+  0         => "0.0"
+  49        => "0.0"
+  50        => "0.1"
+  99_949    => "99.9"
+  99_950    => "100"
+  1_234_499 => "1,234"
+  1_234_500 => "1,235"
+}
+
 // A time that's short enough for the axis.
 pub fn tick_words(time: Int) -> Text {
   if time < 1000 { return ms(time) }
