@@ -21,6 +21,12 @@ pub type Run {
   pub readonly children: List<Run>,
 }
   claim 0 <= @work <= @held
+  claim match @health {
+    :healthy => @work == @call.work
+    :slow(times) => @work == @call.work * times
+    :down => @work == 0 and @held == 1 and @children.is_empty()
+    :hung => @work == 0 and @held == @call.timeout and @children.is_empty()
+  }
   // Only a required call can fail its parent, and nothing is answered without one that it requires.
   claim if @ending == :failed {
     any child in @children { child.call.need == :required and child.ending != :answered }
@@ -35,8 +41,29 @@ pub type Run {
   claim if not @children.any(child => child.fails_caller()) {
     every child in @children { @held >= @work + child.waited() }
   }
+  // Even a service that fails has waited for the call that it failed by, and none waits any longer
+  // than it has to.
+  claim if @health is :healthy | :slow(_) { is_wait_for(@children, @call.order, @held - @work) }
 
-pub fn Run.fails_caller(self) -> Bool { @ending != :answered and @call.need == :required }
+// Waits in sequence add up. In parallel, the wait lasts until the first required call fails, or
+// else until the last call is over.
+pub spec fn is_wait_for(children: [Run], order: Order, wait: Int) -> Bool {
+  if order == :sequential or children.is_empty() {
+    wait == children.sum(child => child.waited())
+  } else if children.any(child => child.fails_caller()) {
+    (any child in children { child.fails_caller() and wait == child.waited() })
+      and every child in children { not child.fails_caller() or wait <= child.waited() }
+  } else {
+    (any child in children { wait == child.waited() })
+      and every child in children { wait >= child.waited() }
+  }
+}
+
+pub fn Run.fails_caller(self) -> Bool {
+  claim result == not (@ending == :answered or @call.need is :optional | :fallback)
+
+  @ending != :answered and @call.need == :required
+}
 
 // How many attempts the caller makes, each time that it makes this call.
 pub fn Run.attempts(self) -> Int {
@@ -54,6 +81,11 @@ pub fn Run.attempt_start(self, attempt: Int) -> Int {
 // How long the caller is held up in all, by attempts, pauses and any fallback.
 pub fn Run.waited(self) -> Int {
   claim 0 <= result <= @call.worst_wait()
+  claim result == match @ending {
+    :answered => @held
+    :failed | :refused => longest_wait(@call, @held)
+    :timed_out => longest_wait(@call, @call.timeout)
+  }
 
   if @ending == :answered { @held } else { @call.worst_wait_with(@attempt_wait()) }
 }
@@ -132,15 +164,7 @@ pub fn simulate(tree: CallTree, faults: Faults) -> Run {
 // A service that calls in parallel gives up at the first required call to fail, and leaves the
 // others running.
 fn wait_for(children: [Run], order: Order) -> Int {
-  claim result >= 0
-  claim match order {
-    :sequential => result == children.sum(child => child.waited())
-    :parallel => result == 0 or any child in children { result == child.waited() }
-  }
-
-  claim if not children.any(child => child.fails_caller()) {
-    every child in children { result >= child.waited() }
-  }
+  claim result >= 0 and is_wait_for(children, order, result)
 
   if order == :sequential { return children.sum(child => child.waited()) }
 
