@@ -11,4 +11,8 @@ pub type Health =
 // A service that isn't in the map is healthy.
 pub type Faults = Map<Text, Health>
 
-pub fn health_of(faults: Faults, service: Str) -> Health { faults.get(service) else :healthy }
+pub fn health_of(faults: Faults, service: Str) -> Health {
+  claim if faults.has(service) { faults.get(service) == result } else { result == :healthy }
+
+  faults.get(service) else :healthy
+}

@@ -1,7 +1,7 @@
 // Works out what happens to one request. Faults don't come and go, so every attempt of a call goes
 // the same way, and one Run describes them all, however many there are.
 import ./calls { Call, CallTree, Order }
-import ./fitting { fits, longest_wait }
+import ./fitting { longest_wait }
 import ./health { Faults, Health, health_of }
 
 const refusal_time = 1
@@ -98,19 +98,27 @@ pub fn Run.child_start(self, index: Int) -> Int {
   }
 }
 
+// At every level, each service fares as it's marked, and makes the calls that the outline gives it.
+pub spec fn is_run_of(run: Run, tree: CallTree, faults: Faults) -> Bool {
+  run.call == tree.call
+    and run.health == health_of(faults, tree.call.service)
+    and run.children.size <= tree.children.size
+    and stops_where_it_should(run, tree.children.size)
+    and every i in 0..run.children.size { is_run_of(run.children[i], tree.children[i], faults) }
+}
+
+// A service that's up makes all of its calls, but a sequence ends with a required call that fails.
+pub spec fn stops_where_it_should(run: Run, planned: Int) -> Bool {
+  made = run.children.size
+  if run.health is :down | :hung { return made == 0 }
+  if run.call.order == :parallel { return made == planned }
+
+  (every i in 0..made - 1 { not run.children[i].fails_caller() })
+    and (made == planned or made > 0 and run.children[made - 1].fails_caller())
+}
+
 pub fn simulate(tree: CallTree, faults: Faults) -> Run {
-  claim result.call == tree.call and result.health == health_of(faults, tree.call.service)
-
-  // A service that's up makes every one of its calls, unless a required one fails first.
-  claim result.children.size <= tree.children.size
-  claim every i in 0..result.children.size { result.children[i].call == tree.children[i].call }
-  claim if result.health is :healthy | :slow(_) {
-    result.children.size == tree.children.size or result.children.any(child => child.fails_caller())
-  }
-
-  // With timeouts that fit, a healthy service never times out, whatever goes wrong beneath it.
-  claim if fits(tree) and result.health == :healthy { result.ending != :timed_out }
-  claim if fits(tree) and faults.is_empty() { result.ending == :answered }
+  claim is_run_of(result, tree, faults)
 
   call = tree.call
   health = health_of(faults, call.service)
@@ -137,19 +145,17 @@ pub fn simulate(tree: CallTree, faults: Faults) -> Run {
 
   var children = List<Run>()
   for at, child in tree.children {
-    invariant children.sum(made => made.waited())
-      <= tree.children[..at].sum(made => longest_wait(made.call, made.call.timeout))
+    invariant children.size == at
+    invariant every i in 0..at { is_run_of(children[i], tree.children[i], faults) }
+    invariant call.order == :parallel or every i in 0..at { not children[i].fails_caller() }
 
     run = simulate(child, faults)
     children.push(run)
     if call.order == :sequential and run.fails_caller() { break }
   }
 
+  prove every i in 0..children.size { is_run_of(children[i], tree.children[i], faults) }
   held = work + wait_for(children, call.order)
-  prove if fits(tree) and call.order == :parallel {
-    every child in children { child.waited() <= call.timeout - call.work }
-  }
-
   ending: Ending = if held > call.timeout {
     :timed_out
   } else if children.any(child => child.fails_caller()) {
@@ -158,7 +164,9 @@ pub fn simulate(tree: CallTree, faults: Faults) -> Run {
     :answered
   }
 
-  Run { call, health, ending, work, held, children }
+  whole = Run { call, health, ending, work, held, children }
+  prove stops_where_it_should(whole, tree.children.size)
+  whole
 }
 
 // A service that calls in parallel gives up at the first required call to fail, and leaves the

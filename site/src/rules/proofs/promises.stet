@@ -1,0 +1,64 @@
+// The inductions behind the promises.
+part of promises
+
+proof fn waits_are_within_their_worst(run: Run, tree: CallTree, count: Int) {
+  require 0 <= count <= tree.children.size and run.children.size <= tree.children.size
+  require every i in 0..run.children.size { run.children[i].call == tree.children[i].call }
+  claim run.children[..min(count, run.children.size)].sum(child => child.waited())
+    <= tree.children[..count].sum(child => longest_wait(child.call, child.call.timeout))
+
+  if count > 0 { waits_are_within_their_worst(run, tree, count - 1) }
+}
+
+proof fn top_is_in_time(run: Run, tree: CallTree, faults: Faults) {
+  require is_run_of(run, tree, faults) and fits(tree)
+  claim if run.health == :healthy { run.ending != :timed_out }
+
+  prove every i in 0..run.children.size { run.children[i].call == tree.children[i].call }
+
+  if tree.call.order == :sequential {
+    waits_are_within_their_worst(run, tree, tree.children.size)
+  } else {
+    prove every child in run.children { child.waited() <= tree.call.timeout - tree.call.work }
+  }
+}
+
+proof fn every_level_is_in_time(run: Run, tree: CallTree, faults: Faults) {
+  require is_run_of(run, tree, faults) and fits(tree)
+  claim only_faulty_time_out(run, faults)
+
+  top_is_in_time(run, tree, faults)
+  prove every i in 0..run.children.size { only_faulty_time_out(run.children[i], faults) } by {
+    every_level_is_in_time(run.children[i], tree.children[i], faults)
+  }
+}
+
+proof fn essentials_are_answered(run: Run, tree: CallTree, faults: Faults) {
+  require is_run_of(run, tree, faults) and fits(tree)
+  require faults.is_empty() or essentials_are_healthy(tree, faults)
+  claim run.ending == :answered
+
+  top_is_in_time(run, tree, faults)
+  prove every i in 0..run.children.size {
+    if tree.children[i].call.need == :required { run.children[i].ending == :answered }
+  } by {
+    essentials_are_answered(run.children[i], tree.children[i], faults)
+  }
+}
+
+proof fn children_need_their_least(tree: CallTree, retimed: CallTree, count: Int) {
+  require same_but_for_timeouts(tree, retimed)
+    and fits(retimed)
+    and 0 <= count <= tree.children.size
+  claim allowance_beneath(tree, count, no_headroom) <= match tree.call.order {
+    :sequential =>
+      retimed.children[..count].sum(child => longest_wait(child.call, child.call.timeout))
+    :parallel => retimed.call.timeout - tree.call.work
+  }
+
+  if count > 0 {
+    child = tree.children[count - 1]
+    children_need_their_least(tree, retimed, count - 1)
+    children_need_their_least(child, retimed.children[count - 1], child.children.size)
+  }
+}
