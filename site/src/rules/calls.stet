@@ -61,7 +61,15 @@ pub fn Call.worst_wait_with(self, timeout: Int) -> Int {
 pub fn Call.worst_wait(self) -> Int { @worst_wait_with(@timeout) }
 
 // Every call, in the order of the outline.
-pub fn CallTree.calls(self) -> List<Call> { [@call] + @children.flat_map(child => child.calls()) }
+pub fn CallTree.calls(self) -> List<Call> {
+  claim result == outline(self)
+
+  [@call] + @children.flat_map(child => child.calls())
+}
+
+pub spec fn outline(tree: CallTree) -> [Call] {
+  [tree.call] + tree.children.flat_map(child => outline(child))
+}
 
 pub fn CallTree.levels(self) -> Int { 1 + (@children.map(child => child.levels()).max() else 0) }
 

@@ -1,9 +1,11 @@
 // What the rules add up to, for the shopper and for the engineer. Nothing here is built.
-import ./calls { CallTree }
+import ./attempts { access_log }
+import ./calls { CallTree, outline }
 import ./fitting { fits, fits_deadline, longest_wait, same_but_for_timeouts }
 import ./health { Faults, health_of }
 import ./proposal { allowance, allowance_beneath, no_headroom }
 import ./run { Run, is_run_of, simulate }
+import ./verdict { is_all_answered, judge }
 
 part proofs/promises
 
@@ -40,6 +42,24 @@ spec fn essentials_are_healthy(tree: CallTree, faults: Faults) -> Bool {
   health_of(faults, tree.call.service) == :healthy and every child in tree.children {
     child.call.need != :required or essentials_are_healthy(child, faults)
   }
+}
+
+// With timeouts that fit and nothing broken, the shopper gets the whole page.
+pub proof fn healthy_page_is_whole(tree: CallTree, deadline: Int, faults: Faults) {
+  require fits_deadline(tree, deadline) and faults.is_empty()
+  claim judge(simulate(tree, faults), deadline).outcome == :complete
+
+  everything_is_answered(simulate(tree, faults), tree, faults)
+}
+
+// A page is only called whole if each call in the outline was attempted just once, and none of them
+// went to a service that's down or hung.
+pub proof fn whole_page_lacks_nothing(tree: CallTree, deadline: Int, faults: Faults) {
+  require judge(simulate(tree, faults), deadline).outcome == :complete
+  claim access_log(simulate(tree, faults)) == outline(tree)
+  claim every call in outline(tree) { health_of(faults, call.service) is :healthy | :slow(_) }
+
+  answered_run_is_the_outline(simulate(tree, faults), tree, faults)
 }
 
 // A conflict is never a false alarm, since no timeouts fit a deadline below the one that it names.

@@ -46,6 +46,37 @@ proof fn essentials_are_answered(run: Run, tree: CallTree, faults: Faults) {
   }
 }
 
+proof fn everything_is_answered(run: Run, tree: CallTree, faults: Faults) {
+  require is_run_of(run, tree, faults) and fits(tree) and faults.is_empty()
+  claim is_all_answered(run)
+
+  essentials_are_answered(run, tree, faults)
+  prove every i in 0..run.children.size { is_all_answered(run.children[i]) } by {
+    everything_is_answered(run.children[i], tree.children[i], faults)
+  }
+}
+
+proof fn answered_run_is_the_outline(run: Run, tree: CallTree, faults: Faults) {
+  require is_run_of(run, tree, faults) and is_all_answered(run)
+  claim access_log(run) == outline(tree)
+  claim every call in outline(tree) { health_of(faults, call.service) is :healthy | :slow(_) }
+
+  prove run.children.size == tree.children.size
+  prove every i in 0..run.children.size {
+    access_log(run.children[i]) == outline(tree.children[i])
+      and every call in outline(tree.children[i]) {
+        health_of(faults, call.service) is :healthy | :slow(_)
+      }
+  } by {
+    answered_run_is_the_outline(run.children[i], tree.children[i], faults)
+  }
+
+  prove every count in 0..=run.children.size {
+    run.children[..count].flat_map(child => access_log(child))
+      == tree.children[..count].flat_map(child => outline(child))
+  }
+}
+
 proof fn children_need_their_least(tree: CallTree, retimed: CallTree, count: Int) {
   require same_but_for_timeouts(tree, retimed)
     and fits(retimed)
