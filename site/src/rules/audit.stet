@@ -1,12 +1,16 @@
 // Finds the callers that can give up too soon, under the timeouts as they were entered.
 import ./calls { Call, CallTree }
-import ./fitting { fits }
+import ./fitting { fits, has_time_for }
 
 // A call whose timeout is shorter than what one attempt may need.
 pub data Misfit { call: Call, needed: Int }
 
 // The longest that a healthy service can hold one attempt, whatever goes wrong beneath it.
 pub fn time_needed(tree: CallTree) -> Int {
+  // What's left of the timeout is exactly how much longer the service could work.
+  claim has_time_for(tree, tree.call.work + (tree.call.timeout - result))
+  claim not has_time_for(tree, tree.call.work + (tree.call.timeout - result) + 1)
+
   beneath = match tree.call.order {
     :sequential => tree.children.sum(child => child.call.worst_wait())
     :parallel => tree.children.map(child => child.call.worst_wait()).max() else 0
@@ -15,8 +19,14 @@ pub fn time_needed(tree: CallTree) -> Int {
   tree.call.work + beneath
 }
 
+spec fn too_short(tree: CallTree) -> [Call] {
+  beneath = tree.children.flat_map(child => too_short(child))
+  if has_time_for(tree, tree.call.work) { beneath } else { [tree.call] + beneath }
+}
+
 pub fn misfits(tree: CallTree) -> List<Misfit> {
   claim result.is_empty() == fits(tree)
+  claim result.map(misfit => misfit.call) == too_short(tree)
 
   var found = List<Misfit>()
   needed = time_needed(tree)

@@ -9,15 +9,18 @@ pub spec fn longest_wait(call: Call, timeout: Int) -> Int {
 
 // At every level, a timeout covers the service's usual work, and the longest waits for its calls.
 pub spec fn fits(tree: CallTree) -> Bool {
-  room = tree.call.timeout - tree.call.work
-  has_room = match tree.call.order {
+  has_time_for(tree, tree.call.work) and every child in tree.children { fits(child) }
+}
+
+// After the longest waits for its calls, the top timeout leaves the service at least `own_time`.
+pub spec fn has_time_for(tree: CallTree, own_time: Int) -> Bool {
+  room = tree.call.timeout - own_time
+  room >= 0 and match tree.call.order {
     :sequential => tree.children.sum(child => longest_wait(child.call, child.call.timeout)) <= room
     :parallel => every child in tree.children {
       longest_wait(child.call, child.call.timeout) <= room
     }
   }
-
-  room >= 0 and has_room and every child in tree.children { fits(child) }
 }
 
 pub spec fn fits_deadline(tree: CallTree, deadline: Int) -> Bool {

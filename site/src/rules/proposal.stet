@@ -2,7 +2,7 @@
 // plus the worst case of every call beneath it, and the headroom is as large as the deadline
 // allows.
 import ./calls { Call, CallTree, Timeout }
-import ./fitting { fits, fits_deadline, longest_wait, same_but_for_timeouts }
+import ./fitting { fits, fits_deadline, has_time_for, longest_wait, same_but_for_timeouts }
 
 pub const no_headroom = 100
 
@@ -23,16 +23,42 @@ pub fn propose(tree: CallTree, deadline: Timeout) -> Proposal {
       least > deadline and least == longest_wait(tree.call, allowance(tree, no_headroom))
   }
 
+  // The headroom that's reported is really given, and a percent more for all wouldn't fit.
+  claim if result is :timeouts(proposed, headroom) {
+    gives_headroom(proposed, headroom) and is_most_headroom(tree, deadline, headroom)
+  }
+
   least = wait_with(tree, no_headroom)
   if least > deadline { return :conflict(least) }
 
-  :timeouts(fit(tree, deadline, no_headroom), most_headroom(tree, deadline, no_headroom))
+  headroom = most_headroom(tree, deadline, no_headroom)
+  :timeouts(fit(tree, deadline, headroom), headroom)
+}
+
+pub spec fn gives_headroom(tree: CallTree, percent: Int) -> Bool {
+  has_time_for(tree, (tree.call.work * percent).ceil_div(100))
+    and every child in tree.children { gives_headroom(child, percent) }
+}
+
+pub spec fn is_most_headroom(tree: CallTree, room: Int, headroom: Headroom) -> Bool {
+  headroom == max_headroom or longest_wait(tree.call, allowance(tree, headroom + 1)) > room
+}
+
+proof fn gives_less_headroom_too(tree: CallTree, more: Headroom, less: Headroom) {
+  require gives_headroom(tree, more) and less <= more
+  claim gives_headroom(tree, less)
+
+  prove (tree.call.work * less).ceil_div(100) <= (tree.call.work * more).ceil_div(100)
+  prove every child in tree.children { gives_headroom(child, less) } by {
+    gives_less_headroom_too(child, more, less)
+  }
 }
 
 // Sets the timeouts of a tree that's known to fit in `room` with the headroom `assured`.
 fn fit(tree: CallTree, room: Timeout, assured: Headroom) -> CallTree {
   proved require longest_wait(tree.call, allowance(tree, assured)) <= room
   claim fits_deadline(result, room) and same_but_for_timeouts(tree, result)
+  claim gives_headroom(result, assured)
 
   headroom = most_headroom(tree, room, assured)
   timeout = timeout_with(tree, headroom)
@@ -52,12 +78,17 @@ fn fit(tree: CallTree, room: Timeout, assured: Headroom) -> CallTree {
     children.push(fit(child, share, headroom))
   }
 
-  CallTree { call: Call { ..tree.call, timeout }, children }
+  fitted = CallTree { call: Call { ..tree.call, timeout }, children }
+  prove has_time_for(fitted, padded_work(tree.call, headroom))
+  prove has_time_for(fitted, tree.call.work)
+  proof gives_less_headroom_too(fitted, headroom, assured)
+  fitted
 }
 
 fn most_headroom(tree: CallTree, room: Timeout, assured: Headroom) -> Headroom {
   proved require longest_wait(tree.call, allowance(tree, assured)) <= room
   claim longest_wait(tree.call, allowance(tree, result)) <= room
+  claim result >= assured and is_most_headroom(tree, room, result)
 
   var enough = assured, too_much = max_headroom + 1
   while too_much - enough > 1 {
@@ -68,7 +99,11 @@ fn most_headroom(tree: CallTree, room: Timeout, assured: Headroom) -> Headroom {
   enough
 }
 
-fn padded_work(call: Call, headroom: Headroom) -> Int { (call.work * headroom).ceil_div(100) }
+fn padded_work(call: Call, headroom: Headroom) -> Int {
+  claim (result - 1) * 100 < call.work * headroom <= result * 100
+
+  (call.work * headroom).ceil_div(100)
+}
 
 // The worst wait for a call, if it and every call beneath it had this headroom.
 pub fn wait_with(tree: CallTree, headroom: Headroom) -> Int {
