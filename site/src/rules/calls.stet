@@ -71,10 +71,23 @@ pub spec fn outline(tree: CallTree) -> [Call] {
   [tree.call] + tree.children.flat_map(child => outline(child))
 }
 
-pub fn CallTree.levels(self) -> Int { 1 + (@children.map(child => child.levels()).max() else 0) }
+pub fn CallTree.levels(self) -> Int {
+  claim result >= 1 and every most: Int { (result <= most) == is_no_deeper(self, most) }
+
+  var beneath = 0
+  for child in @children { beneath = max(beneath, child.levels()) }
+
+  1 + beneath
+}
+
+pub spec fn is_no_deeper(tree: CallTree, levels: Int) -> Bool {
+  levels >= 1 and every child in tree.children { is_no_deeper(child, levels - 1) }
+}
 
 // Each service once, in the order of its first call.
 pub fn CallTree.services(self) -> List<Text> {
+  claim every call in outline(self) { result.has(call.service) }
+
   var services = List<Text>()
   for call in @calls() {
     if not services.has(call.service) { services.push(call.service) }
@@ -85,6 +98,12 @@ pub fn CallTree.services(self) -> List<Text> {
 
 // Gives each call its place in the outline as its id.
 pub fn CallTree.number_calls(edit self, first: Int = 0) -> ignorable Int {
+  claim @call == Call { ..old @call, id: first }
+  claim outline(self).size == outline(old self).size
+  claim every most: Int {
+    if is_no_deeper(old self, most) { is_no_deeper(self, most) }
+  }
+
   @call.id = first
   var next = first + 1
   for edit child in @children { next = child.number_calls(first: next) }

@@ -1,7 +1,7 @@
 // Changes to the outline. Each one either leaves a tree within the limits, or fails and changes
 // nothing.
 import unicode
-import ./calls { Call, CallTree, max_calls, max_levels }
+import ./calls { Call, CallTree, is_no_deeper, max_calls, max_levels }
 
 pub const new_name = "New call"
 
@@ -12,7 +12,14 @@ pub table Refusal | reason: Str {
   outside_top     | "The top call is the page itself, so every other call stays inside it."
 }
 
+// The figures are written out, since the tests for overflow only go this far.
+pub spec fn is_within_limits(tree: CallTree) -> Bool {
+  calls.outline(tree).size <= 200 and is_no_deeper(tree, 10)
+}
+
 pub fn check_limits(tree: CallTree) {
+  claim succeeds == is_within_limits(tree)
+
   if tree.calls().size > max_calls { fail Refusal.too_many }
   if tree.levels() > max_levels { fail Refusal.too_deep }
 }
@@ -49,6 +56,11 @@ pub fn update(edit tree: CallTree, call: Call) {
 
 // Returns the new call's id.
 pub fn add(edit tree: CallTree, place: Place) -> Int {
+  claim if fails { identical(tree, old tree) } else { is_within_limits(tree) }
+  claim if succeeds {
+    every call in calls.outline(old tree) { call.id != result }
+  }
+
   ids = tree.calls().map(call => call.id)
   var id = ids.size
   while ids.has(id) { id += 1 }
@@ -68,6 +80,8 @@ pub fn remove(edit tree: CallTree, id: Int) {
 }
 
 pub fn move(edit tree: CallTree, id: Int, place: Place) {
+  claim if fails { identical(tree, old tree) } else { is_within_limits(tree) }
+
   if id == tree.call.id { fail Refusal.outside_top }
 
   branch = find(tree, id) else fail Refusal.no_such_call

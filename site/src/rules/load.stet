@@ -1,6 +1,6 @@
 // The load that a stream of identical requests puts on a service.
-import ./attempts { count_attempts }
-import ./calls { Call }
+import ./attempts { access_log, count_attempts }
+import ./calls { Call, outline }
 import ./plan { Plan }
 import ./run { Run, simulate }
 import ./waste { Tally, tally_calls }
@@ -17,6 +17,13 @@ pub data Load {
 
 // The load on each service, by its name.
 pub fn loads(plan: Plan) -> Map<Text, Load> {
+  spec log = access_log(simulate(plan.tree, plan.faults))
+  claim every call in outline(plan.tree) { result.has(call.service) }
+  claim every service, load in result {
+    load.attempts == log.count(call => call.service == service)
+      and load.per_second == load.attempts * plan.traffic
+  }
+
   run = simulate(plan.tree, plan.faults)
   tallies = tally_calls(run, plan.deadline)
   calls = plan.tree.calls()
@@ -27,6 +34,9 @@ pub fn loads(plan: Plan) -> Map<Text, Load> {
 }
 
 fn load_on(service: Str, calls: [Call], run: Run, tallies: Map<Int, Tally>, traffic: Int) -> Load {
+  claim result.attempts == access_log(run).count(call => call.service == service)
+  claim result.per_second == result.attempts * traffic
+
   var held = i128(0), wasted = i128(0)
   for call in calls {
     if call.service == service and tallies.get(call.id) is some(tally) {

@@ -1,6 +1,6 @@
 // A plan as JSON, for the browser's storage and for files.
 import json
-import ./editing { Refusal, check_limits }
+import ./editing { Refusal, check_limits, is_within_limits }
 import ./plan { Plan }
 
 pub data Unreadable { reason: Text }
@@ -10,6 +10,10 @@ pub fn write_plan(plan: Plan) -> Text {
 }
 
 pub fn read_plan(text: Str) -> Plan {
+  claim if succeeds {
+    is_within_limits(result.tree) and result.tree.call.need == :required
+  }
+
   var plan = json.decode<Plan>(text) catch error { fail Unreadable { reason: "{error}" } }
   check_limits(plan.tree) catch Refusal(refusal) { fail Unreadable { reason: refusal.reason } }
 
