@@ -26,10 +26,17 @@ fn compare_with_model(tree: CallTree, faults: Faults, deadline: Int) {
   for call in tree.calls() {
     played = log
       .filter(entry => entry.id == call.id)
-      .map(entry => (entry.start, entry.end, entry.wanted_until))
+      .map(
+        entry => (
+          entry.start,
+          entry.end,
+          entry.wanted_until,
+          (entry.retry, entry.left_at, entry.moved_on_at),
+        )
+      )
       .sorted()
     drawn = (tracks.get(call.id)?.bars else [])
-      .map(bar => (bar.start, bar.end, bar.wanted_until))
+      .map(bar => (bar.start, bar.end, bar.wanted_until, (bar.retry, bar.left_at, bar.moved_on_at)))
       .sorted()
     if played.size <= max_bars {
       expect drawn == played
@@ -50,6 +57,25 @@ test "a crowded row keeps its earliest attempts, even where their callers overla
   }
 
   compare_with_model(tree, Faults(), 1000)
+}
+
+test "no attempt hides another, and each lane is needed" (world: World) {
+  for _, track in lay_out(simulate(world.tree(), world.faults()), 1000) {
+    expect track.bars.map(bar => bar.lane).max() == track.lanes - 1
+    for index, bar in track.bars {
+      busy = track.bars[..index].filter(other => other.end > bar.start).map(other => other.lane)
+      expect not busy.has(bar.lane)
+      for lane in 0..bar.lane { expect busy.has(lane) }
+    }
+  }
+}
+
+test "an axis has a few even steps, which reach almost to its end" (length: u32) {
+  span = Int(length) + 1
+  times = ticks(span)
+  expect 2 <= times.size <= 7
+  for index, time in times { expect time == index * times[1] }
+  expect (times.size - 1) * times[1] <= span < times.size * times[1]
 }
 
 expect ticks(430) == [0, 100, 200, 300, 400]

@@ -1,10 +1,33 @@
 // A slow, plain model, which plays out every attempt on a clock. It shares no arithmetic with the
 // rules that it checks.
 import ./calls { CallTree }
-import ./health { Faults }
+import ./health { Faults, Health }
+import ./run { Ending }
 
-pub data Entry { id: Int, service: Text, start: Int, end: Int, wanted_until: Int }
-pub data Played { log: List<Entry>, end: Int, is_answered: Bool, last_moment: Int }
+pub data Entry {
+  id: Int,
+  service: Text,
+  retry: Int,
+  ending: Ending,
+  start: Int,
+  end: Int,
+  wanted_until: Int,
+  // When its own caller stopped waiting, and when the pause or the fallback after that ended.
+  left_at: Int,
+  moved_on_at: Int,
+}
+
+pub data Played {
+  log: List<Entry>,
+  end: Int,
+  is_answered: Bool,
+  last_moment: Int,
+  // The names of the calls that the answer had to do without.
+  missing: List<Text> = [],
+}
+
+pub fn Entry.held(self) -> Int { @end - @start }
+pub fn Entry.wasted(self) -> Int { @end - max(@start, @wanted_until) }
 
 pub fn play(tree: CallTree, faults: Faults, deadline: Int) -> Played {
   var played = play_call(tree, faults, 0)
@@ -17,34 +40,48 @@ fn play_call(tree: CallTree, faults: Faults, start: Int) -> Played {
   call = tree.call
   var log = List<Entry>(), now = start, pause = Int(call.pause), last_moment = start
   for attempt in 0..=call.retries {
-    if attempt > 0 {
-      now += pause
-      if call.backoff == :doubling { pause *= 2 }
-    }
-
     served = serve(tree, faults, now)
     leaves_at = min(served.end, now + call.timeout)
+    ending = ending_of(served, leaves_at, faults.get(call.service))
+    var gap = 0
+    if ending != :answered and attempt < call.retries {
+      gap = pause
+      if call.backoff == :doubling { pause *= 2 }
+    } else if ending != :answered and call.need == :fallback {
+      gap = call.fallback_work
+    }
+
     log.push(Entry {
       id: call.id,
       service: call.service,
+      retry: attempt,
+      ending,
       start: now,
       end: served.end,
       wanted_until: leaves_at,
+      left_at: leaves_at,
+      moved_on_at: leaves_at + gap,
     })
 
     for entry in served.log {
       log.push(Entry { ..entry, wanted_until: min(entry.wanted_until, leaves_at) })
     }
 
-    now = leaves_at
+    now = leaves_at + gap
     last_moment = max(last_moment, served.last_moment)
-    if served.is_answered and served.end == leaves_at {
-      return Played { log, end: now, is_answered: true, last_moment }
+    if ending == :answered {
+      return Played { log, end: now, is_answered: true, last_moment, missing: served.missing }
     }
   }
 
-  if call.need == :fallback { now += call.fallback_work }
   Played { log, end: now, is_answered: false, last_moment: max(last_moment, now) }
+}
+
+fn ending_of(served: Played, leaves_at: Int, health: Health?) -> Ending {
+  if served.end > leaves_at or health == :hung { return :timed_out }
+  if health == :down { return :refused }
+
+  if served.is_answered { :answered } else { :failed }
 }
 
 fn unanswered(end: Int) -> Played {
@@ -61,9 +98,11 @@ fn serve(tree: CallTree, faults: Faults, start: Int) -> Played {
 
   in_turn = tree.call.order == :sequential
   var log = List<Entry>(), now = ready, last_moment = ready, failures = List<Int>()
+  var missing = List<Text>()
   for child in tree.children {
     played = play_call(child, faults, if in_turn { now } else { ready })
     log.extend(played.log)
+    if played.is_answered { missing.extend(played.missing) } else { missing.push(child.call.name) }
     now = max(now, played.end)
     last_moment = max(last_moment, played.last_moment)
     if child.call.need == :required and not played.is_answered {
@@ -72,5 +111,11 @@ fn serve(tree: CallTree, faults: Faults, start: Int) -> Played {
     }
   }
 
-  Played { log, end: failures.min() else now, is_answered: failures.is_empty(), last_moment }
+  Played {
+    log,
+    end: failures.min() else now,
+    is_answered: failures.is_empty(),
+    last_moment,
+    missing,
+  }
 }

@@ -1,9 +1,7 @@
 import ./samples { World, node }
 
 test "a plan reads back as it was written" (world: World) {
-  var plan = Plan { deadline: 900, traffic: 7, faults: world.faults(), tree: world.tree() }
-  plan.tree.call.need = :required
-  plan.forget_uncalled_services()
+  plan = world.plan(900)
   expect read_plan(write_plan(plan)) == plan
 }
 

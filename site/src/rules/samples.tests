@@ -1,6 +1,7 @@
 // Short ways for tests to write trees and faults, by hand or from generated values.
-import ./calls { Backoff, Call, CallTree, Need, Order }
+import ./calls { Backoff, Call, CallTree, Need, Order, Timeout }
 import ./health { Faults, Health }
+import ./plan { Plan }
 
 // A call to the service of the same name.
 pub fn node(
@@ -71,6 +72,14 @@ pub fn World.faults(self) -> Faults {
   var faults = Faults()
   for (service, health) in @troubles[..min(@troubles.size, 2)] { faults[service.name] = health }
   faults
+}
+
+// A plan that the page could hold.
+pub fn World.plan(self, deadline: Timeout) -> Plan {
+  var plan = Plan { deadline, traffic: 700, faults: @faults(), tree: @tree() }
+  plan.tree.call.need = :required
+  plan.forget_uncalled_services()
+  plan
 }
 
 fn append(edit tree: CallTree, depth: Int, leaf: CallTree) {
