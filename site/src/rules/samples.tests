@@ -1,4 +1,5 @@
 // Short ways for tests to write trees and faults, by hand or from generated values.
+import random
 import ./calls { Backoff, Call, CallTree, Need, Order, Timeout }
 import ./health { Faults, Health }
 import ./plan { Plan }
@@ -57,6 +58,28 @@ pub data Sketch {
 }
 
 pub data World { top: Sketch, rest: List<Sketch>, troubles: List<(Service, Health)> }
+
+// A world of eight calls, for a test that's too slow to run on hundreds of generated ones.
+pub fn seeded_world(seed: Int) -> World {
+  var rng = random.new(seed), sketches = List<Sketch>()
+  for index in 0..8 {
+    sketches.push(Sketch {
+      levels_up: rng.below(3),
+      service: Service.all[rng.below(5)],
+      work: rng.below(7),
+      timeout: if index == 0 { 60 } else { 1 + rng.below(40) },
+      retries: rng.below(3),
+      pause: rng.below(5),
+      backoff: Backoff.all[rng.below(2)],
+      need: Need.all[rng.below(3)],
+      fallback_work: rng.below(5),
+      order: Order.all[rng.below(2)],
+    })
+  }
+
+  health = [Health.healthy, :slow(5), :down, :hung][rng.below(4)]
+  World { top: sketches[0], rest: sketches[1..], troubles: [(Service.a, health)] }
+}
 
 pub fn World.tree(self) -> CallTree {
   var tree = @top.leaf(0), depth = 0

@@ -1,23 +1,32 @@
 // Ways for page tests to work the page, and to read it back.
-import test_tabs { BrowserTab, css }
+import test_tabs { BrowserTab, css, open_tab }
+import ../rules/plan { Plan }
+import ../rules/plan_text { write_plan }
+
+pub fn open_plan(plan: Plan) -> BrowserTab {
+  tab = open_tab("/")
+  show_plan(tab, plan)
+  tab
+}
+
+pub fn show_plan(tab: BrowserTab, plan: Plan) { tab.store(:local, "plan", write_plan(plan)) }
 
 pub fn attempts(tab: BrowserTab, call_id: Int) -> Text {
   tab.texts(css("[data-call='{call_id}'] .count")).join("")
 }
 
-// Each percentage in an element's style, as that share of `whole`.
-pub fn shares(tab: BrowserTab, selector: Str, whole: Int) -> List<Int> {
+// A percentage in an element's style, as that share of `whole`.
+pub fn share(tab: BrowserTab, selector: Str, property: Str, whole: Int) -> Int {
   style = tab.attribute(css(selector), "style") else panic("the element has a style")
-  style.words().list().filter_map(word => word.strip_suffix("%;")).map(share => {
-    percent = share.to_float() else panic("a share is a number")
-    (percent * F64(whole) / 100.0).round().to_int() else panic("a share is finite")
-  })
+  rest = style.cut_text("{property}: ").1 else panic("the style has the property")
+  percent = rest.cut('%').0.to_float() else panic("a share is a number")
+  (percent * F64(whole) / 100.0).round().to_int() else panic("a share is finite")
 }
 
 // Where a piece is drawn from and to, in milliseconds, on a timeline that's `span` long.
 pub fn drawn_times(tab: BrowserTab, selector: Str, span: Int) -> (Int, Int) {
-  [left, width] = shares(tab, selector, span) else panic("a piece has a left and a width")
-  (left, left + width)
+  left = share(tab, selector, "left", span)
+  (left, left + share(tab, selector, "width", span))
 }
 
 pub fn headline(tab: BrowserTab) -> Text { tab.texts(css(".verdict h2")).join("") }

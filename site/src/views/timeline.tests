@@ -1,5 +1,5 @@
 import test_tabs { css, open_tab }
-import ./reading { attempts, drawn_times, enter, select, shares, show_report }
+import ./reading { attempts, drawn_times, enter, select, share, show_report }
 
 with test_tabs
 
@@ -29,10 +29,10 @@ test "the timeline can be fitted to the deadline" {
   tab = open_tab("/")
   tab.type("Fit", "The deadline")
   expect drawn_times(tab, ".shopper .error", 4081) == (0, 2100)
-  expect shares(tab, ".shopper .deadline", 4081) == [4000]
-  expect shares(tab, ".shopper .afterward", 4081) == [2100]
+  expect share(tab, ".shopper .deadline", "left", 4081) == 4000
+  expect share(tab, ".shopper .afterward", "left", 4081) == 2100
   expect tab.texts(css(".tick")) == ["0 ms", "1 s", "2 s", "3 s"]
-  expect shares(tab, ".tick:last-of-type", 4081) == [3000]
+  expect share(tab, ".tick:last-of-type", "left", 4081) == 3000
 }
 
 test "a fallback is drawn after the timeout, over the work that goes on" {
@@ -65,7 +65,8 @@ test "attempts that overlap are stacked, and a row says when it has left some ou
   tab = open_tab("/")
 
   // The first three fraud checks are still running when the fourth is sent, and there are 9 lanes.
-  expect shares(tab, "[data-call='16'] .lane:nth-child(4)", 9) == [3, 1]
+  fourth = "[data-call='16'] .lane:nth-child(4)"
+  expect (share(tab, fourth, "top", 9), share(tab, fourth, "height", 9)) == (3, 1)
   expect tab.count(css(".capped")) == 0
   select(tab, "Score risk")
   enter(tab, "Retries", "9")
