@@ -1,5 +1,5 @@
 import test_tabs { css, open_tab }
-import ./reading { cells, enter, show_report }
+import ./reading { cells, enter, share, show_report }
 
 with test_tabs
 
@@ -46,4 +46,15 @@ test "services are sorted by how many attempts are in flight, as numbers" {
 
   for row in 1..figures.size { expect figures[row - 1] <= figures[row] }
   expect (figures.first(), figures.last()) == (some(0.0), some(2880.0))
+}
+
+test "only a service with more attempts than usual is marked, and gauges are to one scale" {
+  tab = open_tab("/")
+  tab.click(css(".incidents button:nth-child(3)"))
+  enter(tab, "Deadline (ms)", "1000")
+  show_report(tab, "Load")
+  expect tab.texts(css("tbody tr:has(.gauge.over) > :first-child")) == ["Carriers 10× slow"]
+
+  // Carriers has 2 attempts, and Catalog has the most, with 3.
+  expect share(tab, ".gauge.over i", "width", 300) == 200
 }

@@ -1,5 +1,7 @@
 import test_tabs { css, open_tab }
-import ./reading { attempts, drawn_times, enter, select, share, show_report }
+import ../rules/plan { Plan }
+import ../rules/samples { node, only }
+import ./reading { attempts, drawn_times, enter, open_plan, select, share, show_report }
 
 with test_tabs
 
@@ -33,6 +35,8 @@ test "the timeline can be fitted to the deadline" {
   expect share(tab, ".shopper .afterward", "left", 4081) == 2100
   expect tab.texts(css(".tick")) == ["0 ms", "1 s", "2 s", "3 s"]
   expect share(tab, ".tick:last-of-type", "left", 4081) == 3000
+  expect share(tab, "[data-call='16'] .gridline:nth-child(4)", "left", 4081) == 3000
+  expect tab.texts(css(".shopper .limit")) == ["4,000 ms"]
 }
 
 test "a fallback is drawn after the timeout, over the work that goes on" {
@@ -71,4 +75,36 @@ test "attempts that overlap are stacked, and a row says when it has left some ou
   select(tab, "Score risk")
   enter(tab, "Retries", "9")
   expect attempts(tab, 16) == "80" and tab.texts(css(".capped")) == ["first 64 drawn"]
+}
+
+test "a row of just 64 attempts has left none out" {
+  chain = node("A", 1, retries: 7, children: [node("B", 1, retries: 7)])
+  tab = open_plan(Plan { deadline: 1000, faults: only("B", :down), tree: chain })
+  expect attempts(tab, 'B') == "64" and tab.count(css(".capped")) == 0
+}
+
+test "a row is tagged with its fault, order and need, and says why its timeout is too short" {
+  tab = open_tab("/")
+  tab.click("Shipping: Down")
+  tab.click("Promotions: Hung")
+  expect [1, 6, 8, 9, 16].map(id => tab.texts(css("[data-call='{id}'] .tag")).join(", "))
+    == ["", "parallel", "hung, optional", "down, sequential, fallback", "20× slow"]
+  expect tab.texts(css("[data-call='10'] .remark")) == ["never called"]
+  expect tab.attribute(css("[data-call='15'] .too-short"), "data-tip")
+    == "Gives up too soon: one attempt may need {10 + 3 * 150 + 60 + 250} ms"
+}
+
+// The other tests read styles, which would still be right if the style sheet misplaced them.
+test "a bar, the axis and the deadline are where their times say, on the screen" {
+  tab = open_tab("/")
+  tab.set_reduced_motion(true)
+  tab.type("Fit", "The deadline")
+  strip = tab.bounding_box(css(".axis .strip"))
+  for (selector, time) in [
+    (".tick:last-of-type", 3000.0),
+    ("[data-call='13'] .deadline", 4000.0),
+    ("[data-call='13'] .lane:first-child .abandoned", 640.0),
+  ] {
+    expect (tab.bounding_box(css(selector)).x - strip.x - strip.width * time / 4081.0).abs() < 1.0
+  }
 }

@@ -1,5 +1,7 @@
 import test_tabs { css, open_tab }
-import ./reading { cells, enter, headline, show_report }
+import ../rules/plan { Plan }
+import ../rules/samples { node }
+import ./reading { cells, enter, headline, open_plan, share, show_report }
 
 with test_tabs
 
@@ -73,4 +75,50 @@ test "each way out of a conflict leads where it says" {
   expect tab.texts(css(".conflict b")) == ["1,492 ms"]
   tab.click(css("span", text: "Raise the deadline to 1,492 ms"))
   expect tab.texts(css(".offer b")) == ["1.00×"] and tab.value("Deadline (ms)") == "1492"
+}
+
+// B's worst wait of 2 × 20 + 30 just fits in A's timeout, and that just fits the deadline.
+fn snug_plan() -> Plan {
+  child = node("B", 20, timeout: 20, retries: 1, pause: 30)
+  Plan { deadline: 80, tree: node("A", 10, timeout: 80, children: [child]) }
+}
+
+test "timeouts that fit with nothing to spare aren't a problem" {
+  tab = open_plan(snug_plan())
+  show_report(tab, "Timeouts")
+  expect tab.texts(css(".findings > *")) == [
+    "Your timeouts fit",
+    "Each covers every retry and pause beneath it. At worst the page takes 80 ms, which is within the deadline.",
+  ]
+  expect cells(tab, 0) == ["A", "80 ms", "80 ms", "1 × 80", "80 of 80"]
+  expect share(tab, "tbody tr:nth-child(2) .gauge i", "width", 80) == 70
+  expect tab.count(css(".gauge.over")) == 0 and tab.count(css("[role=tab] .tag")) == 0
+  tab.click(css(".budget .link", text: "A"))
+  expect tab.has_text(css(".fit"), "this timeout has 0 ms to spare.")
+}
+
+test "a top call that can miss the deadline is a problem, though no timeout is too short" {
+  var plan = snug_plan()
+  plan.tree.call.timeout = 81
+  tab = open_plan(plan)
+  show_report(tab, "Timeouts")
+  expect tab.texts(css("[role=tab] .tag")) == ["1 problem"]
+  expect tab.texts(css(".findings > *")) == [
+    "Your timeouts don't fit",
+    "Each covers every retry and pause beneath it. At worst the page takes 81 ms, which is 1 ms past the deadline.",
+  ]
+}
+
+test "a conflict marks the calls that overrun, and dropping pauses is a way out" {
+  tab = open_plan(Plan { ..snug_plan(), deadline: 70 })
+  show_report(tab, "Timeouts")
+  expect tab.texts(css(".budget .gauge.over")) == ["80 of 70"]
+  tab.click(css("span", text: "Drop the pauses from “B”"))
+  expect cells(tab, 1) == ["B", "20 ms", "28 ms", "2 × 28", "56 of 70"]
+}
+
+test "a conflict that no single change would end offers no way out" {
+  tab = open_plan(Plan { deadline: 60_000, tree: node("A", 60_000, children: [node("B", 1)]) })
+  show_report(tab, "Timeouts")
+  expect tab.texts(css(".conflict b")) == ["60,001 ms"] and tab.count(css(".remedies")) == 0
 }
