@@ -49,3 +49,12 @@ test "a service is spelled as other calls spell it, but its only call can respel
   expect service_spelling(outline(), 'B', " d ") == "D"
   expect service_spelling(outline(), 'D', " d ") == "d"
 }
+
+test "a move is refused if the deepest call that it carries would pass 10 levels" {
+  var tree = outline(), deepest = Int('D')
+  for _ in 3..=9 { deepest = add(edit tree, Place { parent: deepest }) }
+
+  expect move(edit tree, 'B', Place { parent: deepest }) fails Refusal.too_deep
+  move(edit tree, 'C', Place { parent: deepest })
+  expect tree.levels() == 10
+}

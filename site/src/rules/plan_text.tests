@@ -1,4 +1,4 @@
-import ./samples { World, node }
+import ./samples { World, node, only }
 
 test "a plan reads back as it was written" (world: World) {
   plan = world.plan(900)
@@ -22,5 +22,19 @@ test "a file that breaks a rule is refused" {
   for _ in 0..10 { tree = node("A", 1, children: [tree]) }
   expect read_plan(write_plan(Plan { deadline: 1, tree })) fails Unreadable {
     reason: "Calls can be nested at most 10 levels deep.",
+  }
+}
+
+test "a file's ids are made distinct at every level, and a fault on no service is dropped" {
+  branch = node("A", 1, children: [node("A", 1)])
+  tree = node("A", 1, children: [branch, branch])
+  plan = read_plan(write_plan(Plan { deadline: 1, faults: only("Z", :down), tree }))
+  expect plan.tree.calls().map(call => call.id) == [0, 1, 2, 3, 4] and plan.faults.is_empty()
+}
+
+test "a file can have 200 calls, but not 201" {
+  for (count, is_read) in [(200, true), (201, false)] {
+    tree = node("A", 1, children: List.filled(count - 1, node("B", 1)))
+    expect (try_read_plan(write_plan(Plan { deadline: 1, tree })) is not none) == is_read
   }
 }

@@ -53,3 +53,12 @@ test "nothing can be put beside the top call, and it can't be removed" {
   tab.press("alt+shift+left")
   expect tab.has_text(css(".toast"), "The top call is the page itself")
 }
+
+test "an eleventh level is refused, with the reason" {
+  tab = open_tab("/")
+  select(tab, "Score risk")
+  for _ in 5..=11 { tab.click("Add call inside") }
+
+  expect tab.has_text(css(".toast"), "Calls can be nested at most 10 levels deep.")
+  expect tab.count(css("[data-call]")) == 24 + 6
+}

@@ -1,5 +1,6 @@
-import test_tabs { open_tab }
-import ./reading { attempts, select }
+import test_tabs { css, open_tab }
+import ../rules/examples
+import ./reading { attempts, open_plan, select }
 
 with test_tabs
 
@@ -32,4 +33,24 @@ test "Escape closes the help, and then the call" {
   tab.click("Retries")
   tab.press("escape")
   expect tab.is_visible("Break something")
+}
+
+test "undo goes back 200 changes, and no further" {
+  set_time_limit(5m)
+  tab = open_plan(examples.single_call())
+  tab.focus("Deadline (ms)")
+  for _ in 0..201 { tab.press("up") }
+  expect tab.value("Deadline (ms)") == "2201"
+
+  tab.focus("Undo")
+  for _ in 0..200 { tab.press("ctrl+z") }
+  expect tab.value("Deadline (ms)") == "2001" and tab.is_disabled("Undo")
+}
+
+test "a change that changes nothing leaves nothing to undo" {
+  tab = open_tab("/")
+  tab.click(css(".incidents button:first-child"))
+  tab.click("New")
+  tab.click("Start with the example checkout")
+  expect tab.is_disabled("Undo") and tab.count(css(".toast")) == 0
 }

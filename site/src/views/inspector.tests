@@ -76,3 +76,11 @@ test "a call can move to another service, and a service with no calls loses its 
   tab.click("Close the call")
   expect tab.is_disabled("Heal all")
 }
+
+test "the top call can't be made optional" {
+  tab = open_tab("/")
+  select(tab, "Check session")
+  expect tab.is_visible("If every attempt fails")
+  select(tab, "Checkout page")
+  expect not tab.is_visible("If every attempt fails")
+}

@@ -27,3 +27,12 @@ test "a downloaded plan opens again, and a bad file changes nothing" {
   tab.type(css("input[type=file]"), "plan.json")
   expect attempts(tab, 16) == "32"
 }
+
+test "a file that isn't text, or is nested 100,000 deep, is refused" {
+  level = `{"call": {"name": "A", "service": "S"}, "children": [`
+  deep = `{"deadline": 1, "tree": ` + level.repeat(100_000) + "]}".repeat(100_000) + "}"
+  tab = open_tab("/")
+  tab.add_file("odd.json", "application/json", each(deep.bytes, [u8(0xff), 0xfe, 0x00][..]))
+  tab.type(css("input[type=file]"), "odd.json")
+  expect tab.has_text(css(".toast"), "That file couldn't be opened.") and attempts(tab, 16) == "24"
+}
