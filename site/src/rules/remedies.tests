@@ -9,4 +9,9 @@ test "only cuts that shorten the longest path are offered" {
   expect found == [("C", :one_retry, :conflict(100)), ("C", :pauses, :conflict(200))]
 }
 
+test "a cut drops just one retry" {
+  found = best_remedies(node("A", 10, retries: 3), 5)
+  expect found.map(remedy => (Int(remedy.call.retries), remedy.proposal)) == [(2, :conflict(30))]
+}
+
 expect best_remedies(node("A", 100), 50).is_empty()

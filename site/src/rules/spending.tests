@@ -6,3 +6,9 @@ test "time is charged to the longest parallel call, for each retry above it" {
   expect found.map(item => (item.call.name, item.attempts, item.time))
     == [("C", 6, 140), ("A", 2, 23)]
 }
+
+test "the longest parallel call is found wherever it is, and a call that costs nothing is left out" {
+  children: List<CallTree> = [node("B", 10), node("C", 30), node("D", 20)]
+  found = where_time_goes(node("A", 0, order: :parallel, children: children))
+  expect found.map(item => (item.call.name, item.time)) == [("C", 30)]
+}

@@ -1,4 +1,4 @@
-import ./calls { CallTree }
+import ./calls { CallTree, Need }
 import ./health { Faults }
 import ./run { simulate }
 import ./samples { node, only }
@@ -33,4 +33,14 @@ test "an error is traced to the required call, and not to a slower optional one"
 test "a late page is traced to the slow service" {
   expect trail(simulate(page(), only("C", :slow(20)))).map(step => step.call.name)
     == ["A", "B", "C"]
+}
+
+test "an error is traced to the first call that failed, and a delay to the longest" {
+  for (need, culprit) in [(Need.required, "C"), (:optional, "D")] {
+    children = [("B", 20), ("C", 10), ("D", 40), ("E", 30)].map(
+      ((name, timeout)) => node(name, 100, timeout: timeout, need: need)
+    )
+    run = simulate(node("A", 1, order: :parallel, children: children), Faults())
+    expect trail(run).map(step => step.call.name) == ["A", culprit]
+  }
 }
