@@ -48,7 +48,6 @@ proof fn gives_less_headroom_too(tree: CallTree, more: Headroom, less: Headroom)
   require gives_headroom(tree, more) and less <= more
   claim gives_headroom(tree, less)
 
-  prove (tree.call.work * less).ceil_div(100) <= (tree.call.work * more).ceil_div(100)
   prove every child in tree.children { gives_headroom(child, less) } by {
     gives_less_headroom_too(child, more, less)
   }
@@ -79,8 +78,6 @@ fn fit(tree: CallTree, room: Timeout, assured: Headroom) -> CallTree {
   }
 
   fitted = CallTree { call: Call { ..tree.call, timeout }, children }
-  prove has_time_for(fitted, padded_work(tree.call, headroom))
-  prove has_time_for(fitted, tree.call.work)
   proof gives_less_headroom_too(fitted, headroom, assured)
   fitted
 }

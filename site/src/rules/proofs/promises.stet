@@ -50,6 +50,7 @@ proof fn everything_is_answered(run: Run, tree: CallTree, faults: Faults) {
   require is_run_of(run, tree, faults) and fits(tree) and faults.is_empty()
   claim is_all_answered(run)
 
+  // This covers the top call, and the induction covers the rest.
   essentials_are_answered(run, tree, faults)
   prove every i in 0..run.children.size { is_all_answered(run.children[i]) } by {
     everything_is_answered(run.children[i], tree.children[i], faults)
