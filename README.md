@@ -26,31 +26,62 @@ changes, until the page is reloaded or another tab changes the plan.
 
 ## The rules
 
-The rules are in site/src/rules. The proofs are about calls that return. That nothing overflows is
-only tested, with the largest plan.
+The rules are in site/src/rules, and promises.stet there says what they add up to.
 
-**Attempt counts are exact, and include retries at every level.**
-It's proved that the count for a call, a service or the whole page equals the number of entries in
-a log of every attempt, where each retry repeats all that's beneath it. That the right calls are
-made and retried is only tested, against a slow model that plays each attempt out on a clock.
+**Attempt counts are exact, and include retries at every level.** These are proved:
+- At every level, each service fares as it's marked. One that's up makes all of its calls, except
+  that a sequence ends with the first required call to fail. One that's down or hung makes none.
+- The count for a call, a service or the whole page equals the number of entries in a log of every
+  attempt. There, a call is tried until it's answered or has no retries left, and each retry repeats
+  all that's beneath it.
+- The load has every service, with that count, and that count times the traffic as its rate.
 
-**A failed optional call never fails its parent, though its waiting time still counts.**
-It's proved that a service only passes on an error from a required call, and that its time includes
-the wait for each call that it makes. The exception is that in parallel, a required call's failure
-ends the wait for the others. Since the wait counts, it can make the parent miss its own timeout.
+**A failed optional call never fails its parent, though its waiting time still counts.** These are
+proved, for every level:
+- A service only passes on an error from a required call, and never answers if one has failed.
+- A caller waits for exactly its attempts, its pauses and any fallback.
+- A service's time is exactly its own work plus those waits. In sequence they add up. In parallel it
+  waits until the first required call fails, or else until the last call is over.
+
+Since the wait counts, it can make a parent miss a timeout that's too short to cover it.
 
 **Proposed timeouts fit within their parent's, including retries and pauses, or the conflict is
 shown.** These are proved:
 - Each proposed timeout covers the service's usual work, and every attempt, pause and fallback of
   the calls beneath it. The top call fits the deadline in the same way. Only timeouts change.
+- Each service gets at least the headroom that's reported. Unless that's 5×, giving them all 0.01×
+  more would miss the deadline.
 - A conflict is reported only if no timeouts at all could fit.
-- With timeouts that fit, the shopper gets a page or an error by the deadline whatever is broken, a
-  call to a healthy service never times out, and the page is answered if nothing is broken.
-- Some timeout is reported as too short if, and only if, one doesn't cover what's beneath it. Which
-  ones are named is only tested.
+- With timeouts that fit, the shopper gets a page or an error by the deadline whatever is broken,
+  and a call to a healthy service never times out, however deep it is. Faults that are only in or
+  beneath calls that are optional, or have a fallback, never cost the page. If nothing is broken,
+  the page is whole.
+- The timeouts that are named as too short are just those that don't cover what's beneath them.
 
-**Only tested:** the bars' exact times, the work that's left running, the load beyond its attempt
-counts, the headroom, a conflict's breakdown and ways out, editing, saving, and all that's drawn.
+**What the shopper gets** is proved too. The shopper leaves if, and only if, the wait passes the
+deadline. Otherwise it's an error if the top call got no answer, a whole page if every call got one,
+and else a reduced page. That lists just the unanswered calls whose callers above were all answered,
+and none of them is required. For a whole page, each call in the outline was attempted just once,
+and none went to a service that's down or hung.
+
+**The limits.** It's proved that adding a call, moving one or reading a plan never gives more than
+200 calls or 10 levels, and that an addition or a move that's refused changes nothing. A number's
+range is checked as it's entered or read.
+
+### Where the proofs stop
+
+They're about calls that return, and end at the values that the rules hand to the page.
+
+- **Overflow** is checked at run time, where it would panic. That it doesn't happen is only tested,
+  with two plans of 200 calls on 10 levels. The heavier has one slow service, and every number at
+  its limit. Its test reads back the summary's totals, the conflict, and the attempts, rate, "In
+  flight" and "Wasted".
+- **Tested against a slow model** that plays each attempt out on a clock: the bars' times, the work
+  that's left running, "In flight" and "Wasted". For 30 random plans and a few written ones, the
+  summary, the rows' counts and the bars are also read back from the page and compared with it.
+- **Otherwise only tested:** the trail down to the trouble, the lanes and the axis, the extra
+  headroom beside a longer call, the table of timeouts, a conflict's breakdown and ways out, that
+  a valid edit or file is accepted and does what it should, undo, saving, and all else that's drawn.
 
 ## What the brief left open
 
