@@ -70,3 +70,24 @@ test "a healthy page that misses the deadline says how long it takes" {
   enter(tab, "Deadline (ms)", "347")
   expect tab.texts(css(".trail")) == ["Nothing fails, but the page takes 348 ms."]
 }
+
+test "an error isn't blamed on an optional call that had no part in it" {
+  tab = open_tab("/")
+  tab.click("Heal all")
+  tab.click("Storefront: Slow")
+  tab.type("Slowdown of Storefront", "100")
+  tab.click("Mailer: Down")
+
+  // Storefront's own work takes all of its 1,000 ms, whatever the mailer does.
+  expect headline(tab) == "The shopper gets an error after 2,100 ms"
+  expect tab.texts(css(".trail li")) == ["Checkout page timed out"]
+}
+
+test "a missed deadline isn't blamed on an optional call that took no time" {
+  tab = open_tab("/")
+  tab.click("Heal all")
+  enter(tab, "Deadline (ms)", "300")
+  tab.click("Promotions: Down")
+  expect headline(tab) == "The shopper leaves with nothing after 300 ms"
+  expect tab.texts(css(".trail li")) == ["Checkout page took 348 ms"]
+}
