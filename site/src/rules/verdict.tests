@@ -1,7 +1,9 @@
-import ./calls { CallTree, Need }
-import ./health { Faults }
+import ./calls { CallTree, Need, max_millis }
+import ./editing
+import ./health { Faults, health_of }
+import ./model { play }
 import ./run { simulate }
-import ./samples { node, only }
+import ./samples { Patience, World, node, only }
 
 fn page() -> CallTree {
   extras = node("B", 10, need: :optional, children: [node("C", 10, need: :optional), node("D", 10)])
@@ -42,5 +44,57 @@ test "an error is traced to the first call that failed, and a delay to the longe
     )
     run = simulate(node("A", 1, order: :parallel, children: children), Faults())
     expect trail(run).map(step => step.call.name) == ["A", culprit]
+  }
+}
+
+// The same calls, but to a service that's never broken, and with all the time that they need.
+fn mended(tree: CallTree) -> CallTree {
+  CallTree {
+    call: Call { ..tree.call, service: "Sound", timeout: max_millis },
+    children: tree.children.map(child => mended(child)),
+  }
+}
+
+// How long the slow model holds an attempt, once all is mended but the call with this id. That's
+// either the top call, or one just beneath it, with its whole branch.
+fn held_by_only(id: Int, tree: CallTree, faults: Faults) -> Int {
+  call = if tree.call.id == id { tree.call } else { mended(tree).call }
+  children = tree.children.map(child => if child.call.id == id { child } else { mended(child) })
+  play(CallTree { call, children }, faults, max_millis).log[0].held()
+}
+
+test "each step of the trail leads to what's to blame for the one before" (
+  world: World,
+  deadline: Patience,
+) {
+  (tree, faults) = (world.tree(), world.faults())
+  steps = trail(simulate(tree, faults))
+  expect steps.is_empty() == play(tree, faults, deadline).log
+    .all(entry => entry.ending == :answered and health_of(faults, entry.service) == :healthy)
+
+  for at, step in steps {
+    if health_of(faults, step.call.service) is :down | :hung { continue }
+    branch = editing.find(tree, step.call.id) else panic("a step is a call in the outline")
+    next = steps.get(at + 1)?.call.id else step.call.id
+
+    // A call that would be late with all mended beneath it has only itself to blame.
+    limit = if step.ending == :timed_out { Int(step.call.timeout) } else { Int(deadline) }
+    held = play(branch, faults, deadline).log[0].held()
+    if step.ending != :failed and min(held, held_by_only(step.call.id, branch, faults)) > limit {
+      expect next == step.call.id
+      continue
+    }
+
+    // Otherwise it's a required call that failed, or else what alone would hold it up the longest.
+    failures = branch.children.filter(
+      child => child.call.need == :required and not play(child, faults, 1).is_answered
+    )
+    if failures.is_empty() {
+      for call in [step.call] + branch.children.map(child => child.call) {
+        expect held_by_only(next, branch, faults) >= held_by_only(call.id, branch, faults)
+      }
+    } else {
+      expect failures.any(child => child.call.id == next)
+    }
   }
 }
