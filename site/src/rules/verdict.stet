@@ -1,5 +1,5 @@
 // What the shopper gets, and why.
-import ./calls { Call }
+import ./calls { Call, CallTree }
 import ./run { Ending, Run }
 
 pub type Outcome = complete | partial | error | gave_up
@@ -59,19 +59,45 @@ fn unanswered(run: Run) -> List<Call> {
 
 pub data Step { call: Call, ending: Ending, attempt_wait: Int }
 
-// The chain of calls from the top down to the trouble that cost the most. It's empty if all is
-// well.
-pub fn trail(run: Run) -> List<Step> {
+// The chain of calls from the top down to the trouble that's to blame. It's empty if all is well.
+// `run` is the run of `tree`.
+pub fn trail(tree: CallTree, run: Run, deadline: Int) -> List<Step> {
   if not has_trouble(run) { return [] }
 
-  next = if run.ending == :failed {
-    run.children.filter(child => child.fails_caller()).min_by(child => child.waited())
-  } else {
-    run.children.filter(has_trouble).max_by(child => child.waited())
-  }
-
   step = Step { call: run.call, ending: run.ending, attempt_wait: run.attempt_wait() }
-  if next is some(child) { [step] + trail(child) } else { [step] }
+  at = child_to_blame(tree, run, deadline) else return [step]
+  [step] + trail(tree.children[at], run.children[at], deadline)
+}
+
+// A position among the run's children, or none if the trouble is the call's own.
+fn child_to_blame(tree: CallTree, run: Run, deadline: Int) -> Int? {
+  // No call beneath is to blame if this one would be late even with all of them mended.
+  limit = if run.ending == :timed_out { Int(run.call.timeout) } else { deadline }
+  usual = usual_wait(tree)
+  if run.ending != :failed and min(run.held, run.work + usual) > limit { return none }
+
+  positions = List.filled_by(run.children.size, at => at)
+  failures = positions.filter(at => run.children[at].fails_caller())
+  if not failures.is_empty() { return failures.min_by(at => run.children[at].waited()) }
+
+  // In parallel, a call only holds its caller up once it outlasts the usual wait for them all.
+  delays = positions.map(
+    at => run.children[at].waited() - match run.call.order {
+      :sequential => usual_time(tree.children[at])
+      :parallel => usual
+    }
+  )
+  worst = try positions.filter(at => has_trouble(run.children[at])).max_by(at => delays[at])
+  own_delay = run.work - run.call.work
+  if own_delay > max(delays[worst], 0) { none } else { worst }
+}
+
+// How long a call takes if nothing is broken, and no timeout cuts anything short.
+fn usual_time(tree: CallTree) -> Int { tree.call.work + usual_wait(tree) }
+
+fn usual_wait(tree: CallTree) -> Int {
+  times = tree.children.map(child => usual_time(child))
+  if tree.call.order == :sequential { times.sum() } else { times.max() else 0 }
 }
 
 fn has_trouble(run: Run) -> Bool {

@@ -1,4 +1,4 @@
-import ./calls { CallTree, Need, max_millis }
+import ./calls { Need, max_millis }
 import ./editing
 import ./health { Faults, health_of }
 import ./model { play }
@@ -10,11 +10,15 @@ fn page() -> CallTree {
   node("A", 10, children: [extras, node("E", 10)])
 }
 
+fn blamed(tree: CallTree, faults: Faults) -> List<Text> {
+  trail(tree, simulate(tree, faults), 1000).map(step => step.call.name)
+}
+
 test "a page that comes just at the deadline is in time" {
   run = simulate(page(), Faults())
   expect judge(run, 50) == Verdict { outcome: :complete, waited: 50 }
   expect judge(run, 49) == Verdict { outcome: :gave_up, waited: 49 }
-  expect trail(run).is_empty()
+  expect blamed(page(), Faults()).is_empty()
 }
 
 test "a partial page lacks the optional call, whatever failed beneath that" {
@@ -29,12 +33,11 @@ test "an error is traced to the required call, and not to a slower optional one"
   faults["E"] = :down
   run = simulate(page(), faults)
   expect judge(run, 1000) == Verdict { outcome: :error, waited: 231 }
-  expect trail(run).map(step => step.call.name) == ["A", "E"]
+  expect blamed(page(), faults) == ["A", "E"]
 }
 
 test "a late page is traced to the slow service" {
-  expect trail(simulate(page(), only("C", :slow(20)))).map(step => step.call.name)
-    == ["A", "B", "C"]
+  expect blamed(page(), only("C", :slow(20))) == ["A", "B", "C"]
 }
 
 test "an error is traced to the first call that failed, and a delay to the longest" {
@@ -42,9 +45,19 @@ test "an error is traced to the first call that failed, and a delay to the longe
     children = [("B", 20), ("C", 10), ("D", 40), ("E", 30)].map(
       ((name, timeout)) => node(name, 100, timeout: timeout, need: need)
     )
-    run = simulate(node("A", 1, order: :parallel, children: children), Faults())
-    expect trail(run).map(step => step.call.name) == ["A", culprit]
+    expect blamed(node("A", 1, order: :parallel, children: children), Faults()) == ["A", culprit]
   }
+}
+
+test "a delay is traced to the call that adds the most, and not to the longest" {
+  var faults = only("B", :slow(2))
+  faults["C"] = :slow(9)
+  tree = node("A", 1, children: [node("B", 10, children: [node("D", 200)]), node("C", 10)])
+  expect blamed(tree, faults) == ["A", "C"]
+}
+
+test "a reduced page that's in time is traced to the call that it lacks" {
+  expect blamed(page(), only("C", :down)) == ["A", "B", "C"]
 }
 
 // The same calls, but to a service that's never broken, and with all the time that they need.
@@ -68,7 +81,7 @@ test "each step of the trail leads to what's to blame for the one before" (
   deadline: Patience,
 ) {
   (tree, faults) = (world.tree(), world.faults())
-  steps = trail(simulate(tree, faults))
+  steps = trail(tree, simulate(tree, faults), deadline)
   expect steps.is_empty() == play(tree, faults, deadline).log
     .all(entry => entry.ending == :answered and health_of(faults, entry.service) == :healthy)
 
@@ -90,8 +103,12 @@ test "each step of the trail leads to what's to blame for the one before" (
       child => child.call.need == :required and not play(child, faults, 1).is_answered
     )
     if failures.is_empty() {
+      // A call that fails quickly shortens the wait, and can only be blamed if nothing lengthens
+      // it.
+      usual = play(mended(branch), faults, deadline).end
+      longest = max(usual, held_by_only(next, branch, faults))
       for call in [step.call] + branch.children.map(child => child.call) {
-        expect held_by_only(next, branch, faults) >= held_by_only(call.id, branch, faults)
+        expect held_by_only(call.id, branch, faults) <= longest
       }
     } else {
       expect failures.any(child => child.call.id == next)

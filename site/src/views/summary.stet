@@ -34,7 +34,7 @@ view OutcomeIcon(outcome: Outcome) {
 }
 
 view Trail() {
-  steps = trail(workspace.request)
+  steps = trail(workspace.plan.tree, workspace.request, workspace.plan.deadline)
 
   if steps.is_empty() and workspace.shopper.outcome == :gave_up {
     <p class="trail">"Nothing fails, but the page takes {ms(workspace.request.waited())}."</p>
