@@ -54,6 +54,16 @@ test "a number out of range and a blank name are turned down" {
     == ["Score risk", "Fraud", "3 × 150 ms"]
 }
 
+test "a name of only a zero-width space doesn't cost the saved plan" {
+  tab = open_tab("/")
+  select(tab, "Score risk")
+  enter(tab, "Retries", "3")
+  enter(tab, each("Call", "Service"), "\u{200b}")
+  tab.reload()
+  expect tab.texts(css("[data-call='16'] :is(.name, .service, .limit)"))
+    == ["Score risk", "Fraud", "4 × 150 ms"]
+}
+
 test "an entry that's left for another call goes to the call that it was typed for" {
   tab = open_tab("/")
   select(tab, "Score risk")
