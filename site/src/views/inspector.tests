@@ -1,5 +1,8 @@
 import test_tabs { css, open_tab, role }
-import ./reading { attempts, enter, headline, select }
+import ../rules/plan { Plan }
+import ../rules/plan_text { read_plan, write_plan }
+import ../rules/samples { node }
+import ./reading { attempts, enter, headline, open_plan, select }
 
 with test_tabs
 
@@ -62,6 +65,26 @@ test "a name of only a zero-width space doesn't cost the saved plan" {
   tab.reload()
   expect tab.texts(css("[data-call='16'] :is(.name, .service, .limit)"))
     == ["Score risk", "Fraud", "4 × 150 ms"]
+}
+
+// Spaces, invisible characters, and text that means something in JSON or in JavaScript.
+const odd_texts: List<Text> = [
+  "", " ", "\u{85}", "\u{a0}", "\u{2003}", "\u{2028}", "\u{3000}", "\u{feff}", "\u{200b}",
+  "\u{200d} \u{2060}", "\u{ad}", "\u{200e}", "\u{7f}", "\u{301}", "\u{1f6d2}", `"\`, "__proto__",
+]
+
+test "whatever is typed in a text field, the page can read back what it saves" {
+  set_time_limit(120s)
+  tree = node("A", 1, children: [node("B", 1, need: :fallback)])
+  tab = open_plan(Plan { deadline: 900, tree })
+  select(tab, "B")
+  for field in ["Call", "Service", "Fallback"] {
+    for text in odd_texts {
+      enter(tab, field, text)
+      saved = tab.stored(:local, "plan") else panic("the plan is saved")
+      expect write_plan(read_plan(saved)) == saved
+    }
+  }
 }
 
 test "an entry that's left for another call goes to the call that it was typed for" {
