@@ -7,7 +7,7 @@ import ./rules/calls { Call, CallTree, Timeout }
 import ./rules/editing { Place, Refusal }
 import ./rules/examples
 import ./rules/health { Faults, Health, Slowdown }
-import ./rules/plan { Plan, Traffic }
+import ./rules/plan { Plan, Traffic, check_plan }
 import ./rules/plan_text { try_read_plan, write_plan }
 import ./rules/proposal { propose }
 import ./rules/run { simulate }
@@ -57,7 +57,10 @@ pub live proposed_tree: CallTree? = if @advice is :timeouts(tree, _) { tree } el
 // Makes a change, or says why it was refused.
 fn change(make_change: fn(edit Plan) fails Refusal) {
   var changed = copy @plan
-  make_change(edit changed) catch Refusal(refusal) { return explain(refusal) }
+  {
+    make_change(edit changed)
+    check_plan(changed)
+  } catch Refusal(refusal) { return explain(refusal) }
 
   changed.forget_uncalled_services()
   if changed == @plan { return }

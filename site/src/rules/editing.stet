@@ -10,6 +10,8 @@ pub table Refusal | reason: Str {
   too_deep        | "Calls can be nested at most 10 levels deep."
   no_such_call    | "That call is no longer in the outline."
   outside_top     | "The top call is the page itself, so every other call stays inside it."
+  optional_top    | "The top call has to be required."
+  unnamed         | "Every call needs a name and a service."
 }
 
 // The figures are written out, since the tests for overflow only go this far.

@@ -1,6 +1,7 @@
 // Everything that the engineer enters.
 import json { Json }
 import ./calls { CallTree, Timeout }
+import ./editing { Refusal, check_limits, is_within_limits }
 import ./health { Faults, Health }
 
 pub type Traffic = Int where 1 <= it <= 1_000_000, "must be from 1 to 1,000,000"
@@ -15,6 +16,17 @@ pub data Plan {
 }
 
 pub Plan is Json
+
+// Both an edit and a plan that's read have to pass this, so the page never saves what it can't open.
+pub fn check_plan(plan: Plan) {
+  claim if succeeds { is_within_limits(plan.tree) and plan.tree.call.need == :required }
+
+  check_limits(plan.tree)
+  if plan.tree.call.need != :required { fail Refusal.optional_top }
+  if plan.tree.calls().any(call => call.name.is_blank() or call.service.is_blank()) {
+    fail Refusal.unnamed
+  }
+}
 
 pub fn Plan.set_health(edit self, service: Str, health: Health) {
   if health == :healthy { _ = @faults.swap_remove(service) } else { @faults[service] = health }

@@ -1,7 +1,7 @@
 // A plan as JSON, for the browser's storage and for files.
 import json
-import ./editing { Refusal, check_limits, is_within_limits }
-import ./plan { Plan }
+import ./editing { Refusal, is_within_limits }
+import ./plan { Plan, check_plan }
 
 pub data Unreadable { reason: Text }
 
@@ -15,18 +15,10 @@ pub fn read_plan(text: Str) -> Plan {
   }
 
   var plan = json.decode<Plan>(text) catch error { fail Unreadable { reason: "{error}" } }
-  check_limits(plan.tree) catch Refusal(refusal) { fail Unreadable { reason: refusal.reason } }
-
-  calls = plan.tree.calls()
-  if calls.any(call => call.name.is_blank() or call.service.is_blank()) {
-    fail Unreadable { reason: "Every call needs a name and a service." }
-  }
-
-  if plan.tree.call.need != :required {
-    fail Unreadable { reason: "The top call has to be required." }
-  }
+  check_plan(plan) catch Refusal(refusal) { fail Unreadable { reason: refusal.reason } }
 
   // A file that was written by hand may leave out its ids, or repeat them.
+  calls = plan.tree.calls()
   if Set.of(calls.map(call => call.id)).size < calls.size { plan.tree.number_calls() }
   plan.forget_uncalled_services()
   plan

@@ -40,11 +40,6 @@ pub view Inspector(tree: CallTree) {
 }
 
 view NameField(call: Call) {
-  fn rename(typed: Str) {
-    name = unicode.trim(typed)
-    if not name.is_empty() { change_call(call.id, it => it.name = name) }
-  }
-
   <label>
     "Call"
     <input
@@ -52,7 +47,7 @@ view NameField(call: Call) {
       maxlength="60"
       placeholder={new_name}
       value={if call.name == new_name { "" } else { call.name }}
-      on.change={rename(value)}
+      on.change={change_call(call.id, it => it.name = unicode.trim(value))}
     />
   </label>
 }
@@ -65,7 +60,7 @@ view ServiceField(call: Call) {
 
   fn store(name: Str) {
     service = service_spelling(workspace.plan.tree, call.id, name)
-    if not service.is_empty() { change_call(call.id, it => it.service = service) }
+    change_call(call.id, it => it.service = service)
     @typed = none
   }
 

@@ -55,6 +55,8 @@ test "a number out of range and a blank name are turned down" {
 
   expect tab.texts(css("[data-call='16'] :is(.name, .service, .limit)"))
     == ["Score risk", "Fraud", "3 × 150 ms"]
+  expect (tab.value("Call"), tab.value("Service")) == ("Score risk", "Fraud")
+  expect tab.has_text(css(".toast:last-child"), "Every call needs a name and a service.")
 }
 
 test "a name of only a zero-width space doesn't cost the saved plan" {
