@@ -25,6 +25,22 @@ test "a file that breaks a rule is refused" {
   }
 }
 
+// It's empty if the file is opened.
+fn complaint(text: Str) -> Text {
+  _ = read_plan(text) catch Unreadable(problem) { return problem.reason }
+  ""
+}
+
+test "a field that's misspelled or misplaced is named, and isn't skipped" {
+  (right, wrong, path) = each(
+    (`"retries"`, `"retry"`, "tree.children[0].call.retry"),
+    (`"children"`, `"calls"`, "tree.calls"),
+    (`"service": "S"`, `"service": "S", "children": []`, "tree.call.children"),
+    (`"deadline"`, `"fault": {"T": "down"}, "deadline"`, "fault"),
+  )
+  expect complaint(by_hand.replace(right, wrong)).starts_with(`"` + path + `"`)
+}
+
 test "a file's ids are made distinct at every level, and a fault on no service is dropped" {
   branch = node("A", 1, children: [node("A", 1)])
   tree = node("A", 1, children: [branch, branch])
