@@ -14,7 +14,10 @@ pub fn read_plan(text: Str) -> Plan {
     is_within_limits(result.tree) and result.tree.call.need == :required
   }
 
-  var plan = json.decode<Plan>(text) catch error { fail Unreadable { reason: "{error}" } }
+  var plan = json.decode_strict<Plan>(text) catch error {
+    fail Unreadable { reason: error.public_message() }
+  }
+
   check_plan(plan) catch Refusal(refusal) { fail Unreadable { reason: refusal.reason } }
 
   // A file that was written by hand may leave out its ids, or repeat them.
