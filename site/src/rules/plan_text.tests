@@ -48,6 +48,12 @@ test "a file's ids are made distinct at every level, and a fault on no service i
   expect plan.tree.calls().map(call => call.id) == [0, 1, 2, 3, 4] and plan.faults.is_empty()
 }
 
+test "a file's services are matched as typed ones are" {
+  tree = node("A", 1, children: [node("Catalog", 1), node("catalog ", 1)])
+  plan = read_plan(write_plan(Plan { deadline: 1, faults: only("CATALOG", :down), tree }))
+  expect plan.tree.services() == ["A", "Catalog"] and plan.faults == only("Catalog", :down)
+}
+
 test "a file can have 200 calls, but not 201" {
   for (count, is_read) in [(200, true), (201, false)] {
     tree = node("A", 1, children: List.filled(count - 1, node("B", 1)))

@@ -112,6 +112,22 @@ test "a call can move to another service, and a service with no calls loses its 
   expect tab.is_disabled("Heal all")
 }
 
+test "a stray space doesn't make a second service that looks like the first" {
+  tab = open_tab("/")
+  tab.click("Heal all")
+  tab.click("Card network: Down")
+  select(tab, "Check session")
+  enter(tab, "Service", "Card  network")
+  expect tab.texts(css("[data-call='1'] .tag")) == ["down"]
+}
+
+test "a service that's respelled keeps its fault" {
+  tab = open_tab("/")
+  select(tab, "Score risk")
+  enter(tab, "Service", "FRAUD")
+  expect tab.texts(css("[data-call='16'] :is(.service, .tag)")) == ["FRAUD", "20× slow"]
+}
+
 test "the top call can't be made optional" {
   tab = open_tab("/")
   select(tab, "Check session")
