@@ -1,0 +1,52 @@
+// A service is the same one however its name is written, by whichever way it gets into a plan.
+import unicode
+import ./calls { CallTree }
+import ./editing { service_spelling }
+import ./load { loads }
+import ./plan_text { read_plan, write_plan }
+import ./samples { World }
+
+type Slip = no_slip | capitals | outer_spaces | two_spaces | no_break_space | split_accent | unseen
+
+// Each letter is a different service, though "a" and "e" differ only by an accent.
+fn spelled(letter: Str, slip: Slip) -> Text {
+  name = if letter == "e" { "Cafe a" } else { "Caf\u{e9} {letter}" }
+  match slip {
+    :no_slip => name
+    :capitals => unicode.upper(name)
+    :outer_spaces => " {name}\t"
+    :two_spaces => name.replace(" ", "  ")
+    :no_break_space => name.replace(" ", "\u{a0}")
+    :split_accent => unicode.nfd(name)
+    :unseen => "\u{200e}{name}\u{200b}"
+  }
+}
+
+fn slip_at(slips: [Slip], at: Int) -> Slip { slips.get(at) else :no_slip }
+
+fn with_slips(tree: CallTree, slips: [Slip]) -> CallTree {
+  var call = copy tree.call
+  call.service = spelled(call.service, slip_at(slips, call.id))
+  CallTree { call, children: tree.children.map(child => with_slips(child, slips)) }
+}
+
+test "a file's slips of spelling change no service's load" (
+  world: World,
+  slips: List<Slip>,
+  fault_slip: Slip,
+) {
+  plan = world.plan(100)
+  var faults = Faults()
+  for service, health in plan.faults { faults[spelled(service, fault_slip)] = health }
+
+  opened = read_plan(write_plan(Plan { ..plan, faults, tree: with_slips(plan.tree, slips) }))
+  expect loads(opened).values() == loads(plan).values()
+}
+
+test "a name that's typed with a slip goes to the service that's meant" (world: World, slip: Slip) {
+  tree = with_slips(world.tree(), [])
+  for call in world.tree().calls() {
+    expect service_spelling(tree, -1, spelled(call.service, slip))
+      == spelled(call.service, :no_slip)
+  }
+}
