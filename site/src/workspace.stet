@@ -59,10 +59,12 @@ fn change(make_change: fn(edit Plan) fails Refusal) {
   var changed = copy @plan
   {
     make_change(edit changed)
+    changed.match_services()
     check_plan(changed)
-  } catch Refusal(refusal) { return explain(refusal) }
+  } catch Refusal(refusal) {
+    return explain(refusal)
+  }
 
-  changed.forget_uncalled_services()
   if changed == @plan { return }
 
   @history.record(@plan)

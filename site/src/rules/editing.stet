@@ -108,10 +108,16 @@ fn change_at(edit tree: CallTree, id: Int, change: fn(edit CallTree)) {
   for edit child in tree.children { change_at(edit child, id, change) }
 }
 
-// Spells a call's service as the other calls do, so that "catalog" doesn't split Catalog's load.
+// Names with the same key are one service. It ignores case, spacing, invisible characters, and how
+// an accent was typed.
+pub fn service_key(name: Str) -> Text {
+  visible = unicode.split_where(name, unicode.is_default_ignorable).join("")
+  unicode.name_key(unicode.words(visible).join(" "))
+}
+
+// Spells a call's service as the other calls do, so that "catalog" doesn't respell Catalog.
 pub fn service_spelling(tree: CallTree, id: Int, typed: Str) -> Text {
-  name = unicode.trim(typed)
-  same = tree.calls()
-    .first_where(call => call.id != id and unicode.lower(call.service) == unicode.lower(name))
-  same?.service else name
+  wanted = service_key(typed)
+  same = tree.calls().first_where(call => call.id != id and service_key(call.service) == wanted)
+  same?.service else unicode.trim(typed)
 }

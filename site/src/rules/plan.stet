@@ -1,7 +1,7 @@
 // Everything that the engineer enters.
 import json { Json }
 import ./calls { CallTree, Timeout }
-import ./editing { Refusal, check_limits, is_within_limits }
+import ./editing { Refusal, check_limits, is_within_limits, service_key }
 import ./health { Faults, Health }
 
 pub type Traffic = Int where 1 <= it <= 1_000_000, "must be from 1 to 1,000,000"
@@ -17,9 +17,12 @@ pub data Plan {
 
 pub Plan is Json
 
-// Both an edit and a plan that's read have to pass this, so the page never saves what it can't open.
+// Both an edit and a plan that's read have to pass this, so the page never saves what it can't
+// open.
 pub fn check_plan(plan: Plan) {
-  claim if succeeds { is_within_limits(plan.tree) and plan.tree.call.need == :required }
+  claim if succeeds {
+    is_within_limits(plan.tree) and plan.tree.call.need == :required
+  }
 
   check_limits(plan.tree)
   if plan.tree.call.need != :required { fail Refusal.optional_top }
@@ -32,8 +35,17 @@ pub fn Plan.set_health(edit self, service: Str, health: Health) {
   if health == :healthy { _ = @faults.swap_remove(service) } else { @faults[service] = health }
 }
 
-// A fault on a service that nothing calls could be neither seen nor healed.
-pub fn Plan.forget_uncalled_services(edit self) {
-  services = @tree.services()
-  @faults.retain((service, _) => services.has(service))
+// The rules compare services by their exact names, so this spells each as its first call does. It
+// drops a fault on a service that nothing calls, which could be neither seen nor healed.
+pub fn Plan.match_services(edit self) {
+  var spellings = Map<Text, Text>()
+  respell(edit @tree, edit spellings)
+  for service, health in replace(edit @faults, Faults()) {
+    if spellings.get(service_key(service)) is some(spelling) { @set_health(spelling, health) }
+  }
+}
+
+fn respell(edit tree: CallTree, edit spellings: Map<Text, Text>) {
+  tree.call.service = spellings.get_or_insert(service_key(tree.call.service), tree.call.service)
+  for edit child in tree.children { respell(edit child, edit spellings) }
 }

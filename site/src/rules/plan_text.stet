@@ -18,12 +18,12 @@ pub fn read_plan(text: Str) -> Plan {
     fail Unreadable { reason: error.public_message() }
   }
 
+  plan.match_services()
   check_plan(plan) catch Refusal(refusal) { fail Unreadable { reason: refusal.reason } }
 
   // A file that was written by hand may leave out its ids, or repeat them.
   calls = plan.tree.calls()
   if Set.of(calls.map(call => call.id)).size < calls.size { plan.tree.number_calls() }
-  plan.forget_uncalled_services()
   plan
 }
 

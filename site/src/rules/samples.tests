@@ -101,7 +101,7 @@ pub fn World.faults(self) -> Faults {
 pub fn World.plan(self, deadline: Timeout) -> Plan {
   var plan = Plan { deadline, traffic: 700, faults: @faults(), tree: @tree() }
   plan.tree.call.need = :required
-  plan.forget_uncalled_services()
+  plan.match_services()
   plan
 }
 
