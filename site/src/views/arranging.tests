@@ -16,6 +16,15 @@ test "a new call is ready to be named, and its time counts" {
   expect headline(tab) == "The shopper gets the whole page after 388 ms"
 }
 
+test "a new call doesn't join a service that's already there" {
+  tab = open_tab("/")
+  select(tab, "Score risk")
+  enter(tab, "Service", "Service 24")
+  tab.click("Service 24: Down")
+  tab.click("Add call after")
+  expect tab.value("Service") != "Service 24" and tab.count(css(".timeline .tag.fault")) == 1
+}
+
 test "a call that's moved out of a retrying caller is attempted less often" {
   tab = open_tab("/")
   select(tab, "Score risk")
