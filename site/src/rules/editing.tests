@@ -45,6 +45,15 @@ test "no move loses or repeats a call" (world: World, moves: List<(Short, Short,
   expect tree.calls().sorted_by(call => call.id) == world.tree().calls()
 }
 
+test "a new call has a service of its own, whatever the others are named" (numbers: List<Short>) {
+  others = numbers[..min(numbers.size, max_calls - 2)].map(number => node("service {number}", 1))
+  var tree = node("A", 1, children: others)
+  tree.number_calls()
+  id = add(edit tree, Place { parent: 0 })
+  service = find(tree, id)?.call.service else panic("the call was added")
+  expect tree.calls().count(call => service_key(call.service) == service_key(service)) == 1
+}
+
 test "a service is spelled as other calls spell it, but its only call can respell it" {
   expect service_spelling(outline(), 'B', " d ") == "D"
   expect service_spelling(outline(), 'D', " d ") == "d"
