@@ -56,7 +56,7 @@ pub fn update(edit tree: CallTree, call: Call) {
   change_at(edit tree, call.id, found => found.call = call)
 }
 
-// Returns the new call's id.
+// Adds a call to a new service, and returns the call's id.
 pub fn add(edit tree: CallTree, place: Place) -> Int {
   claim if fails { identical(tree, old tree) } else { is_within_limits(tree) }
   claim if succeeds {
@@ -64,16 +64,19 @@ pub fn add(edit tree: CallTree, place: Place) -> Int {
   }
 
   ids = tree.calls().map(call => call.id)
+  services = tree.services().map(service => service_key(service))
   var id = ids.size
-  while ids.has(id) { id += 1 }
+  while ids.has(id) or services.has(service_key(new_service(id))) { id += 1 }
 
   tree = with_branch(
     copy tree,
-    CallTree { call: Call { id, name: new_name, service: "Service {id}" } },
+    CallTree { call: Call { id, name: new_name, service: new_service(id) } },
     place,
   )
   id
 }
+
+fn new_service(id: Int) -> Text { "Service {id}" }
 
 // Removes a call, with all that's beneath it.
 pub fn remove(edit tree: CallTree, id: Int) {
