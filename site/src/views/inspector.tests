@@ -135,3 +135,14 @@ test "the top call can't be made optional" {
   select(tab, "Checkout page")
   expect not tab.is_visible("If every attempt fails")
 }
+
+test "the Service field follows an undo, after typing in it that changed nothing" {
+  tab = open_tab("/")
+  select(tab, "Score risk")
+  enter(tab, "Service", "Risk")
+  tab.press("x")
+  tab.press("backspace")
+  tab.click("Undo")
+  expect tab.texts(css("[data-call='16'] .service")) == ["Fraud"]
+    and tab.value("Service") == "Fraud"
+}
