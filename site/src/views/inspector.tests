@@ -2,7 +2,7 @@ import test_tabs { css, open_tab, role }
 import ../rules/plan { Plan }
 import ../rules/plan_text { read_plan, write_plan }
 import ../rules/samples { node }
-import ./reading { attempts, enter, headline, open_plan, select }
+import ./reading { attempts, enter, headline, open_plan, select, show_report }
 
 with test_tabs
 
@@ -145,4 +145,22 @@ test "the Service field follows an undo, after typing in it that changed nothing
   tab.click("Undo")
   expect tab.texts(css("[data-call='16'] .service")) == ["Fraud"]
     and tab.value("Service") == "Fraud"
+}
+
+test "every field shows the plan once it's left, whatever was typed and taken back" {
+  set_time_limit(120s)
+  tab = open_tab("/")
+  select(tab, "Points earned")
+  for field in [
+    "Call", "Service", "Own work (ms)", "Timeout (ms)", "Retries", "Pause (ms)", "Fallback",
+    "Fallback takes (ms)", "Deadline (ms)", "Shoppers a second",
+  ] {
+    if field == "Shoppers a second" { show_report(tab, "Load") }
+    before = tab.value(field)
+    enter(tab, field, "7")
+    tab.press("1")
+    tab.press("backspace")
+    tab.click("Undo")
+    expect tab.value(field) == before
+  }
 }
