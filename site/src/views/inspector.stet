@@ -74,6 +74,7 @@ view ServiceField(call: Call) {
       on.input={@typed = value}
       on.pick={store(value)}
       on.change={store(copy (@typed else return))}
+      on.blur={@typed = none}
     >
       view row(name) { {name} }
     </combobox.Combobox>

@@ -164,3 +164,13 @@ test "every field shows the plan once it's left, whatever was typed and taken ba
     expect tab.value(field) == before
   }
 }
+
+test "leaving the Service field stores what's typed, and closes its list" {
+  tab = open_tab("/")
+  select(tab, "Score risk")
+  tab.type("Service", "Ca")
+  expect tab.is_visible(role(:option, "Catalog"))
+  tab.press("tab")
+  expect not tab.is_visible(role(:option, "Catalog"))
+  expect tab.texts(css("[data-call='16'] .service")) == ["Ca"]
+}
