@@ -22,7 +22,12 @@ It opens on a checkout of 24 calls, where a slow fraud check is attempted 24 tim
 - **Load** has each service's attempts, rate, concurrency and waste, now and with the proposal.
 
 The plan is kept in the browser, and can be downloaded and opened as JSON. Undo goes back 200
-changes, until the page is reloaded or another tab changes the plan.
+changes, until the page is reloaded or another tab changes the plan. Slides of one slider, with no
+other change between them, are undone together.
+
+A file with an unknown field, a blank name or a number out of range is refused, with the reason.
+Service names that differ only in case, spacing, invisible characters or how an accent was typed are
+one service.
 
 ## The rules
 
@@ -46,16 +51,18 @@ proved, for every level:
 Since the wait counts, it can make a parent miss a timeout that's too short to cover it.
 
 **Proposed timeouts fit within their parent's, including retries and pauses, or the conflict is
-shown.** These are proved:
-- Each proposed timeout covers the service's usual work, and every attempt, pause and fallback of
-  the calls beneath it. The top call fits the deadline in the same way. Only timeouts change.
-- Each service gets at least the headroom that's reported. Unless that's 5×, giving them all 0.01×
-  more would miss the deadline.
+shown.** Timeouts *fit* if each covers the service's usual work, and every attempt, pause and
+fallback of the calls beneath it, and the deadline covers the top call in the same way. These are
+proved:
+- The proposed timeouts fit, and nothing else is changed.
+- Each service has time for at least the multiple of its own work that's reported. Unless that's 5×,
+  giving them all 0.01× more would miss the deadline.
 - A conflict is reported only if no timeouts at all could fit.
 - With timeouts that fit, the shopper gets a page or an error by the deadline whatever is broken,
-  and a call to a healthy service never times out, however deep it is. Faults that are only in or
-  beneath calls that are optional, or have a fallback, never cost the page. If nothing is broken,
-  the page is whole.
+  and a call to a healthy service never times out, however deep it is. If nothing is broken, the
+  page is whole.
+- With timeouts that fit, a broken service never costs the page if every call to it is optional, has
+  a fallback, or is beneath such a call.
 - The timeouts that are named as too short are just those that don't cover what's beneath them.
 
 **What the shopper gets** is proved too. The shopper leaves if, and only if, the wait passes the
@@ -64,24 +71,28 @@ and else a reduced page. That lists just the unanswered calls whose callers abov
 and none of them is required. For a whole page, each call in the outline was attempted just once,
 and none went to a service that's down or hung.
 
-**The limits.** It's proved that adding a call, moving one or reading a plan never gives more than
-200 calls or 10 levels, and that an addition or a move that's refused changes nothing. A number's
-range is checked as it's entered or read.
+**The limits** of 200 calls and 10 levels are checked whenever a call is added or moved, or a plan is
+read. It's proved that none of those gets past the check, and that an addition or a move that's
+refused changes nothing. A number's range is checked as it's entered or read.
 
 ### Where the proofs stop
 
-They're about calls that return, and end at the values that the rules hand to the page.
+They assume that the code doesn't panic. They begin with a plan that has been entered or read, and
+end at the values that the rules hand to the page.
 
+- **Telling calls and services apart.** The counts go by a call's id and a service's exact name.
+  That a file's calls get distinct ids, and that spellings of a service are matched, is only tested.
 - **Overflow** is checked at run time, where it would panic. That it doesn't happen is only tested,
   with two plans of 200 calls on 10 levels. The heavier has one slow service, and every number at
   its limit. Its test reads back the summary's totals, the conflict, and the attempts, rate, "In
   flight" and "Wasted".
 - **Tested against a slow model** that plays each attempt out on a clock: the bars' times, the work
-  that's left running, "In flight" and "Wasted". For 30 random plans and a few written ones, the
-  summary, the rows' counts and the bars are also read back from the page and compared with it.
-- **Otherwise only tested:** the trail down to the trouble, the lanes and the axis, the extra
-  headroom beside a longer call, the table of timeouts, a conflict's breakdown and ways out, that
-  a valid edit or file is accepted and does what it should, undo, saving, and all else that's drawn.
+  that's left running, "In flight", "Wasted" and the trail down to the trouble. For 30 random plans
+  and a few written ones, the summary, the rows' counts and the bars are also read back from the
+  page and compared with it.
+- **Otherwise only tested:** the lanes and the axis, the extra time for a call beside a longer one,
+  the table of timeouts, a conflict's breakdown and ways out, that a valid edit or file is accepted
+  and does what it should, undo, saving, and all else that's drawn.
 
 ## What the brief left open
 
@@ -93,6 +104,8 @@ They're about calls that return, and end at the values that the rules hand to th
 - A timeout is for one attempt, and an answer that comes just as it ends is in time. Errors and
   timeouts are both retried. Nothing is ever canceled.
 - A fallback runs in the caller after the last attempt, takes its own time, and always works.
+- The trail under the headline stops at a call that would be late even with all mended beneath it.
+  Otherwise it follows a required call that failed, or else the trouble that adds the most time.
 - A proposal gives each service the same multiple of its usual time, as large as fits, up to 5×,
   and more to a call that runs beside a longer one. It ignores the faults that are marked. A tight
   one can add load, and the Load report shows that.
