@@ -9,6 +9,26 @@ whose pages are experimental. It has only been tried in Chromium.
     stet prove          # proves the claims
     stet release        # writes the site to site/dist
 
+## Questions for the owner
+
+1. **Should a replaced plan outlast a reload?** New and Open replace the plan without asking, and
+   only Undo brings it back. After a reload, or a change in another tab, it's gone unless it was
+   downloaded. The page could ask first, or keep the plan before.
+2. **May an optional call's wait fail its parent?** Here it may. With Suggestions hung, the example
+   times out and the shopper gets an error. The alternative is for a parent to stop waiting for
+   optional calls just before its own timeout.
+3. **Should a hung service keep working after its caller has left?** Here it lets go at the timeout.
+   So the proposal seems to cut a hung Suggestions from 320 in flight to 19.6, with none wasted. To
+   show more, the engineer would have to say how long it hangs.
+4. **Should a proposal allow for the faults that are marked?** It ignores them. With Fraud 2× slow,
+   it turns the example's whole page into an error, and says so.
+5. **Should a fault be able to pass?** None does, so dropping a retry always looks free.
+6. **Should a fault follow a renamed service?** A fault on a service that nothing calls is dropped
+   without a word. So changing Fraud to "Fraud check" in its only call heals it, and a file's fault
+   on "Fruad" is ignored. Such a file could be refused.
+7. **Do a bar's exact times have to be reachable by keyboard?** They're only in its tooltip, which
+   needs a pointer. The selected call could list them.
+
 ## Using it
 
 It opens on a checkout of 24 calls, where a slow fraud check is attempted 24 times for one shopper.
