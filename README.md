@@ -9,26 +9,6 @@ whose pages are experimental. It has only been tried in Chromium.
     stet prove          # proves the claims
     stet release        # writes the site to site/dist
 
-## Questions for the owner
-
-1. **Should a replaced plan outlast a reload?** New and Open replace the plan without asking, and
-   only Undo brings it back. After a reload, or a change in another tab, it's gone unless it was
-   downloaded. The page could ask first, or keep the plan before.
-2. **May an optional call's wait fail its parent?** Here it may. With Suggestions hung, the example
-   times out and the shopper gets an error. The alternative is for a parent to stop waiting for
-   optional calls just before its own timeout.
-3. **Should a hung service keep working after its caller has left?** Here it lets go at the timeout.
-   So the proposal seems to cut a hung Suggestions from 320 in flight to 19.6, with none wasted. To
-   show more, the engineer would have to say how long it hangs.
-4. **Should a proposal allow for the faults that are marked?** It ignores them. With Fraud 2× slow,
-   it turns the example's whole page into an error, and says so.
-5. **Should a fault be able to pass?** None does, so dropping a retry always looks free.
-6. **Should a fault follow a renamed service?** A fault on a service that nothing calls is dropped
-   without a word. So changing Fraud to "Fraud check" in its only call heals it, and a file's fault
-   on "Fruad" is ignored. Such a file could be refused.
-7. **Do a bar's exact times have to be reachable by keyboard?** They're only in its tooltip, which
-   needs a pointer. The selected call could list them.
-
 ## Using it
 
 It opens on a checkout of 24 calls, where a slow fraud check is attempted 24 times for one shopper.
@@ -36,18 +16,37 @@ It opens on a checkout of 24 calls, where a slow fraud check is attempted 24 tim
 - **Break something.** Mark a service as slow, down or hung. The **Timeline** redraws, with what the
   shopper gets on top. Striped bars are work that runs on after a caller has left.
 - **Edit.** Click a call to set its work, timeout, retries, pauses and fallback, or to add calls.
-  Drag it, or use the arrow buttons, to nest it somewhere else.
+  Drag it, or use the arrow buttons, to nest it somewhere else. Below its fields is a list of the
+  attempts that its row draws, in the order sent, with their exact times. Tab reaches the list, and
+  the arrow keys scroll it.
 - **Timeouts** marks those that are too short, and proposes ones that fit the deadline. If none can,
   it shows the conflict, the calls that take the time, and ways out.
-- **Load** has each service's attempts, rate, concurrency and waste, now and with the proposal.
+- **Load** has each service's attempts, rate, concurrency and waste, now and with the proposal. A
+  figure that would rise is marked differently from one that would fall. While any service is hung,
+  it says that the real figures could be higher.
 
 The plan is kept in the browser, and can be downloaded and opened as JSON. Undo goes back 200
 changes, until the page is reloaded or another tab changes the plan. Slides of one slider, with no
 other change between them, are undone together.
 
-A file with an unknown field, a blank name or a number out of range is refused, with the reason.
-Service names that differ only in case, spacing, invisible characters or how an accent was typed are
-one service.
+**New and Open never replace work that you have no copy of unless you agree.** You can download the
+plan and replace it, just replace it, or cancel, and Undo brings a replaced plan back. They don't ask
+if the plan is one of New's two starts, is the same as the incoming one, or is the last file that
+this tab opened or downloaded since it loaded. Only that one file counts, and not an earlier one.
+
+**A fault is never dropped for want of a caller without your being told.**
+- When a service's only call is given a service name that no other call has, the fault goes with it.
+  One Undo takes back both.
+- If other calls still use the old service, its fault stays with them. A call that joins an existing
+  service fares as that service does.
+- When an edit, or a Redo of it, leaves a marked service with no calls, the fault goes, and a message
+  names the service.
+- A file with a fault on a service that nothing calls is refused, naming the service. A plan that's
+  saved in the browser opens without such a fault, and says so until it's next changed.
+
+A file is also refused for an unknown field, a blank name or a number out of range. The reason is a
+whole sentence, which names the field where there is one. Service names that differ only in case,
+spacing, invisible characters or how an accent was typed are one service.
 
 ## The rules
 
@@ -67,8 +66,6 @@ proved, for every level:
 - A caller waits for exactly its attempts, its pauses and any fallback.
 - A service's time is exactly its own work plus those waits. In sequence they add up. In parallel it
   waits until the first required call fails, or else until the last call is over.
-
-Since the wait counts, it can make a parent miss a timeout that's too short to cover it.
 
 **Proposed timeouts fit within their parent's, including retries and pauses, or the conflict is
 shown.** Timeouts *fit* if each covers the service's usual work, and every attempt, pause and
@@ -114,11 +111,14 @@ end at the values that the rules hand to the page.
   the table of timeouts, a conflict's breakdown and ways out, that a valid edit or file is accepted
   and does what it should, undo, saving, and all else that's drawn.
 
-## What the brief left open
+## The rules that the brief left open
 
 - A service does its own work first, and then makes its calls. To mix sequence and parallel, nest.
-- *Slow* multiplies a service's own work. *Down* refuses in 1 ms. *Hung* does nothing, and holds the
-  attempt until its timeout.
+- A required call that fails ends a parallel wait at once, and the calls beside it run on.
+- An optional call's wait can make its parent time out. With only Suggestions hung, the example's
+  shopper gets an error.
+- *Slow* multiplies a service's own work. *Down* refuses in 1 ms. *Hung* does nothing, and lets go of
+  the attempt at its timeout.
 - A fault lasts for the whole request, so a retry never helps. The page shows what retries cost, and
   not what they'd save in a passing fault. There's no jitter, and load doesn't slow a service.
 - A timeout is for one attempt, and an answer that comes just as it ends is in time. Errors and
@@ -128,9 +128,9 @@ end at the values that the rules hand to the page.
   Otherwise it follows a required call that failed, or else the trouble that adds the most time.
 - A proposal gives each service the same multiple of its usual time, as large as fits, up to 5×,
   and more to a call that runs beside a longer one. It ignores the faults that are marked. A tight
-  one can add load, and the Load report shows that.
+  one can add load, or turn a whole page into an error, and the reports show that.
 - So that every count fits in 64 bits, a plan has at most 200 calls, 10 levels and 9 retries a call,
-  and an entered time is at most 60,000 ms. A row draws its first 64 attempts, and says so.
+  and an entered time is at most 60,000 ms. A row draws and lists its first 64 attempts, and says so.
 
 ## Stet's parts
 
