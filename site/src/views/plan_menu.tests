@@ -36,3 +36,14 @@ test "a file that isn't text, or is nested 100,000 deep, is refused" {
   tab.type(css("input[type=file]"), "odd.json")
   expect tab.has_text(css(".toast"), "That file couldn't be opened.") and attempts(tab, 16) == "24"
 }
+
+test "an edited plan isn't lost to New and a reload" {
+  tab = open_tab("/")
+  select(tab, "Score risk")
+  enter(tab, "Retries", "4")
+  tab.click("New")
+  tab.click("Start with one call")
+  tab.press("escape")
+  tab.reload()
+  expect attempts(tab, 16) == "40"
+}
