@@ -1,7 +1,8 @@
 // Ways for page tests to work the page, and to read it back.
 import test_tabs { BrowserTab, css, open_tab }
+import ../rules/examples
 import ../rules/plan { Plan }
-import ../rules/plan_text { write_plan }
+import ../rules/plan_text { read_plan, write_plan }
 
 pub fn open_plan(plan: Plan) -> BrowserTab {
   tab = open_tab("/")
@@ -10,6 +11,21 @@ pub fn open_plan(plan: Plan) -> BrowserTab {
 }
 
 pub fn show_plan(tab: BrowserTab, plan: Plan) { tab.store(:local, "plan", write_plan(plan)) }
+
+// The plan that a reload would show.
+pub fn saved_plan(tab: BrowserTab) -> Plan {
+  read_plan(tab.stored(:local, "plan") else return examples.checkout())
+}
+
+pub fn choose_new(tab: BrowserTab, start: Str) {
+  tab.click("New")
+  tab.click(start)
+}
+
+pub fn choose_file(tab: BrowserTab, body: [u8]) {
+  tab.add_file("plan.json", "application/json", body)
+  tab.type(css("input[type=file]"), "plan.json")
+}
 
 pub fn attempts(tab: BrowserTab, call_id: Int) -> Text {
   tab.texts(css("[data-call='{call_id}'] .count")).join("")
