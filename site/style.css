@@ -42,3 +42,6 @@ label.inline input { width: 96px }
 dialog.help { width: min(600px, 100vw - 24px) }
 .help h2 { outline: none }
 .help ul { display: grid; gap: 6px; padding-left: 18px }
+
+dialog.replace { width: min(560px, 100vw - 24px) }
+.replace footer button { flex: auto }

@@ -6,7 +6,7 @@ import widgets/tooltips
 import ./views/commands { CommandButtons, Help }
 import ./views/inspector { Inspector }
 import ./views/load_table { LoadTable }
-import ./views/plan_menu { PlanMenu }
+import ./views/plan_menu { PlanMenu, ReplaceQuestion }
 import ./views/services { Services }
 import ./views/summary { Summary }
 import ./views/timeline { Timeline }
@@ -45,6 +45,7 @@ view Page() {
       <Services/>
     }
     <Help/>
+    <ReplaceQuestion/>
     <tooltips.Tooltips/>
     <toasts.ToastList/>
   </div>

@@ -1,4 +1,6 @@
 // The plan that's open, and what follows from it. Other files change it only through this one.
+import browser
+import json
 import storage
 import extra/undo { History }
 import widgets/toasts
@@ -30,6 +32,15 @@ var history = History<Plan>.new(max_steps: 200)
 
 // The service whose slider made the latest change, so that a whole slide is undone at once.
 var sliding: Text? = none
+
+// A plan from New or from Open.
+pub data Incoming { plan: Plan, is_file: Bool }
+
+// The plan that will replace this one, if the engineer agrees.
+pub var waiting: Incoming? = none
+
+// The plan that was last opened or downloaded, of which the engineer has a copy.
+var last_file: Plan? = none
 
 pub live can_undo = @history.can_undo()
 pub live can_redo = @history.can_redo()
@@ -82,12 +93,32 @@ fn forget_history() {
   @sliding = none
 }
 
-pub fn open(other: Plan) {
-  @selected_id = none
-  if other == @plan { return }
+// Replaces the plan at once if nothing would be lost, and otherwise waits for an answer.
+pub fn open(incoming: Incoming) {
+  has_copy = @plan == examples.single_call()
+    or @plan == examples.checkout()
+    or @plan == incoming.plan
+    or @last_file == @plan
 
-  change(it => it = other)
+  @waiting = incoming
+  if has_copy { finish_opening() }
+}
+
+pub fn cancel_opening() { @waiting = none }
+
+pub fn finish_opening() {
+  incoming = @waiting.take() else return
+  if incoming.is_file { @last_file = incoming.plan }
+  @selected_id = none
+  if incoming.plan == @plan { return }
+
+  change(it => it = incoming.plan)
   toasts.show("The plan was replaced. Undo brings back the one before.")
+}
+
+pub fn download() {
+  Files.download(File([json.pretty(write_plan(@plan))], "call-tree.json"))
+  @last_file = @plan
 }
 
 pub fn step_back() {

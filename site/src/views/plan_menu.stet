@@ -1,23 +1,22 @@
 // Starting a plan, and moving one in and out as a file.
 import browser
 import icons { Icon }
-import json
 import uploads
+import widgets/dialog
 import widgets/menus
 import widgets/toasts
 import ../rules/examples
-import ../rules/plan_text { Unreadable, read_plan, write_plan }
-import ../workspace
+import ../rules/plan { Plan }
+import ../rules/plan_text { Unreadable, read_plan }
+import ../workspace { Incoming }
 
 pub view PlanMenu() {
   <menus.Menu class="ghost" aria-label="New">
     view label() {
       <Icon name={icons.file_plus}/><span class="wide-only">"New"</span>
     }
-    <menus.MenuItem on.click={workspace.open(examples.single_call())}>
-      "Start with one call"
-    </menus.MenuItem>
-    <menus.MenuItem on.click={workspace.open(examples.checkout())}>
+    <menus.MenuItem on.click={start(examples.single_call())}>"Start with one call"</menus.MenuItem>
+    <menus.MenuItem on.click={start(examples.checkout())}>
       "Start with the example checkout"
     </menus.MenuItem>
   </menus.Menu>
@@ -30,20 +29,47 @@ pub view PlanMenu() {
   >
     <Icon name={icons.folder_open}/><span class="wide-only">"Open"</span>
   </uploads.FileButton>
-  <button class="ghost" aria-label="Download" on.click={download()}>
+  <button class="ghost" aria-label="Download" on.click={workspace.download()}>
     <Icon name={icons.download}/><span class="wide-only">"Download"</span>
   </button>
 }
 
-fn download() {
-  Files.download(File([json.pretty(write_plan(workspace.plan))], "call-tree.json"))
+pub view ReplaceQuestion() {
+  if workspace.waiting is none { return }
+
+  <dialog.AlertDialog
+    class="replace"
+    aria-labelledby="replace-title"
+    aria-describedby="replace-detail"
+    on.close={workspace.cancel_opening()}
+  >
+    <h2 id="replace-title">"Replace this plan?"</h2>
+    <p id="replace-detail">
+      "You may have no other copy of it. Undo can bring it back, but not after a reload."
+    </p>
+    <footer>
+      <button on.click={workspace.cancel_opening()}>"Cancel"</button>
+      <button on.click={workspace.finish_opening()}>"Replace without downloading"</button>
+      <button class="primary" autofocus on.click={download_and_replace()}>
+        "Download and replace"
+      </button>
+    </footer>
+  </dialog.AlertDialog>
 }
+
+fn download_and_replace() {
+  workspace.download()
+  workspace.finish_opening()
+}
+
+fn start(plan: Plan) { workspace.open(Incoming { plan, is_file: false }) }
 
 action open_file(file: File) {
   queue if running
 
   text = await Files.read_text(file) else return refuse("It isn't text.")
-  workspace.open(read_plan(text) catch Unreadable(problem) { return refuse(problem.reason) })
+  plan = read_plan(text) catch Unreadable(problem) { return refuse(problem.reason) }
+  workspace.open(Incoming { plan, is_file: true })
 }
 
 fn refuse(reason: Str) {

@@ -1,7 +1,12 @@
 import test_tabs { css, open_tab }
-import ./reading { attempts, enter, headline, select }
+import ../rules/examples
+import ../rules/plan { Plan }
+import ../rules/plan_text { read_plan, write_plan }
+import ./reading { attempts, choose_file, choose_new, enter, headline, saved_plan, select }
 
 with test_tabs
+
+const question = "Replace this plan?"
 
 test "a new plan has one call, and can be undone" {
   tab = open_tab("/")
@@ -25,6 +30,7 @@ test "a downloaded plan opens again, and a bad file changes nothing" {
 
   tab.add_file("plan.json", "application/json", tab.downloads()[0].body)
   tab.type(css("input[type=file]"), "plan.json")
+  tab.click("Replace without downloading")
   expect attempts(tab, 16) == "32"
 }
 
@@ -41,9 +47,48 @@ test "an edited plan isn't lost to New and a reload" {
   tab = open_tab("/")
   select(tab, "Score risk")
   enter(tab, "Retries", "4")
-  tab.click("New")
-  tab.click("Start with one call")
+  choose_new(tab, "Start with one call")
+  expect tab.is_visible(question)
   tab.press("escape")
+  expect not tab.is_visible(question) and tab.value("Call") == "Score risk"
+  expect tab.is_focused("New")
   tab.reload()
   expect attempts(tab, 16) == "40"
+
+  choose_new(tab, "Start with one call")
+  tab.click("Download and replace")
+  expect headline(tab) == "The shopper gets the whole page after 20 ms"
+  choose_file(tab, tab.downloads()[0].body)
+  expect not tab.is_visible(question) and attempts(tab, 16) == "40"
+}
+
+test "a good file asks before it replaces an edited plan, and a refused one doesn't" {
+  tab = open_tab("/")
+  choose_new(tab, "Start with one call")
+  expect not tab.is_visible(question)
+  enter(tab, "Deadline (ms)", "900")
+  choose_file(tab, write_plan(examples.checkout()).bytes)
+  expect tab.is_visible(question)
+  tab.click("Cancel")
+  expect tab.value("Deadline (ms)") == "900"
+
+  choose_file(tab, "[1, 2".bytes)
+  expect not tab.is_visible(question)
+  expect saved_plan(tab) == Plan { ..examples.single_call(), deadline: 900 }
+
+  choose_file(tab, write_plan(examples.checkout()).bytes)
+  tab.click("Replace without downloading")
+  expect attempts(tab, 16) == "24"
+  tab.click("Undo")
+  expect tab.value("Deadline (ms)") == "900"
+}
+
+test "the download has what another tab changed while the question was up" {
+  (first, second) = (open_tab("/"), open_tab("/"))
+  enter(first, "Deadline (ms)", "900")
+  choose_new(first, "Start with one call")
+  enter(second, "Deadline (ms)", "800")
+  first.click("Download and replace")
+  expect read_plan(first.downloads()[0].body.utf8_lossy()).deadline == 800
+  expect second.value("Deadline (ms)") == "2000"
 }
