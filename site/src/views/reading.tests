@@ -47,6 +47,8 @@ pub fn drawn_times(tab: BrowserTab, selector: Str, span: Int) -> (Int, Int) {
 
 pub fn headline(tab: BrowserTab) -> Text { tab.texts(css(".verdict h2")).join("") }
 
+pub fn messages(tab: BrowserTab) -> List<Text> { tab.texts(css(".toast")) }
+
 pub fn select(tab: BrowserTab, name: Str) { tab.click(css(".timeline .name", text: name)) }
 
 pub fn enter(tab: BrowserTab, field: Str, text: Str) {
