@@ -3,8 +3,8 @@ import unicode
 import ./calls { CallTree }
 import ./editing { service_spelling }
 import ./load { loads }
-import ./plan_text { read_plan, write_plan }
-import ./samples { World }
+import ./plan_text { Unreadable, read_plan, write_plan }
+import ./samples { Service, World }
 
 type Slip = no_slip | capitals | outer_spaces | two_spaces | no_break_space | split_accent | unseen
 
@@ -49,4 +49,34 @@ test "a name that's typed with a slip goes to the service that's meant" (world: 
     expect service_spelling(tree, -1, spelled(call.service, slip))
       == spelled(call.service, :no_slip)
   }
+}
+
+test "a file opens with all of its faults, or is refused for each that nothing calls" (
+  world: World,
+  slip: Slip,
+) {
+  plan = world.plan(100)
+  var faults = Faults(), kept = Faults(), uncalled = List<Text>()
+  for (service, health) in world.troubles { faults[spelled(service.name, slip)] = health }
+
+  for service in Service.all {
+    name = spelled(service.name, slip)
+    health = faults.get(name) else continue
+    if health == :healthy { continue }
+    if plan.tree.services().has(service.name) {
+      kept[spelled(service.name, :no_slip)] = health
+    } else {
+      uncalled.push(name)
+    }
+  }
+
+  text = write_plan(Plan { ..plan, faults, tree: with_slips(plan.tree, []) })
+  opened = read_plan(text) catch Unreadable(problem) {
+    expect not uncalled.is_empty()
+      and problem.reason.split_text("“").list().size == uncalled.size + 1
+    expect uncalled.all(name => problem.reason.contains("“{name}”"))
+    return
+  }
+
+  expect uncalled.is_empty() and opened.faults == kept
 }

@@ -1,10 +1,13 @@
 // Works the page at random, and checks after each step that nothing was lost without a word.
 import random
-import test_tabs { BrowserTab, css, open_tab }
+import test_tabs { BrowserTab, css, open_tab, wait }
+import ../rules/calls { Call }
 import ../rules/examples
+import ../rules/health { Health }
 import ../rules/plan { Plan }
 import ../rules/plan_text { read_plan, write_plan }
-import ./reading { choose_file, choose_new, enter, saved_plan }
+import ../rules/samples { seeded_world }
+import ./reading { choose_file, choose_new, enter, messages, saved_plan, select, show_plan }
 
 with test_tabs
 
@@ -86,4 +89,69 @@ test "New and Open ask just when the plan has no copy, and then do as they're to
 
   // The session met every answer, and plans that only a file had a copy of.
   expect answers.size == 4 and spared >= 3
+}
+
+// The services that the messages name, which are then left to fade.
+fn services_named(tab: BrowserTab) -> List<Text> {
+  named = messages(tab).join("").split_text("“").list()[1..].map(part => Text(part.cut_text("”").0))
+  wait(1m)
+  named.sorted()
+}
+
+// What's right once a call has been renamed or removed: each remaining service's fault, and the
+// marked services that the engineer has to be told of.
+fn due_faults(before: Plan, after: Plan, edited: Call) -> (Map<Text, Health>, List<Text>) {
+  (had, has) = (before.tree.services(), after.tree.services())
+  var faults = Map<Text, Health>(), lost = List<Text>()
+  for service, health in before.faults {
+    if has.has(service) {
+      faults[service] = health
+    } else if service == edited.service
+        and has.first_where(name => not had.has(name)) is some(new) {
+      faults[new] = health
+    } else {
+      lost.push(service)
+    }
+  }
+
+  (faults, lost.sorted())
+}
+
+test "after any edit, each fault is where it's due, or the engineer is told that it's gone" {
+  set_time_limit(5m)
+  tab = open_tab("/")
+  var rng = random.new(1), moved = 0, dropped = 0
+  for seed in 1..=10 {
+    var plan = seeded_world(seed).plan(100)
+    for index, service in plan.tree.services() {
+      if index != seed % 5 { plan.faults[service] = :slow(2 + index) }
+    }
+
+    show_plan(tab, plan)
+    for _ in 0..4 {
+      before = saved_plan(tab)
+      calls = before.tree.calls()
+      call = calls[rng.below(calls.size)]
+      select(tab, call.name)
+      if rng.below(3) == 0 and call.id != 0 {
+        tab.click("Remove")
+      } else {
+        enter(tab, "Service", ["a", "B", "c ", "x", "y", "Z"][rng.below(6)])
+      }
+
+      after = saved_plan(tab)
+      (faults, lost) = due_faults(before, after, call)
+      expect after.faults == faults and services_named(tab) == lost
+      if after == before { continue }
+
+      tab.click("Undo")
+      expect saved_plan(tab) == before and services_named(tab).is_empty()
+      tab.click("Redo")
+      expect saved_plan(tab) == after and services_named(tab) == lost
+      moved += faults.count((service, _) => not before.faults.has(service))
+      dropped += lost.size
+    }
+  }
+
+  expect moved >= 3 and dropped >= 3
 }
