@@ -36,6 +36,7 @@ view Page() {
       if workspace.is_save_unreadable {
         <p class="alert warning">"Your saved plan couldn't be read, so this is the example."</p>
       }
+      if workspace.save_loss is some(words) { <p class="alert warning">{words}</p> }
       <Summary/>
       <Reports/>
     </main>

@@ -9,8 +9,8 @@ import ./rules/calls { Call, CallTree, Timeout }
 import ./rules/editing { Place, Refusal }
 import ./rules/examples
 import ./rules/health { Faults, Health, Slowdown }
-import ./rules/plan { Plan, Traffic, check_plan }
-import ./rules/plan_text { try_read_plan, write_plan }
+import ./rules/plan { Plan, Pruned, Traffic, check_plan, prune_faults, quoted_names }
+import ./rules/plan_text { read_saved_plan, write_plan }
 import ./rules/proposal { propose }
 import ./rules/run { simulate }
 import ./rules/verdict { judge }
@@ -19,16 +19,23 @@ import ./rules/waste { quiet_at, tally_calls }
 live saved = storage.slot(
   "plan",
   examples.checkout(),
-  from_text: try_read_plan,
+  from_text: read_saved_plan,
   to_text: write_plan,
   on.outside_change: forget_history(),
 )
 
-pub live plan = @saved.value
+live pruned_save = prune_faults(@saved.value)
+
+pub live plan = @pruned_save.plan
+pub live save_loss = loss_words(@pruned_save.lost)
 pub live is_save_unreadable = @saved.is_unreadable
 
 var selected_id: Int? = none
-var history = History<Plan>.new(max_steps: 200)
+var history = History<Pruned>.new(max_steps: 200)
+
+// Each step keeps the faults that its edit lost, so that Redo can name them again.
+var last_lost = List<Text>()
+live this_step = Pruned { plan: @plan, lost: @last_lost }
 
 // The service whose slider made the latest change, so that a whole slide is undone at once.
 var sliding: Text? = none
@@ -78,13 +85,26 @@ fn change(make_change: fn(edit Plan) fails Refusal) {
 
   if changed == @plan { return }
 
-  @history.record(@plan)
-  store(changed)
+  @history.record(@this_step)
+  advance(prune_faults(changed))
 }
 
-fn store(next: Plan) {
+fn advance(next: Pruned) {
+  store(next)
+  if loss_words(next.lost) is some(words) { toasts.show(words, kind: :warning, duration: 12s) }
+}
+
+fn store(next: Pruned) {
   @sliding = none
-  @saved.set(next)
+  @last_lost = next.lost
+  @saved.set(next.plan)
+}
+
+fn loss_words(lost: [Text]) -> Text? {
+  if lost.is_empty() { return none }
+
+  faults = if lost.size == 1 { "its fault is" } else { "their faults are" }
+  "Nothing calls {quoted_names(lost)} now, so {faults} gone."
 }
 
 // Another tab has changed the plan, and an undo here would erase its work.
@@ -122,13 +142,13 @@ pub fn download() {
 }
 
 pub fn step_back() {
-  var earlier = copy @plan
+  var earlier = copy @this_step
   if @history.undo(edit earlier) { store(earlier) }
 }
 
 pub fn step_forward() {
-  var later = copy @plan
-  if @history.redo(edit later) { store(later) }
+  var later = copy @this_step
+  if @history.redo(edit later) { advance(later) }
 }
 
 pub fn explain(refusal: Refusal) { toasts.show(refusal.reason, kind: :warning) }
@@ -143,15 +163,15 @@ pub fn set_traffic(traffic: Traffic) { change(it => it.traffic = traffic) }
 pub fn slide(service: Str, times: Slowdown) {
   var changed = copy @plan
   changed.set_health(service, :slow(times))
-  if @sliding != service { @history.record(@plan) }
-  store(changed)
+  if @sliding != service { @history.record(@this_step) }
+  advance(prune_faults(changed))
   @sliding = service
 }
 
 pub fn change_call(id: Int, make_change: fn(edit Call)) {
   var call = copy (editing.find(@plan.tree, id)?.call else return)
   make_change(edit call)
-  change(it => editing.update(edit it.tree, call))
+  change(it => it.update_call(call))
 }
 
 pub fn add_call(place: Place) {

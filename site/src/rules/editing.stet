@@ -124,3 +124,9 @@ pub fn service_spelling(tree: CallTree, id: Int, typed: Str) -> Text {
   same = tree.calls().first_where(call => call.id != id and service_key(call.service) == wanted)
   same?.service else unicode.trim(typed)
 }
+
+// Whether no call but this one has the service, however it's spelled.
+pub fn is_alone_on(tree: CallTree, id: Int, service: Str) -> Bool {
+  wanted = service_key(service)
+  tree.calls().all(call => call.id == id or service_key(call.service) != wanted)
+}

@@ -1,6 +1,6 @@
 // Everything that the engineer enters.
 import json { Json }
-import ./calls { CallTree, Timeout }
+import ./calls { Call, CallTree, Timeout }
 import ./editing { Refusal, check_limits, is_within_limits, service_key }
 import ./health { Faults, Health }
 
@@ -35,17 +35,48 @@ pub fn Plan.set_health(edit self, service: Str, health: Health) {
   if health == :healthy { _ = @faults.swap_remove(service) } else { @faults[service] = health }
 }
 
-// The rules compare services by their exact names, so this spells each as its first call does. It
-// drops a fault on a service that nothing calls, which could be neither seen nor healed.
+// Replaces the call that has this one's id. If that's its service's only call, and no other call
+// has the new service, then the service is being renamed, and keeps its fault.
+pub fn Plan.update_call(edit self, call: Call) {
+  before = copy (editing.find(@tree, call.id)?.call.service else return)
+  is_renamed = call.service != before
+    and editing.is_alone_on(@tree, call.id, before)
+    and editing.is_alone_on(@tree, call.id, call.service)
+
+  editing.update(edit @tree, call)
+  if is_renamed and @faults.swap_remove(before) is some(health) { @faults[call.service] = health }
+}
+
+// The rules compare services by their exact names, so this spells each as its first call does.
 pub fn Plan.match_services(edit self) {
   var spellings = Map<Text, Text>()
   respell(edit @tree, edit spellings)
   for service, health in replace(edit @faults, Faults()) {
-    if spellings.get(service_key(service)) is some(spelling) { @set_health(spelling, health) }
+    @set_health(spellings.get(service_key(service)) else service, health)
   }
 }
 
 fn respell(edit tree: CallTree, edit spellings: Map<Text, Text>) {
   tree.call.service = spellings.get_or_insert(service_key(tree.call.service), tree.call.service)
   for edit child in tree.children { respell(edit child, edit spellings) }
+}
+
+// A plan, and the services whose faults it lost for want of a caller.
+pub data Pruned { plan: Plan, lost: List<Text> = [] }
+
+// Takes out each fault on a service that nothing calls, since it could be neither seen nor healed.
+pub fn prune_faults(plan: Plan) -> Pruned {
+  services = plan.tree.services()
+  Pruned {
+    plan: Plan { ..plan, faults: plan.faults.filter((service, _) => services.has(service)) },
+    lost: plan.faults.keys().filter(service => not services.has(service)),
+  }
+}
+
+// As in “A”, “B” and “C”.
+pub fn quoted_names(names: [Text]) -> Text {
+  quoted = names.map(name => "“{name}”")
+  if quoted.size < 2 { return quoted.join("") }
+
+  "{quoted[..quoted.size - 1].join(", ")} and {quoted[quoted.size - 1]}"
 }

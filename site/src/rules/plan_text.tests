@@ -13,10 +13,12 @@ test "a file that's written by hand needs no ids" {
     == [(0, 0), (1, 2)]
 }
 
-test "a file that breaks a rule is refused" {
-  expect try_read_plan(by_hand.replace("2}", "10}")) is none
-  expect try_read_plan(by_hand.replace(`"T"`, `" "`)) is none
-  expect try_read_plan(by_hand.replace(`"S"`, `"S", "need": "optional"`)) is none
+test "a file or a save that breaks a rule is refused" {
+  for (right, wrong) in [("2}", "10}"), (`"T"`, `" "`), (`"S"`, `"S", "need": "optional"`)] {
+    text = by_hand.replace(right, wrong)
+    expect read_plan(text) fails Unreadable { .. }
+    expect read_saved_plan(text) is none
+  }
 
   var tree = node("A", 1)
   for _ in 0..10 { tree = node("A", 1, children: [tree]) }
@@ -41,11 +43,19 @@ test "a field that's misspelled or misplaced is named, and isn't skipped" {
   expect complaint(by_hand.replace(right, wrong)).starts_with(`"` + path + `"`)
 }
 
-test "a file's ids are made distinct at every level, and a fault on no service is dropped" {
+test "a file's ids are made distinct at every level" {
   branch = node("A", 1, children: [node("A", 1)])
   tree = node("A", 1, children: [branch, branch])
-  plan = read_plan(write_plan(Plan { deadline: 1, faults: only("Z", :down), tree }))
-  expect plan.tree.calls().map(call => call.id) == [0, 1, 2, 3, 4] and plan.faults.is_empty()
+  plan = read_plan(write_plan(Plan { deadline: 1, tree }))
+  expect plan.tree.calls().map(call => call.id) == [0, 1, 2, 3, 4]
+}
+
+test "a file is refused for every fault that nothing calls, but “healthy” isn't a fault" {
+  faults = `"faults": {"X": "down", "t": "hung", "W": "healthy", "Y": "hung", "Z": {"slow": 2}}, `
+  expect complaint(by_hand.replace(`"deadline"`, faults + `"deadline"`))
+    == "It has faults on “X”, “Y” and “Z”, which nothing calls."
+  expect read_plan(by_hand.replace(`"deadline"`, `"faults": {"W": "healthy"}, "deadline"`))
+    == read_plan(by_hand)
 }
 
 test "a file's services are matched as typed ones are" {
@@ -57,6 +67,6 @@ test "a file's services are matched as typed ones are" {
 test "a file can have 200 calls, but not 201" {
   for (count, is_read) in [(200, true), (201, false)] {
     tree = node("A", 1, children: List.filled(count - 1, node("B", 1)))
-    expect (try_read_plan(write_plan(Plan { deadline: 1, tree })) is not none) == is_read
+    expect complaint(write_plan(Plan { deadline: 1, tree })).is_empty() == is_read
   }
 }

@@ -2,7 +2,7 @@
 import random
 import ./calls { Backoff, Call, CallTree, Need, Order, Timeout }
 import ./health { Faults, Health }
-import ./plan { Plan }
+import ./plan { Plan, prune_faults }
 
 // A call to the service of the same name.
 pub fn node(
@@ -102,7 +102,7 @@ pub fn World.plan(self, deadline: Timeout) -> Plan {
   var plan = Plan { deadline, traffic: 700, faults: @faults(), tree: @tree() }
   plan.tree.call.need = :required
   plan.match_services()
-  plan
+  prune_faults(plan).plan
 }
 
 fn append(edit tree: CallTree, depth: Int, leaf: CallTree) {

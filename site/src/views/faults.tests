@@ -1,8 +1,10 @@
 // What becomes of a fault when its service is renamed, or is left with no calls.
-import test_tabs { css, open_tab }
+import test_tabs { css, open_tab, role }
 import ../rules/examples
 import ../rules/plan_text { write_plan }
-import ./reading { attempts, choose_file, enter, headline, messages, saved_plan, select }
+import ./reading {
+  attempts, choose_file, choose_new, enter, headline, messages, saved_plan, select,
+}
 
 with test_tabs
 
@@ -34,6 +36,36 @@ test "a removal reports the fault that it takes" {
   select(tab, "Take payment")
   tab.click("Remove")
   expect saved_plan(tab).faults.is_empty() and messages(tab) == [fraud_is_gone]
+}
+
+test "a call that's picked into a marked service takes on that fault, and names its old one" {
+  tab = open_tab("/")
+  tab.click("Loyalty: Hung")
+  select(tab, "Score risk")
+  tab.type("Service", "loy")
+  tab.click(role(:option, "Loyalty"))
+  expect tab.texts(css("[data-call='16'] .tag")) == ["hung"] and messages(tab) == [fraud_is_gone]
+}
+
+test "one message names every fault that a removal takes" {
+  tab = open_tab("/")
+  tab.click("Payments: Down")
+  tab.click("Catalog: Down")
+  select(tab, "Take payment")
+  tab.click("Remove")
+  expect messages(tab) == ["Nothing calls “Fraud” and “Payments” now, so their faults are gone."]
+}
+
+test "a rename that's refused keeps the fault, and a replaced plan's faults aren't reported" {
+  tab = open_tab("/")
+  select(tab, "Score risk")
+  enter(tab, "Service", " ")
+  expect saved_plan(tab) == examples.checkout()
+  choose_new(tab, "Start with one call")
+  expect messages(tab).sorted() == [
+    "Every call needs a name and a service.",
+    "The plan was replaced. Undo brings back the one before.",
+  ]
 }
 
 test "a fault stays with the calls that still use its service" {

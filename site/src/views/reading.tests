@@ -47,7 +47,10 @@ pub fn drawn_times(tab: BrowserTab, selector: Str, span: Int) -> (Int, Int) {
 
 pub fn headline(tab: BrowserTab) -> Text { tab.texts(css(".verdict h2")).join("") }
 
-pub fn messages(tab: BrowserTab) -> List<Text> { tab.texts(css(".toast")) }
+// Each toast's words, without its button.
+pub fn messages(tab: BrowserTab) -> List<Text> {
+  tab.texts(css(".toast")).map(text => text.replace(" ×", ""))
+}
 
 pub fn select(tab: BrowserTab, name: Str) { tab.click(css(".timeline .name", text: name)) }
 
