@@ -2,7 +2,9 @@ import test_tabs { css, open_tab }
 import ../rules/examples
 import ../rules/plan { Plan }
 import ../rules/plan_text { read_plan, write_plan }
-import ./reading { attempts, choose_file, choose_new, enter, headline, saved_plan, select }
+import ./reading {
+  attempts, choose_file, choose_new, enter, headline, messages, saved_plan, select,
+}
 
 with test_tabs
 
@@ -74,6 +76,8 @@ test "a good file asks before it replaces an edited plan, and a refused one does
 
   choose_file(tab, "[1, 2".bytes)
   expect not tab.is_visible(question)
+  expect messages(tab)
+    .has("That file couldn't be opened. It isn't complete JSON, since it ends too soon.")
   expect saved_plan(tab) == Plan { ..examples.single_call(), deadline: 900 }
 
   choose_file(tab, write_plan(examples.checkout()).bytes)
