@@ -1,4 +1,4 @@
-import ./samples { World, node, only }
+import ./samples { Short, World, node, only }
 
 test "a plan reads back as it was written" (world: World) {
   plan = world.plan(900)
@@ -68,5 +68,56 @@ test "a file can have 200 calls, but not 201" {
   for (count, is_read) in [(200, true), (201, false)] {
     tree = node("A", 1, children: List.filled(count - 1, node("B", 1)))
     expect complaint(write_plan(Plan { deadline: 1, tree })).is_empty() == is_read
+  }
+}
+
+// It has a capital, a subject and a verb, and a period, and no label ends in a colon.
+fn is_sentence(reason: Str) -> Bool {
+  subjects = ["It ", "The ", "A plan ", "An outline ", "Calls ", "Every call "]
+  subjects.any(subject => reason.starts_with(subject))
+    and reason.ends_with(".")
+    and not reason.contains(": ")
+}
+
+const wrong_values: List<Text> = [
+  "null", "true", "-1", "0.5", "9e2", "99999999999999999999", `"x"`, `""`, `"\ud800"`, "[]", "[1]",
+  "\{}", `{"x": 1}`, `{"": 1}`, `{"slow": 1}`, `{"down": 3}`, `{"slow": 3, "down": 1}`,
+]
+
+fn full_file() -> Text {
+  write_plan(Plan {
+    deadline: 900,
+    faults: only("B", :down),
+    tree: node("A", 1, children: [node("B", 1)]),
+  })
+}
+
+test "however a file is damaged, the reason is a whole sentence" (at: u16, cut: Short, put: u8) {
+  text = full_file()
+  from = at % text.size
+  pieces = wrong_values + ["", ",", ":", "}", "]", `"`, `"id":1,`]
+  reason = complaint(text[..from] + pieces[put % pieces.size] + text[min(from + cut, text.size)..])
+  expect reason.is_empty() or is_sentence(reason)
+}
+
+test "a file that's cut short anywhere is said to be incomplete" {
+  text = json.pretty(full_file())
+  for size in 1..text.trim().size {
+    expect complaint(text[..size]) == "It isn't complete JSON, since it ends too soon."
+  }
+}
+
+test "whatever is wrong with a field's value, the sentence names the field" {
+  for (path, value) in [
+    ("deadline", "900"),
+    ("faults.B", `"down"`),
+    ("tree.call.need", `"required"`),
+    ("tree.children[0].call.timeout", "1000"),
+  ] {
+    (before, after) = full_file().cut_last_text(":" + value)
+    for wrong in wrong_values {
+      reason = complaint(before + ":" + wrong + (after else panic("the file has the value")))
+      expect is_sentence(reason) and reason.contains("“{path}")
+    }
   }
 }
