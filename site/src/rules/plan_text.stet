@@ -1,8 +1,10 @@
 // A plan as JSON, for the browser's storage and for files.
 import json
+import scan
 import ./editing { Refusal, is_within_limits }
 import ./plan { Plan, check_plan, prune_faults, quoted_names }
 
+// The reason is a whole sentence.
 pub data Unreadable { reason: Text }
 
 pub fn write_plan(plan: Plan) -> Text {
@@ -34,7 +36,7 @@ fn decode_plan(text: Str) -> Plan {
   }
 
   var plan = json.decode_strict<Plan>(text) catch error {
-    fail Unreadable { reason: error.public_message() }
+    fail Unreadable { reason: json_sentence(error, text) }
   }
 
   plan.match_services()
@@ -44,4 +46,31 @@ fn decode_plan(text: Str) -> Plan {
   calls = plan.tree.calls()
   if Set.of(calls.map(call => call.id)).size < calls.size { plan.tree.number_calls() }
   plan
+}
+
+// Most of the JSON reader's reasons are phrases that follow a name, such as "is needed". Only their
+// wording tells the others apart.
+fn json_sentence(error: json.Error, text: Str) -> Text {
+  if error.cause == :too_deep { return Refusal.too_deep.reason }
+  if error.cause == :not_json {
+    return syntax_sentence(text, error.offset else panic("a syntax error has a place"))
+  }
+
+  reason = "{error.reason}"
+  if reason.cut_text("isn't allowed here").1 is some(hint) {
+    return "A plan has no field “{error.path}”{if hint.is_empty() { "." } else { hint }}"
+  }
+
+  subject = if error.path.is_empty() { "plan" } else { "field “{error.path}”" }
+  if reason.strip_prefix("its name ") is some(rest) { return "The name of the {subject} {rest}." }
+
+  "The {subject} {reason}."
+}
+
+fn syntax_sentence(text: Str, offset: Size) -> Text {
+  if text.is_blank() { return "It is empty." }
+  if offset == text.size { return "It isn't complete JSON, since it ends too soon." }
+
+  place = scan.position(text, offset)
+  "It isn't valid JSON at line {place.line}, column {place.column}."
 }

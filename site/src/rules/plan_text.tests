@@ -1,4 +1,4 @@
-import ./samples { Short, World, node, only }
+import ./samples { World, node, only }
 
 test "a plan reads back as it was written" (world: World) {
   plan = world.plan(900)
@@ -40,7 +40,7 @@ test "a field that's misspelled or misplaced is named, and isn't skipped" {
     (`"service": "S"`, `"service": "S", "children": []`, "tree.call.children"),
     (`"deadline"`, `"fault": {"T": "down"}, "deadline"`, "fault"),
   )
-  expect complaint(by_hand.replace(right, wrong)).starts_with(`"` + path + `"`)
+  expect complaint(by_hand.replace(right, wrong)).starts_with("A plan has no field “{path}”.")
 }
 
 test "a file's ids are made distinct at every level" {
@@ -71,11 +71,12 @@ test "a file can have 200 calls, but not 201" {
   }
 }
 
-// It has a capital, a subject and a verb, and a period, and no label ends in a colon.
+// It begins with its subject, has one mark at its end, and has no label with a colon.
 fn is_sentence(reason: Str) -> Bool {
   subjects = ["It ", "The ", "A plan ", "An outline ", "Calls ", "Every call "]
   subjects.any(subject => reason.starts_with(subject))
-    and reason.ends_with(".")
+    and (reason.ends_with(".") or reason.ends_with("?"))
+    and not reason.ends_with("?.")
     and not reason.contains(": ")
 }
 
@@ -92,12 +93,16 @@ fn full_file() -> Text {
   })
 }
 
-test "however a file is damaged, the reason is a whole sentence" (at: u16, cut: Short, put: u8) {
+test "however a file is damaged, the reason is a whole sentence" {
   text = full_file()
-  from = at % text.size
   pieces = wrong_values + ["", ",", ":", "}", "]", `"`, `"id":1,`]
-  reason = complaint(text[..from] + pieces[put % pieces.size] + text[min(from + cut, text.size)..])
-  expect reason.is_empty() or is_sentence(reason)
+  piece = pieces[each(0..pieces.size)]
+  for from in 0..text.size {
+    for cut in [0, 1, 2, 3, 5, 9] {
+      reason = complaint(text[..from] + piece + text[min(from + cut, text.size)..])
+      expect reason.is_empty() or is_sentence(reason)
+    }
+  }
 }
 
 test "a file that's cut short anywhere is said to be incomplete" {
@@ -111,7 +116,7 @@ test "whatever is wrong with a field's value, the sentence names the field" {
   for (path, value) in [
     ("deadline", "900"),
     ("faults.B", `"down"`),
-    ("tree.call.need", `"required"`),
+    ("tree.children[0].call.need", `"required"`),
     ("tree.children[0].call.timeout", "1000"),
   ] {
     (before, after) = full_file().cut_last_text(":" + value)
@@ -120,4 +125,22 @@ test "whatever is wrong with a field's value, the sentence names the field" {
       expect is_sentence(reason) and reason.contains("“{path}")
     }
   }
+}
+
+test "each kind of mistake in the JSON has its own sentence" {
+  expect complaint(" ") == "It is empty."
+  expect complaint("\{\n  deadline: 900 }") == "It isn't valid JSON at line 2, column 3."
+  expect complaint("[1, 2]") == "The plan must be an object."
+  expect complaint(`{"colour": 1}`) == "A plan has no field “colour”."
+  expect complaint(`{"dedline": 1}`) == "A plan has no field “dedline”. Did you mean deadline?"
+  expect complaint("\{}") == "The field “deadline” is needed."
+  expect complaint(`{"deadline": 9, "deadline": 9}`) == "The field “deadline” appears twice."
+  expect complaint(by_hand.replace("2}", "10}"))
+    == "The field “tree.children[0].call.retries” must be from 0 to 9."
+  expect complaint(`{"faults": {"T": {"slw": 3}}}`)
+    == "The name of the field “faults.T.slw” must be healthy, slow, down or hung."
+
+  level = `{"call": {"name": "A", "service": "S"}, "children": [`
+  expect complaint(`{"deadline": 1, "tree": ` + level.repeat(1000) + "]}".repeat(1000) + "}")
+    == "Calls can be nested at most 10 levels deep."
 }
