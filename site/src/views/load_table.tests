@@ -1,4 +1,4 @@
-import test_tabs { css, open_tab }
+import test_tabs { BrowserTab, css, open_tab }
 import ./reading { cells, enter, share, show_report }
 
 with test_tabs
@@ -57,4 +57,35 @@ test "only a service with more attempts than usual is marked, and gauges are to 
 
   // Carriers has 2 attempts, and Catalog has the most, with 3.
   expect share(tab, ".gauge.over i", "width", 300) == 200
+}
+
+const hung_note = "These figures assume that a hung service lets go at the timeout, so the real ones could be higher."
+
+// What a screen reader calls the mark in a cell, or nothing if it has none.
+fn mark(tab: BrowserTab, row: Int, column: Int) -> Text {
+  found = css("tbody tr:nth-child({row + 1}) > :nth-child({column + 1}) [role=img]")
+  if tab.count(found) == 0 { "" } else { tab.name_of(found) }
+}
+
+test "a rise is marked differently from a fall, and in a different shape" {
+  tab = open_tab("/")
+  show_report(tab, "Load")
+  expect (cells(tab, 0)[5], mark(tab, 0, 5)) == ("91% → 93%", "A rise")
+  expect (cells(tab, 1)[4], mark(tab, 1, 4)) == ("832 → 314", "A fall")
+  shapes = [("1", "6"), ("2", "5")].map(((row, column)) => {
+    tab.attribute(css("tbody tr:nth-child({row}) > :nth-child({column}) path:last-child"), "d")
+  })
+
+  expect shapes[0] != shapes[1] and not tab.is_visible(hung_note)
+}
+
+test "Load says what it assumes of a hung service" {
+  tab = open_tab("/")
+  tab.click("Heal all")
+  tab.click("Suggestions: Hung")
+  show_report(tab, "Load")
+  expect tab.texts(css("tbody tr:has(.fault) > :nth-child(5)")) == ["320 → 19.6"]
+  expect tab.is_visible(hung_note)
+  tab.click("Suggestions: Down")
+  expect not tab.is_visible(hung_note)
 }
