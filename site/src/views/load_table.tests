@@ -1,5 +1,6 @@
 import test_tabs { BrowserTab, css, open_tab }
-import ./reading { cells, enter, share, show_report }
+import ../rules/samples { seeded_world }
+import ./reading { cells, enter, share, show_plan, show_report }
 
 with test_tabs
 
@@ -88,4 +89,34 @@ test "Load says what it assumes of a hung service" {
   expect tab.is_visible(hung_note)
   tab.click("Suggestions: Down")
   expect not tab.is_visible(hung_note)
+}
+
+fn number(figure: Str) -> F64 {
+  figure.replace(",", "").replace("%", "").to_float() else panic("a figure is a number")
+}
+
+test "in random plans, each figure's mark agrees with its numbers, and any hang is noted" {
+  set_time_limit(120s)
+  tab = open_tab("/")
+  show_report(tab, "Load")
+  var seen = Set<(Int, Text)>()
+  for seed in 1..=30 {
+    plan = seeded_world(seed).plan(40 * seed)
+    show_plan(tab, plan)
+    expect tab.is_visible(hung_note) == plan.faults.values().has(:hung)
+    for row in 0..plan.tree.services().size {
+      for column, cell in cells(tab, row) {
+        due = match cell.cut_text(" → ") {
+          (now, some(proposed)) => if number(proposed) > number(now) { "A rise" } else { "A fall" }
+          else => ""
+        }
+
+        expect mark(tab, row, column) == due
+        if not due.is_empty() { seen.add((column, due)) }
+      }
+    }
+  }
+
+  // Each of the four figures both rose and fell.
+  expect seen.size == 8
 }
