@@ -28,4 +28,8 @@
 
 .load-intro { display: flex; flex-wrap: wrap; align-items: center; gap: 8px 24px; margin-bottom: 12px }
 .load-intro p { flex: 1 1 320px; margin: 0; max-width: none; font-size: 13px; color: var(--muted-foreground) }
-.proposed { color: var(--primary-text); font-weight: 600 }
+.assumption { max-width: none; margin: 0 0 12px; font-size: 13px }
+.proposed { color: var(--primary-text); font-weight: 600; white-space: nowrap }
+.proposed.rise { color: light-dark(#b91c1c, var(--bad)) }
+.proposed svg { display: inline; width: 13px; height: 13px; margin-left: 3px; vertical-align: -2px; stroke-width: 3 }
+.proposed.rise svg { border-radius: 3px; background: light-dark(#b91c1c, var(--bad)); color: var(--card) }

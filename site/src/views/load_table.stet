@@ -1,5 +1,6 @@
 // The load on each service, now and with the proposed timeouts.
 import fields
+import icons { Icon }
 import extra/data_table { Query, column }
 import ../rules/attempts { count_attempts }
 import ../rules/calls { max_calls }
@@ -51,9 +52,11 @@ pub view LoadTable() {
       if workspace.proposed_tree is none {
         "There's a conflict, so there are no proposed timeouts to compare with."
       } else {
-        <span class="proposed">
-          "An arrow → shows each figure that the proposed timeouts would change."
-        </span>
+        "An arrow → shows each figure that the proposed timeouts would change, as "
+        <span class="proposed rise">"a rise" <Icon name={icons.arrow_up}/></span>
+        " or "
+        <span class="proposed">"a fall" <Icon name={icons.arrow_down}/></span>
+        "."
       }
     </p>
     <label class="inline">
@@ -66,6 +69,11 @@ pub view LoadTable() {
       />
     </label>
   </div>
+  if workspace.plan.faults.any((_, health) => health == :hung) {
+    <p class="alert warning assumption">
+      "These figures assume that a hung service lets go at the timeout, so the real ones could be higher."
+    </p>
+  }
   <data_table.Table table={@table} label="Load" class="load">
     view cell(row, field) {
       match field {
@@ -96,11 +104,28 @@ view ServiceName(service: Str) {
 view Figure(row: LoadRow, field: Str) {
   now = figure_words(row.now, field)
   proposed = figure_words(row.proposed, field)
+  rises = is_rise(row.now, row.proposed, field)
 
   <span>
     {now}
-    if proposed != now { <span class="proposed">" → {proposed}"</span> }
+    if proposed != now {
+      <span class="proposed" class.rise={rises}>
+        " → {proposed}"
+        <span role="img" aria-label={if rises { "A rise" } else { "A fall" }}>
+          if rises { <Icon name={icons.arrow_up}/> } else { <Icon name={icons.arrow_down}/> }
+        </span>
+      </span>
+    }
   </span>
+}
+
+fn is_rise(now: Load, proposed: Load, field: Str) -> Bool {
+  match field {
+    "now.attempts" => proposed.attempts > now.attempts
+    "now.per_second" => proposed.per_second > now.per_second
+    "now.in_flight_thousandths" => proposed.in_flight_thousandths > now.in_flight_thousandths
+    else => proposed.wasted_percent > now.wasted_percent
+  }
 }
 
 fn figure_words(load: Load, field: Str) -> Text {

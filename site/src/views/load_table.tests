@@ -1,5 +1,7 @@
 import test_tabs { BrowserTab, css, open_tab }
-import ../rules/samples { seeded_world }
+import ../rules/examples
+import ../rules/plan { Plan }
+import ../rules/samples { only, seeded_world }
 import ./reading { cells, enter, share, show_plan, show_report }
 
 with test_tabs
@@ -100,8 +102,11 @@ test "in random plans, each figure's mark agrees with its numbers, and any hang 
   tab = open_tab("/")
   show_report(tab, "Load")
   var seen = Set<(Int, Text)>()
-  for seed in 1..=30 {
-    plan = seeded_world(seed).plan(40 * seed)
+
+  // Few random proposals add load, so one that does is put in.
+  var plans = List.filled_by(30, index => seeded_world(index + 1).plan(40 * (index + 1)))
+  plans.push(Plan { ..examples.checkout(), faults: only("Fraud", :slow(2)) })
+  for plan in plans {
     show_plan(tab, plan)
     expect tab.is_visible(hung_note) == plan.faults.values().has(:hung)
     for row in 0..plan.tree.services().size {
