@@ -71,6 +71,8 @@ test "the largest plan is counted exactly in every report" {
   tab.store(:local, "plan", write_plan(largest_plan()))
   expect attempts(tab, 3) == "10,000"
   expect tab.texts(css(".costs dd"))[0] == "1,911,111,111,110"
+  tab.click(css("[data-call='9'] .name"))
+  expect tab.name_of(css(".attempts")) == "The first 64 of its 10,000,000,000 attempts"
   show_report(tab, "Load")
   expect cells(tab, 0)[2..4] == ["1,910,000,000,000", "1,910,000,000,000,000,000"]
   show_report(tab, "Timeouts")

@@ -5,6 +5,7 @@ import storage
 import extra/undo { History }
 import widgets/toasts
 import ./rules/audit { misfits }
+import ./rules/bars { lay_out }
 import ./rules/calls { Call, CallTree, Timeout }
 import ./rules/editing { Place, Refusal }
 import ./rules/examples
@@ -61,6 +62,7 @@ pub live selected: CallTree? = if @selected_id is some(id) {
 pub live request = simulate(@plan.tree, @plan.faults)
 pub live healthy_request = simulate(@plan.tree, Faults())
 pub live tallies = tally_calls(@request, @plan.deadline)
+pub live tracks = lay_out(@request, @plan.deadline)
 pub live shopper = judge(@request, @plan.deadline)
 pub live work_ends_at = quiet_at(@request)
 

@@ -18,12 +18,21 @@ aside h2 { margin: 0; font-size: 15px; overflow-wrap: anywhere }
 
 .fields { display: grid; grid-template-columns: repeat(2, minmax(0, 1fr)); gap: 10px; margin-top: 14px }
 .fields > :is(h3, .whole, .health) { grid-column: 1 / -1 }
-.fields h3 { margin: 0; padding-top: 12px; border-top: 1px solid var(--border); font-size: 13px }
+.fields h3, .attempts-title { margin: 0; padding-top: 12px; border-top: 1px solid var(--border); font-size: 13px }
 .fields label { gap: 3px; font-size: 12px }
 .fields :is(input, select) { width: 100%; min-width: 0 }
 
 .fit { margin: 12px 0 0; padding: 8px 10px; border-radius: 6px; background: var(--muted); font-size: 12.5px }
 .fit.short { background: color-mix(in srgb, var(--late) 20%, transparent) }
+
+/* The list takes the room that the fields leave, and scrolls within that. */
+aside.inspector { display: flex; flex-direction: column }
+.inspector > * { flex: none }
+.attempts-title { margin: 14px 0 6px }
+.inspector .attempts { flex: 1 0 135px; min-height: 0; overflow-y: auto; scroll-margin-bottom: 8px; border-radius: 4px; font-size: 12.5px }
+.attempts ol { margin: 0; padding: 0 4px 0 28px }
+.attempts :is(li, p) { margin: 0 0 5px }
+.attempts li::marker { color: var(--muted-foreground) }
 
 .arrange { display: flex; gap: 6px; margin-top: 6px }
 .arrange button:not(.icon) { flex: auto }

@@ -8,6 +8,7 @@ import ../rules/calls { Call, CallTree }
 import ../rules/editing { new_name, service_spelling }
 import ../workspace { change_call }
 import ./arranging { ArrangeButtons }
+import ./attempt_list { AttemptList }
 import ./services { HealthPicker }
 import ./words { ms }
 
@@ -36,6 +37,7 @@ pub view Inspector(tree: CallTree) {
     <Fit tree={tree}/>
     // There's nobody above the top call to carry on without it.
     if call.id != workspace.plan.tree.call.id { <FailureFields call={call}/> }
+    <AttemptList call={call}/>
   </aside>
 }
 

@@ -2,7 +2,7 @@
 import ../rules/bars { Bar, Track, ticks }
 import ../rules/run { Run }
 import ../workspace
-import ./words { ending_words, ms }
+import ./words { attempt_words, ms }
 
 pub fn percent(time: Int, span: Int) -> F64 { F64(time * 100) / F64(span) }
 
@@ -34,7 +34,7 @@ pub view Attempts(track: Track, span: Int) {
 
 view Attempt(bar: Bar, run: Run, span: Int) {
   unwanted_from = max(bar.start, bar.wanted_until)
-  tip = describe(bar, run)
+  tip = attempt_words(bar, run)
   gap = bar.moved_on_at - bar.left_at
 
   if bar.wanted_until >= bar.start {
@@ -70,17 +70,4 @@ pub view Piece(from: Int, to: Int, span: Int, tip: Str, ...i) {
     data-tip={tip}
     ...
   ></i>
-}
-
-fn describe(bar: Bar, run: Run) -> Text {
-  name = if bar.retry == 0 { "First attempt" } else { "Retry {bar.retry}" }
-  story =
-    "{name}, sent at {ms(bar.start)}, {ending_words(run.ending)} after {ms(run.attempt_wait())}."
-  if bar.wanted_until < bar.start {
-    "{story} A caller above had already left."
-  } else if bar.wanted_until < bar.end {
-    "{story} It runs on for {ms(bar.end - bar.wanted_until)} after a caller has left."
-  } else {
-    story
-  }
 }

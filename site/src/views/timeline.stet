@@ -3,7 +3,7 @@ import icons { Icon }
 import extra/tree_view
 import extra/tree_view/movable
 import ../rules/attempts { count_attempts }
-import ../rules/bars { Track, lay_out, max_bars, ticks }
+import ../rules/bars { Track, max_bars, ticks }
 import ../rules/calls { Call }
 import ../rules/health { health_of }
 import ../workspace
@@ -41,7 +41,6 @@ fn span_of(choice: Zoom) -> Int {
 
 pub view Timeline() {
   live span = span_of(@zoom)
-  live tracks = lay_out(workspace.request, workspace.plan.deadline)
   live calls_by_id = Map.of(workspace.plan.tree.calls(), call => ("{call.id}", call))
 
   <div class="row tools">
@@ -61,7 +60,7 @@ pub view Timeline() {
         <CallRow
           call={call}
           has_children={row.is_open is not none}
-          track={@tracks.get(call.id)}
+          track={workspace.tracks.get(call.id)}
           span={@span}
         />
       }

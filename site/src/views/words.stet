@@ -1,7 +1,8 @@
 // The wording that several views share.
+import ../rules/bars { Bar }
 import ../rules/calls { Call }
 import ../rules/health { Health }
-import ../rules/run { Ending }
+import ../rules/run { Ending, Run }
 import ../rules/verdict { Outcome }
 
 pub fn ms(time: Int) -> Text { "{time.with_commas()} ms" }
@@ -26,6 +27,19 @@ pub fn health_words(health: Health) -> Text {
     :slow(times) => "{times}× slow"
     :down => "down"
     :hung => "hung"
+  }
+}
+
+pub fn attempt_words(bar: Bar, run: Run) -> Text {
+  name = if bar.retry == 0 { "First attempt" } else { "Retry {bar.retry}" }
+  story =
+    "{name}, sent at {ms(bar.start)}, {ending_words(run.ending)} after {ms(run.attempt_wait())}."
+  if bar.wanted_until < bar.start {
+    "{story} A caller above had already left."
+  } else if bar.wanted_until < bar.end {
+    "{story} It runs on for {ms(bar.end - bar.wanted_until)} after a caller has left."
+  } else {
+    story
   }
 }
 
