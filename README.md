@@ -88,6 +88,15 @@ and else a reduced page. That lists just the unanswered calls whose callers abov
 and none of them is required. For a whole page, each call in the outline was attempted just once,
 and none went to a service that's down or hung.
 
+**What becomes of a fault** is partly proved:
+- Editing a call never changes how another call fares. Its fault moves to its new service just when
+  no other call has the old name or the new one.
+- The step that takes faults out takes just those whose service has no call, and lists each of them.
+  A file that opens has no such fault.
+
+That every edit goes through those steps, that matching spellings loses no fault on the way, and that
+the list becomes a message or a refusal, is only tested, on random edits and files.
+
 **The limits** of 200 calls and 10 levels are checked whenever a call is added or moved, or a plan is
 read. It's proved that none of those gets past the check, and that an addition or a move that's
 refused changes nothing. A number's range is checked as it's entered or read.
@@ -106,10 +115,11 @@ end at the values that the rules hand to the page.
 - **Tested against a slow model** that plays each attempt out on a clock: the bars' times, the work
   that's left running, "In flight", "Wasted" and the trail down to the trouble. For 30 random plans
   and a few written ones, the summary, the rows' counts and the bars are also read back from the
-  page and compared with it.
+  page and compared with it. So are the times in the list of attempts, for 8 random plans.
 - **Otherwise only tested:** the lanes and the axis, the extra time for a call beside a longer one,
   the table of timeouts, a conflict's breakdown and ways out, that a valid edit or file is accepted
-  and does what it should, undo, saving, and all else that's drawn.
+  and does what it should, when New and Open ask, the wording of a refusal, the marks for a rise and
+  a fall, undo, saving, and all else that's drawn.
 
 ## The rules that the brief left open
 

@@ -87,6 +87,9 @@ pub spec fn is_no_deeper(tree: CallTree, levels: Int) -> Bool {
 // Each service once, in the order of its first call.
 pub fn CallTree.services(self) -> List<Text> {
   claim every call in outline(self) { result.has(call.service) }
+  claim every service in result {
+    any call in outline(self) { call.service == service }
+  }
 
   var services = List<Text>()
   for call in @calls() {

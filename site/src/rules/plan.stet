@@ -1,6 +1,6 @@
 // Everything that the engineer enters.
 import json { Json }
-import ./calls { Call, CallTree, Timeout }
+import ./calls { Call, CallTree, Timeout, outline }
 import ./editing { Refusal, check_limits, is_within_limits, service_key }
 import ./health { Faults, Health }
 
@@ -38,6 +38,25 @@ pub fn Plan.set_health(edit self, service: Str, health: Health) {
 // Replaces the call that has this one's id. If that's its service's only call, and no other call
 // has the new service, then the service is being renamed, and keeps its fault.
 pub fn Plan.update_call(edit self, call: Call) {
+  // No other call fares any differently.
+  claim every other in outline(old @tree) {
+    other.id == call.id or @faults.get(other.service) == (old @faults).get(other.service)
+  }
+
+  // A fault moves just when no other call has either name.
+  claim if editing.find(old @tree, call.id) is some(found) {
+    names = [service_key(found.call.service), service_key(call.service)]
+    is_shared = any other in outline(old @tree) {
+      other.id != call.id and names.has(service_key(other.service))
+    }
+
+    if not is_shared and (old @faults).get(found.call.service) is some(health) {
+      @faults.get(call.service) == health
+    } else {
+      @faults == old @faults
+    }
+  }
+
   before = copy (editing.find(@tree, call.id)?.call.service else return)
   is_renamed = call.service != before
     and editing.is_alone_on(@tree, call.id, before)
@@ -61,11 +80,31 @@ fn respell(edit tree: CallTree, edit spellings: Map<Text, Text>) {
   for edit child in tree.children { respell(edit child, edit spellings) }
 }
 
+pub spec fn is_called(tree: CallTree, service: Str) -> Bool {
+  any call in outline(tree) { call.service == service }
+}
+
 // A plan, and the services whose faults it lost for want of a caller.
 pub data Pruned { plan: Plan, lost: List<Text> = [] }
 
 // Takes out each fault on a service that nothing calls, since it could be neither seen nor healed.
 pub fn prune_faults(plan: Plan) -> Pruned {
+  // No fault goes without being named, and none goes that a call would meet.
+  claim every service, health in plan.faults {
+    result.plan.faults.get(service) == health or result.lost.has(service)
+  }
+
+  claim every call in outline(plan.tree) {
+    result.plan.faults.get(call.service) == plan.faults.get(call.service)
+  }
+
+  claim every service: Text {
+    result.lost.has(service) == (plan.faults.has(service) and not is_called(plan.tree, service))
+  }
+
+  claim every service, _ in result.plan.faults { is_called(plan.tree, service) }
+  claim identical(result.plan, Plan { ..plan, faults: result.plan.faults })
+
   services = plan.tree.services()
   Pruned {
     plan: Plan { ..plan, faults: plan.faults.filter((service, _) => services.has(service)) },

@@ -2,7 +2,7 @@
 import json
 import scan
 import ./editing { Refusal, is_within_limits }
-import ./plan { Plan, check_plan, prune_faults, quoted_names }
+import ./plan { Plan, check_plan, is_called, prune_faults, quoted_names }
 
 // The reason is a whole sentence.
 pub data Unreadable { reason: Text }
@@ -15,6 +15,10 @@ pub fn write_plan(plan: Plan) -> Text {
 pub fn read_plan(text: Str) -> Plan {
   claim if succeeds {
     is_within_limits(result.tree) and result.tree.call.need == :required
+  }
+
+  claim if succeeds {
+    every service, _ in result.faults { is_called(result.tree, service) }
   }
 
   plan = decode_plan(text)
