@@ -28,6 +28,7 @@ main { display: grid; gap: 14px; grid-template-columns: minmax(0, 1fr); align-co
 label.inline { display: flex; align-items: center; gap: 8px; white-space: nowrap }
 .tools { margin-bottom: 10px }
 label.inline input { width: 96px }
+.toast, .alert { overflow-wrap: anywhere }
 .hint { margin: 10px 0 0; font-size: 12px; color: var(--muted-foreground) }
 
 .switcher { display: flex; flex-wrap: wrap; align-items: center; gap: 8px 16px }

@@ -1,9 +1,11 @@
 // What becomes of a fault when its service is renamed, or is left with no calls.
 import test_tabs { css, open_tab, role }
 import ../rules/examples
+import ../rules/plan { Plan }
 import ../rules/plan_text { write_plan }
+import ../rules/samples { node }
 import ./reading {
-  attempts, choose_file, choose_new, enter, headline, messages, saved_plan, select,
+  attempts, choose_file, choose_new, enter, headline, messages, open_plan, saved_plan, select,
 }
 
 with test_tabs
@@ -54,6 +56,18 @@ test "one message names every fault that a removal takes" {
   select(tab, "Take payment")
   tab.click("Remove")
   expect messages(tab) == ["Nothing calls “Fraud” and “Payments” now, so their faults are gone."]
+}
+
+test "the largest removal names all 198 of its faults" {
+  set_time_limit(120s)
+  leaves = List.filled_by(198, index => node("Store {index}", 1))
+  var plan = Plan { deadline: 900, tree: node("A", 1, children: [node("B", 1, children: leaves)]) }
+  for leaf in leaves { plan.faults[leaf.call.service] = :down }
+  tab = open_plan(plan)
+  select(tab, "B")
+  tab.click("Remove")
+  message = messages(tab).join("")
+  expect leaves.all(leaf => message.contains("“{leaf.call.service}”"))
 }
 
 test "a rename that's refused keeps the fault, and a replaced plan's faults aren't reported" {

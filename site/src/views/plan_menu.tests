@@ -96,3 +96,15 @@ test "the download has what another tab changed while the question was up" {
   expect read_plan(first.downloads()[0].body.utf8_lossy()).deadline == 800
   expect second.value("Deadline (ms)") == "2000"
 }
+
+test "a reason that names a deep field fits a phone" {
+  call = `{"call": {"name": "A", "service": "S"}, "children": [`
+  tab = open_tab("/")
+  tab.resize(360, 740)
+  choose_file(tab, (`{"deadline": 1, "tree": ` + call.repeat(9) + "1" + "]}".repeat(9) + "}").bytes)
+  expect tab.has_text(
+    css(".toast"),
+    "The field “tree{".children[0]".repeat(9)}” must be an object.",
+  )
+  expect not tab.overflows_horizontally(css(".toast"))
+}
