@@ -30,17 +30,17 @@ changes, until the page is reloaded or another tab changes the plan. Slides of o
 other change between them, are undone together.
 
 **New and Open never replace work that you have no copy of unless you agree.** You can download the
-plan and replace it, just replace it, or cancel, and Undo brings a replaced plan back. They don't ask
-if the plan is one of New's two starts, is the same as the incoming one, or is the last file that
-this tab opened or downloaded since it loaded. Only that one file counts, and not an earlier one.
+plan and replace it, just replace it, or cancel, and Undo brings a replaced plan back. They don't
+ask if the plan is one of New's two starts, is the same as the incoming one, or is the last file
+that this tab opened or downloaded since it loaded. Only that one file counts, not an earlier one.
 
 **A fault is never dropped for want of a caller without your being told.**
 - When a service's only call is given a service name that no other call has, the fault goes with it.
   One Undo takes back both.
 - If other calls still use the old service, its fault stays with them. A call that joins an existing
   service fares as that service does.
-- When an edit, or a Redo of it, leaves a marked service with no calls, the fault goes, and a message
-  names the service.
+- When an edit, or a Redo of it, leaves a marked service with no calls, the fault goes, and a
+  message names the service.
 - A file with a fault on a service that nothing calls is refused, naming the service. A plan that's
   saved in the browser opens without such a fault, and says so until it's next changed.
 
@@ -89,13 +89,13 @@ and none of them is required. For a whole page, each call in the outline was att
 and none went to a service that's down or hung.
 
 **What becomes of a fault** is partly proved:
-- Editing a call never changes how another call fares. Its fault moves to its new service just when
-  no other call has the old name or the new one.
+- Editing a call never changes how another call's service is marked. If its old service had a fault,
+  the new one gets that when no other call has either name. Otherwise no fault moves.
 - The step that takes faults out takes just those whose service has no call, and lists each of them.
   A file that opens has no such fault.
 
-That every edit goes through those steps, that matching spellings loses no fault on the way, and that
-the list becomes a message or a refusal, is only tested, on random edits and files.
+That every edit goes through those steps, that matching spellings loses no fault on the way, and
+that the list becomes a message or a refusal, is only tested, on random edits and files.
 
 **The limits** of 200 calls and 10 levels are checked whenever a call is added or moved, or a plan is
 read. It's proved that none of those gets past the check, and that an addition or a move that's
@@ -127,8 +127,8 @@ end at the values that the rules hand to the page.
 - A required call that fails ends a parallel wait at once, and the calls beside it run on.
 - An optional call's wait can make its parent time out. With only Suggestions hung, the example's
   shopper gets an error.
-- *Slow* multiplies a service's own work. *Down* refuses in 1 ms. *Hung* does nothing, and lets go of
-  the attempt at its timeout.
+- *Slow* multiplies a service's own work. *Down* refuses in 1 ms. *Hung* does nothing, and lets go
+  of the attempt at its timeout.
 - A fault lasts for the whole request, so a retry never helps. The page shows what retries cost, and
   not what they'd save in a passing fault. There's no jitter, and load doesn't slow a service.
 - A timeout is for one attempt, and an answer that comes just as it ends is in time. Errors and
@@ -140,7 +140,8 @@ end at the values that the rules hand to the page.
   and more to a call that runs beside a longer one. It ignores the faults that are marked. A tight
   one can add load, or turn a whole page into an error, and the reports show that.
 - So that every count fits in 64 bits, a plan has at most 200 calls, 10 levels and 9 retries a call,
-  and an entered time is at most 60,000 ms. A row draws and lists its first 64 attempts, and says so.
+  and an entered time is at most 60,000 ms. A row draws its first 64 attempts, the list has the
+  same ones, and both say so.
 
 ## Stet's parts
 

@@ -38,7 +38,7 @@ pub fn Plan.set_health(edit self, service: Str, health: Health) {
 // Replaces the call that has this one's id. If that's its service's only call, and no other call
 // has the new service, then the service is being renamed, and keeps its fault.
 pub fn Plan.update_call(edit self, call: Call) {
-  // No other call fares any differently.
+  // Every other call's service stays as it's marked.
   claim every other in outline(old @tree) {
     other.id == call.id or @faults.get(other.service) == (old @faults).get(other.service)
   }
