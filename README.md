@@ -15,15 +15,37 @@ It opens on a checkout of 24 calls, where a slow fraud check is attempted 24 tim
 
 - **Break something.** Mark a service as slow, down or hung. The **Timeline** redraws, with what the
   shopper gets on top. Striped bars are work that runs on after a caller has left.
-- **Edit.** Click a call to set its work, timeout, retries, pauses and fallback, or to add calls.
-  Drag it, or use the arrow buttons, to nest it somewhere else. Below its fields is a list of the
-  attempts that its row draws, in the order sent, with their exact times. Tab reaches the list, and
-  the arrow keys scroll it.
+- **Edit.** Click a call to set its work, slowest normal work, timeout, lock, retries, pauses and
+  fallback, or to add calls. Drag it, or use the arrow buttons, to nest it somewhere else. Below its
+  fields is a list of the attempts that its row draws, in the order sent, with their exact times.
+  Tab reaches the list, and the arrow keys scroll it.
 - **Timeouts** marks those that are too short, and proposes ones that fit the deadline. If none can,
   it shows the conflict, the calls that take the time, and ways out.
 - **Load** has each service's attempts, rate, concurrency and waste, now and with the proposal. A
   figure that would rise is marked differently from one that would fall. While any service is hung,
   it says that the real figures could be higher.
+- **Weak spots** tries each service alone, and ignores the faults that are marked. It gives the
+  largest whole slowdown, from 1× to 100×, that leaves the page whole, and what the shopper gets
+  when the service is down or hung. Where the proposal would change one of those, it says so, and
+  whether that's better or worse. The service that tolerates least is first, and ties go in the
+  order of their first calls. The proposal itself says how many services would tolerate less.
+
+**Slowest normal work,** such as a p99, is blank or 0 to 60,000 ms. A timeout has to cover the
+larger of that and the usual work. A proposal leaves a service its multiple of usual work, or its
+slowest normal work if that's more. The Timeline's bars and a slow fault go by usual work.
+
+**A locked timeout** is one that a proposal keeps exactly, and budgets for with its retries, pauses
+and fallback. You can still edit it by hand, and it stays locked.
+- Inside a lock, its service and the unlocked calls beneath it get the largest multiple that fits,
+  up to 5×, which its row in the table shows. Locks may nest.
+- The main multiple is for the calls outside every lock. If the top call is locked, it's that call's.
+- A lock that's too short even at 1.00× is a conflict. Each is named, with the least timeout that
+  would do, and no longer deadline is offered.
+- In a conflict's breakdown, a locked call counts whole, with nothing listed beneath it.
+- Unlocking a call is a way out if that alone ends the conflict. The first three in the outline are
+  offered.
+
+Older plans, new calls and the example have no locks and no slowest normal times.
 
 The plan is kept in the browser, and can be downloaded and opened as JSON. Undo goes back 200
 changes, until the page is reloaded or another tab changes the plan. Slides of one slider, with no
@@ -139,6 +161,11 @@ end at the values that the rules hand to the page.
 - A proposal gives each service the same multiple of its usual time, as large as fits, up to 5×,
   and more to a call that runs beside a longer one. It ignores the faults that are marked. A tight
   one can add load, or turn a whole page into an error, and the reports show that.
+- The least timeout for a lock counts each lock beneath it as it stands, even one that's too short.
+  So raising the inner one can raise what the outer one needs. No lock shows a multiple during a
+  conflict, since nothing is proposed.
+- In Weak spots, a whole page is best, then a reduced page, then an error. Leaving with nothing is
+  worst, since the shopper has waited out the deadline and been told nothing.
 - So that every count fits in 64 bits, a plan has at most 200 calls, 10 levels and 9 retries a call,
   and an entered time is at most 60,000 ms. A row draws its first 64 attempts, the list has the
   same ones, and both say so.
