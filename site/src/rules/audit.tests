@@ -10,3 +10,10 @@ test "a timeout has to cover the retries and pauses beneath it, even an optional
   expect misfits(node("A", 10, timeout: 280, children: children)).size == 1
   expect time_needed(node("A", 10, order: :parallel, children: children)) == 230
 }
+
+test "a timeout has to cover the larger of the usual work and the slowest normal work" {
+  expect [5, 10, 11].map(slowest => time_needed(node("A", 10, slowest_work: slowest)))
+    == [10, 10, 11]
+  expect misfits(node("A", 10, timeout: 40, slowest_work: 40)).is_empty()
+  expect misfits(node("A", 10, timeout: 40, slowest_work: 41)).map(misfit => misfit.needed) == [41]
+}

@@ -24,6 +24,8 @@ pub data Call {
   service: Text,
   // The service does its own work first, and then makes the calls beneath this one, in `order`.
   work: Millis = 20,
+  // The longest that its own work takes when nothing is wrong, such as its p99.
+  slowest_work: Millis? = none,
   order: Order = :sequential,
   // The timeout is for one attempt.
   timeout: Timeout = 500,
@@ -48,6 +50,9 @@ pub fn Call.pauses(self, retries: Retries) -> Int {
     :doubling => @pause * ((1 << retries) - 1)
   }
 }
+
+// The own work that a timeout has to cover.
+pub fn Call.work_to_cover(self) -> Millis { max(@work, @slowest_work else 0) }
 
 pub fn Call.fallback_time(self) -> Millis {
   if @need == :fallback { @fallback_work } else { 0 }

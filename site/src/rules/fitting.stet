@@ -7,9 +7,14 @@ pub spec fn longest_wait(call: Call, timeout: Int) -> Int {
   (call.retries + 1) * timeout + call.pauses(call.retries) + fallback
 }
 
-// At every level, a timeout covers the service's usual work, and the longest waits for its calls.
+// The larger of a service's usual work and its slowest normal work.
+pub spec fn most_normal_work(call: Call) -> Int {
+  if call.slowest_work is some(slowest) and slowest > call.work { slowest } else { call.work }
+}
+
+// At every level, a timeout covers the service's normal work, and the longest waits for its calls.
 pub spec fn fits(tree: CallTree) -> Bool {
-  has_time_for(tree, tree.call.work) and every child in tree.children { fits(child) }
+  has_time_for(tree, most_normal_work(tree.call)) and every child in tree.children { fits(child) }
 }
 
 // After the longest waits for its calls, the top timeout leaves the service at least `own_time`.

@@ -137,6 +137,8 @@ test "each kind of mistake in the JSON has its own sentence" {
   expect complaint(`{"deadline": 9, "deadline": 9}`) == "The field “deadline” appears twice."
   expect complaint(by_hand.replace("2}", "10}"))
     == "The field “tree.children[0].call.retries” must be from 0 to 9."
+  expect complaint(by_hand.replace("2}", `2, "slowest_work": 60001}`))
+    == "The field “tree.children[0].call.slowest_work” must be from 0 to 60,000 ms."
   expect complaint(`{"faults": {"T": {"slw": 3}}}`)
     == "The name of the field “faults.T.slw” must be healthy, slow, down or hung."
 

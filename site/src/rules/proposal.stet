@@ -1,8 +1,10 @@
 // Proposes timeouts that fit a deadline. Each service is allowed its usual work times a headroom,
-// plus the worst case of every call beneath it, and the headroom is as large as the deadline
-// allows.
+// or its slowest normal work if that's more, plus the worst case of every call beneath it. The
+// headroom is as large as the deadline allows.
 import ./calls { Call, CallTree, Timeout }
-import ./fitting { fits, fits_deadline, has_time_for, longest_wait, same_but_for_timeouts }
+import ./fitting {
+  fits, fits_deadline, has_time_for, longest_wait, most_normal_work, same_but_for_timeouts,
+}
 
 pub const no_headroom = 100
 
@@ -97,9 +99,10 @@ fn most_headroom(tree: CallTree, room: Timeout, assured: Headroom) -> Headroom {
 }
 
 fn padded_work(call: Call, headroom: Headroom) -> Int {
-  claim (result - 1) * 100 < call.work * headroom <= result * 100
+  claim result * 100 >= call.work * headroom and result >= most_normal_work(call)
+  claim (result - 1) * 100 < call.work * headroom or call.slowest_work == result
 
-  (call.work * headroom).ceil_div(100)
+  max((call.work * headroom).ceil_div(100), call.work_to_cover())
 }
 
 // The worst wait for a call, if it and every call beneath it had this headroom.

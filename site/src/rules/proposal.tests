@@ -37,6 +37,14 @@ test "a call beside a longer one gets more headroom" {
   expect timeouts(tree, 150) == [150, 150, 75, 10]
 }
 
+test "a service gets its multiple of usual work, or its slowest normal work if that's more" {
+  tree = node("A", 10, children: [node("B", 10, slowest_work: 40)], slowest_work: 5)
+  expect propose(tree, 49) == :conflict(50)
+  expect timeouts(tree, 50) == [50, 40]
+  expect timeouts(tree, 70) == [70, 40] and propose(tree, 70) is :timeouts(_, 300)
+  expect timeouts(tree, 90) == [90, 45]
+}
+
 test "a call that takes no time still gets a timeout" {
   expect timeouts(node("A", 0), 1) == [1]
   expect propose(node("A", 0, retries: 1), 1) == :conflict(2)
@@ -62,8 +70,9 @@ test "no more headroom would have fitted" (world: World, deadline: u8) {
 }
 
 fn has_headroom(tree: CallTree, headroom: Int) -> Bool {
-  own_time = tree.call.timeout - time_needed(tree) + tree.call.work
+  own_time = tree.call.timeout - time_needed(tree) + tree.call.work_to_cover()
   own_time * 100 >= tree.call.work * headroom
+    and own_time >= (tree.call.slowest_work else 0)
     and tree.children.all(child => has_headroom(child, headroom))
 }
 

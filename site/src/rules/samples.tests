@@ -1,6 +1,6 @@
 // Short ways for tests to write trees and faults, by hand or from generated values.
 import random
-import ./calls { Backoff, Call, CallTree, Need, Order, Timeout }
+import ./calls { Backoff, Call, CallTree, Millis, Need, Order, Timeout }
 import ./health { Faults, Health }
 import ./plan { Plan, prune_faults }
 
@@ -14,6 +14,7 @@ pub fn node(
   need: Need = :required,
   order: Order = :sequential,
   children: List<CallTree> = [],
+  slowest_work: Millis? = none,
 ) -> CallTree {
   id = Int(name[0])
   call = Call {
@@ -21,6 +22,7 @@ pub fn node(
     name,
     service: name,
     work,
+    slowest_work,
     timeout,
     retries,
     pause,
@@ -55,6 +57,7 @@ pub data Sketch {
   need: Need,
   fallback_work: Short,
   order: Order,
+  slowest_work: Short? = none,
 }
 
 pub data World { top: Sketch, rest: List<Sketch>, troubles: List<(Service, Health)> }
@@ -116,6 +119,7 @@ fn Sketch.leaf(self, id: Int) -> CallTree {
     name: "Call {id}",
     service: @service.name,
     work: @work,
+    slowest_work: @slowest_work.map(it => Millis(it)),
     timeout: @timeout,
     retries: @retries,
     pause: @pause,

@@ -97,6 +97,16 @@ view WorkFields(tree: CallTree) {
         on.change={change_call(call.id, it => it.work = value)}
       />
     </label>
+    <label>
+      "Slowest normal work (ms)"
+      <input
+        type="number"
+        min="0"
+        placeholder="such as its p99"
+        value={call.slowest_work}
+        on.change={change_call(call.id, it => it.slowest_work = value)}
+      />
+    </label>
     if not tree.children.is_empty() {
       <label>
         "Then calls"

@@ -152,8 +152,17 @@ test "every field shows the plan once it's left, whatever was typed and taken ba
   tab = open_tab("/")
   select(tab, "Points earned")
   for field in [
-    "Call", "Service", "Own work (ms)", "Timeout (ms)", "Retries", "Pause (ms)", "Fallback",
-    "Fallback takes (ms)", "Deadline (ms)", "Shoppers a second",
+    "Call",
+    "Service",
+    "Own work (ms)",
+    "Slowest normal work (ms)",
+    "Timeout (ms)",
+    "Retries",
+    "Pause (ms)",
+    "Fallback",
+    "Fallback takes (ms)",
+    "Deadline (ms)",
+    "Shoppers a second",
   ] {
     if field == "Shoppers a second" { show_report(tab, "Load") }
     before = tab.value(field)

@@ -1,6 +1,6 @@
 // Ways out of a conflict, or to more headroom, each with what it would lead to.
 import ../rules/calls { Timeout }
-import ../rules/proposal { Proposal }
+import ../rules/proposal { Proposal, no_headroom, propose }
 import ../rules/remedies { Remedy, best_remedies }
 import ../workspace
 import ./words { headroom_words, ms }
@@ -24,7 +24,7 @@ pub view Remedies() {
     if @longer_deadline is some(deadline) {
       <button on.click={workspace.set_deadline(deadline)}>
         <span>"Raise the deadline to {ms(deadline)}"</span>
-        <small>"Fits, with no headroom"</small>
+        <small>{deadline_words(propose(workspace.plan.tree, deadline))}</small>
       </button>
     }
   </section>
@@ -35,6 +35,12 @@ fn cut_words(remedy: Remedy) -> Text {
     :one_retry => "Drop a retry from “{remedy.call.name}”"
     :pauses => "Drop the pauses from “{remedy.call.name}”"
   }
+}
+
+// Even the least deadline can leave headroom, since some is free up to the slowest normal work.
+fn deadline_words(proposal: Proposal) -> Text {
+  is_snug = proposal is :timeouts(_, headroom) and headroom == no_headroom
+  if is_snug { "Fits, with no headroom" } else { result_words(proposal) }
 }
 
 fn result_words(proposal: Proposal) -> Text {

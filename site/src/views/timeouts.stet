@@ -60,7 +60,7 @@ view Offer(tree: CallTree, headroom: Int) {
     <p>
       "Every service gets at least "
       <b>{headroom_words(headroom)}</b>
-      " its usual time, plus room for each retry, pause and fallback beneath it."
+      " its usual time{or_slowest_words(tree)}, plus room for each retry, pause and fallback beneath it."
     </p>
     <p>
       "With the services as marked, the shopper then {outcome_words(shopper.outcome)} after {ms(shopper.waited)}. "
@@ -79,7 +79,7 @@ view Conflict(least: Int) {
   <section class="conflict">
     <h3>"Conflict: no timeouts fit {ms(deadline)}"</h3>
     <p>
-      "Even if each service gets just its usual time, all the attempts, pauses and fallbacks need "
+      "Even if each service gets just its usual time{or_slowest_words(workspace.plan.tree)}, all the attempts, pauses and fallbacks need "
       <b>{ms(least)}</b>
       ". That's {ms(least - deadline)} too long."
     </p>
@@ -97,4 +97,9 @@ view Conflict(least: Int) {
       }
     </ol>
   </section>
+}
+
+fn or_slowest_words(tree: CallTree) -> Str {
+  has_slowest = tree.calls().any(call => call.slowest_work is not none)
+  if has_slowest { ", or its slowest normal work if that's more" } else { "" }
 }
