@@ -88,7 +88,7 @@ view Reports() {
 }
 
 view TimeoutsTag() {
-  if workspace.advice is :conflict(_) {
+  if workspace.advice is :conflict(_, _) {
     <span class="tag fault">"conflict"</span>
   } else if workspace.problem_count > 0 {
     <span class="tag short">{workspace.problem_count.with_noun("problem", "problems")}</span>

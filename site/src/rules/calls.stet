@@ -29,6 +29,8 @@ pub data Call {
   order: Order = :sequential,
   // The timeout is for one attempt.
   timeout: Timeout = 500,
+  // A proposal leaves a locked timeout as it is.
+  is_locked: Bool = false,
   retries: Retries = 0,
   pause: Millis = 0,
   backoff: Backoff = :fixed,

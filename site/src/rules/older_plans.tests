@@ -12,7 +12,7 @@ import ./spending { where_time_goes }
 fn proposal_figures(proposal: Proposal) -> List<Int> {
   match proposal {
     :timeouts(tree, headroom) => [Int(headroom)] + tree.calls().map(call => Int(call.timeout))
-    :conflict(least) => [least]
+    :conflict(least, _) => [least]
   }
 }
 

@@ -73,8 +73,16 @@ fn json_sentence(error: json.Error, text: Str) -> Text {
 
 fn syntax_sentence(text: Str, offset: Size) -> Text {
   if text.is_blank() { return "It is empty." }
-  if offset == text.size { return "It isn't complete JSON, since it ends too soon." }
+  if offset == text.size or ends_in_part_of_a_value(text, offset) {
+    return "It isn't complete JSON, since it ends too soon."
+  }
 
   place = scan.position(text, offset)
   "It isn't valid JSON at line {place.line}, column {place.column}."
+}
+
+// If the text ends partway through one of these words, the reader points to where the word begins.
+fn ends_in_part_of_a_value(text: [u8], offset: Size) -> Bool {
+  text[..offset].trim().ends_with(":")
+    and ["true", "false", "null"].any(word => word.bytes.starts_with(text[offset..]))
 }

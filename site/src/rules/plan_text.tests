@@ -13,6 +13,17 @@ test "a file that's written by hand needs no ids" {
     == [(0, 0), (1, 2)]
 }
 
+// The page wrote this before it had locks or slowest normal times.
+const older_file = `{"deadline":24,"traffic":200,"faults":{},"tree":{"call":{"id":0,"name":"Page",`
+  + `"service":"Frontend","work":20,"order":"sequential","timeout":2000,"retries":0,"pause":0,`
+  + `"backoff":"fixed","need":"required","fallback_name":"","fallback_work":0},"children":[]}}`
+
+test "an older file or save has no lock and no slowest normal work" {
+  plan = read_plan(older_file)
+  expect not plan.tree.call.is_locked and plan.tree.call.slowest_work is none
+  expect read_saved_plan(older_file) == plan
+}
+
 test "a file or a save that breaks a rule is refused" {
   for (right, wrong) in [("2}", "10}"), (`"T"`, `" "`), (`"S"`, `"S", "need": "optional"`)] {
     text = by_hand.replace(right, wrong)
@@ -89,7 +100,7 @@ fn full_file() -> Text {
   write_plan(Plan {
     deadline: 900,
     faults: only("B", :down),
-    tree: node("A", 1, children: [node("B", 1)]),
+    tree: node("A", 1, children: [node("B", 1, slowest_work: 2, is_locked: true)]),
   })
 }
 
@@ -130,6 +141,7 @@ test "whatever is wrong with a field's value, the sentence names the field" {
 test "each kind of mistake in the JSON has its own sentence" {
   expect complaint(" ") == "It is empty."
   expect complaint("\{\n  deadline: 900 }") == "It isn't valid JSON at line 2, column 3."
+  expect complaint(by_hand + "\nt") == "It isn't valid JSON at line 2, column 1."
   expect complaint("[1, 2]") == "The plan must be an object."
   expect complaint(`{"colour": 1}`) == "A plan has no field “colour”."
   expect complaint(`{"dedline": 1}`) == "A plan has no field “dedline”. Did you mean deadline?"

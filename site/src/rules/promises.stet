@@ -1,7 +1,7 @@
 // What the rules add up to, for the shopper and for the engineer. Nothing here is built.
 import ./attempts { access_log }
 import ./calls { CallTree, outline }
-import ./fitting { fits, fits_deadline, longest_wait, same_but_for_timeouts }
+import ./fitting { fits, fits_deadline, longest_wait, same_but_for_unlocked_timeouts }
 import ./health { Faults, health_of }
 import ./proposal { allowance, allowance_beneath, no_headroom }
 import ./run { Run, is_run_of, simulate }
@@ -64,7 +64,7 @@ pub proof fn whole_page_lacks_nothing(tree: CallTree, deadline: Int, faults: Fau
 
 // A conflict is never a false alarm, since no timeouts fit a deadline below the one that it names.
 pub proof fn conflict_is_real(tree: CallTree, retimed: CallTree, deadline: Int) {
-  require same_but_for_timeouts(tree, retimed) and fits_deadline(retimed, deadline)
+  require same_but_for_unlocked_timeouts(tree, retimed) and fits_deadline(retimed, deadline)
   claim longest_wait(tree.call, allowance(tree, no_headroom)) <= deadline
 
   children_need_their_least(tree, retimed, tree.children.size)

@@ -1,9 +1,11 @@
 // Proposes timeouts that fit a deadline. Each service is allowed its usual work times a headroom,
 // or its slowest normal work if that's more, plus the worst case of every call beneath it. The
-// headroom is as large as the deadline allows.
+// headroom is as large as the deadline allows. A locked timeout is kept, and is like a deadline of
+// its own for the calls inside it.
+import ./audit { Misfit }
 import ./calls { Call, CallTree, Timeout }
 import ./fitting {
-  fits, fits_deadline, has_time_for, longest_wait, most_normal_work, same_but_for_timeouts,
+  fits, fits_deadline, has_time_for, longest_wait, most_normal_work, same_but_for_unlocked_timeouts,
 }
 
 pub const no_headroom = 100
@@ -15,14 +17,18 @@ pub const max_headroom = 500
 // A percentage of a service's usual work.
 pub type Headroom = Int where no_headroom <= it <= max_headroom
 
-pub type Proposal = timeouts(tree: CallTree, headroom: Headroom) | conflict(least_deadline: Int)
+// In a conflict, a lock is too short, or the least deadline is past the real one, or both.
+pub type Proposal =
+  | timeouts(tree: CallTree, headroom: Headroom)
+  | conflict(least_deadline: Int, short_locks: List<Misfit>)
 
 pub fn propose(tree: CallTree, deadline: Timeout) -> Proposal {
   claim match result {
     :timeouts(proposed, _) =>
-      fits_deadline(proposed, deadline) and same_but_for_timeouts(tree, proposed)
-    :conflict(least) =>
-      least > deadline and least == longest_wait(tree.call, allowance(tree, no_headroom))
+      fits_deadline(proposed, deadline) and same_but_for_unlocked_timeouts(tree, proposed)
+    :conflict(least, locks) => (least > deadline or not locks_suffice(tree))
+      and least == longest_wait(tree.call, allowance(tree, no_headroom))
+      and locks == short_locks(tree)
   }
 
   // The headroom that's reported is really given, and a percent more for all wouldn't fit.
@@ -30,39 +36,79 @@ pub fn propose(tree: CallTree, deadline: Timeout) -> Proposal {
     gives_headroom(proposed, headroom) and is_most_headroom(tree, deadline, headroom)
   }
 
-  least = wait_with(tree, no_headroom)
-  if least > deadline { return :conflict(least) }
+  // Each lock has the headroom that its own row reports.
+  claim if result is :timeouts(proposed, _) { gives_locks_their_headroom(tree, proposed) }
 
-  headroom = most_headroom(tree, deadline, no_headroom)
-  :timeouts(fit(tree, deadline, headroom), headroom)
+  least = wait_with(tree, no_headroom)
+  locks = short_locks(tree)
+  if least > deadline or not locks.is_empty() { return :conflict(least, locks) }
+
+  :timeouts(fit(tree, deadline, no_headroom), headroom_in(tree, deadline, no_headroom))
 }
 
+// The locks that can't cover their service and the calls beneath it, in the order of the outline.
+pub fn short_locks(tree: CallTree) -> List<Misfit> {
+  claim result.is_empty() == locks_suffice(tree)
+
+  var found = List<Misfit>()
+  if tree.call.is_locked {
+    needed = need_with(tree, no_headroom)
+    if needed > tree.call.timeout { found.push(Misfit { call: tree.call, needed }) }
+  }
+
+  for child in tree.children { found.append(short_locks(child)) }
+
+  found
+}
+
+pub spec fn locks_suffice(tree: CallTree) -> Bool {
+  (not tree.call.is_locked or need(tree, no_headroom) <= tree.call.timeout)
+    and every child in tree.children { locks_suffice(child) }
+}
+
+// The top call has this headroom, and so does each call beneath it, down to the next lock.
 pub spec fn gives_headroom(tree: CallTree, percent: Int) -> Bool {
   has_time_for(tree, (tree.call.work * percent).ceil_div(100))
-    and every child in tree.children { gives_headroom(child, percent) }
+    and every child in tree.children { child.call.is_locked or gives_headroom(child, percent) }
 }
 
+pub spec fn gives_locks_their_headroom(tree: CallTree, proposed: CallTree) -> Bool {
+  (not tree.call.is_locked or gives_headroom(proposed, lock_headroom(tree)))
+    and tree.children.size == proposed.children.size
+    and every i in 0..tree.children.size {
+      gives_locks_their_headroom(tree.children[i], proposed.children[i])
+    }
+}
+
+// A locked call's headroom is held down by its lock, and any other's by the room that it's given.
 pub spec fn is_most_headroom(tree: CallTree, room: Int, headroom: Headroom) -> Bool {
-  headroom == max_headroom or longest_wait(tree.call, allowance(tree, headroom + 1)) > room
+  headroom == max_headroom
+    or if tree.call.is_locked {
+      need(tree, headroom + 1) > tree.call.timeout
+    } else {
+      longest_wait(tree.call, need(tree, headroom + 1)) > room
+    }
 }
 
 proof fn gives_less_headroom_too(tree: CallTree, more: Headroom, less: Headroom) {
   require gives_headroom(tree, more) and less <= more
   claim gives_headroom(tree, less)
 
-  prove every child in tree.children { gives_headroom(child, less) } by {
-    gives_less_headroom_too(child, more, less)
+  prove every child in tree.children { child.call.is_locked or gives_headroom(child, less) } by {
+    if not child.call.is_locked { gives_less_headroom_too(child, more, less) }
   }
 }
 
 // Sets the timeouts of a tree that's known to fit in `room` with the headroom `assured`.
 fn fit(tree: CallTree, room: Timeout, assured: Headroom) -> CallTree {
-  proved require longest_wait(tree.call, allowance(tree, assured)) <= room
-  claim fits_deadline(result, room) and same_but_for_timeouts(tree, result)
-  claim gives_headroom(result, assured)
+  proved require locks_suffice(tree) and longest_wait(tree.call, allowance(tree, assured)) <= room
+  claim fits_deadline(result, room) and same_but_for_unlocked_timeouts(tree, result)
+  claim gives_headroom(result, headroom_in(tree, room, assured))
+  claim tree.call.is_locked or gives_headroom(result, assured)
+  claim gives_locks_their_headroom(tree, result)
 
-  headroom = most_headroom(tree, room, assured)
-  timeout = timeout_with(tree, headroom)
+  headroom = headroom_in(tree, room, assured)
+  needed = need_with(tree, headroom)
   var children = List<CallTree>()
   for at, child in tree.children {
     invariant if tree.call.order == :sequential {
@@ -73,29 +119,49 @@ fn fit(tree: CallTree, room: Timeout, assured: Headroom) -> CallTree {
     // A call that runs beside a longer one can have more headroom for free.
     share = match tree.call.order {
       :sequential => wait_with(child, headroom)
-      :parallel => timeout - padded_work(tree.call, headroom)
+      :parallel => needed - padded_work(tree.call, headroom)
     }
 
     children.push(fit(child, share, headroom))
   }
 
+  timeout = if tree.call.is_locked { Int(tree.call.timeout) } else { needed }
   fitted = CallTree { call: Call { ..tree.call, timeout }, children }
-  proof gives_less_headroom_too(fitted, headroom, assured)
+  proof if not tree.call.is_locked { gives_less_headroom_too(fitted, headroom, assured) }
   fitted
 }
 
+// The headroom outside a lock has no say in the headroom inside it.
+fn headroom_in(tree: CallTree, room: Timeout, assured: Headroom) -> Headroom {
+  if tree.call.is_locked { lock_headroom(tree) } else { most_headroom(tree, room, assured) }
+}
+
+// The largest headroom that fits inside a lock that's long enough.
+pub fn lock_headroom(tree: CallTree) -> Headroom {
+  require tree.call.is_locked and need_with(tree, no_headroom) <= tree.call.timeout
+  claim need(tree, result) <= tree.call.timeout
+  claim result == max_headroom or need(tree, result + 1) > tree.call.timeout
+
+  most_headroom(tree, tree.call.timeout, no_headroom)
+}
+
 fn most_headroom(tree: CallTree, room: Timeout, assured: Headroom) -> Headroom {
-  proved require longest_wait(tree.call, allowance(tree, assured)) <= room
-  claim longest_wait(tree.call, allowance(tree, result)) <= room
-  claim result >= assured and is_most_headroom(tree, room, result)
+  proved require room_taken(tree, assured) <= room
+  claim result >= assured and room_taken(tree, result) <= room
+  claim result == max_headroom or room_taken(tree, result + 1) > room
 
   var enough = assured, too_much = max_headroom + 1
   while too_much - enough > 1 {
     middle = (enough + too_much) / 2
-    if wait_with(tree, middle) <= room { enough = middle } else { too_much = middle }
+    if room_taken(tree, middle) <= room { enough = middle } else { too_much = middle }
   }
 
   enough
+}
+
+// What grows with the headroom: one attempt inside a lock, or else the caller's whole wait.
+pub fn room_taken(tree: CallTree, headroom: Headroom) -> Int {
+  if tree.call.is_locked { need_with(tree, headroom) } else { wait_with(tree, headroom) }
 }
 
 fn padded_work(call: Call, headroom: Headroom) -> Int {
@@ -105,7 +171,8 @@ fn padded_work(call: Call, headroom: Headroom) -> Int {
   max((call.work * headroom).ceil_div(100), call.work_to_cover())
 }
 
-// The worst wait for a call, if it and every call beneath it had this headroom.
+// The worst wait for a call, if it and every call beneath it had this headroom. A locked call
+// counts whole.
 pub fn wait_with(tree: CallTree, headroom: Headroom) -> Int {
   claim result == longest_wait(tree.call, allowance(tree, headroom))
 
@@ -114,6 +181,13 @@ pub fn wait_with(tree: CallTree, headroom: Headroom) -> Int {
 
 pub fn timeout_with(tree: CallTree, headroom: Headroom) -> Int {
   claim result == allowance(tree, headroom)
+
+  if tree.call.is_locked { tree.call.timeout } else { need_with(tree, headroom) }
+}
+
+// The least timeout that would give a call this headroom, whether or not it's locked.
+fn need_with(tree: CallTree, headroom: Headroom) -> Int {
+  claim result == need(tree, headroom)
 
   var beneath = 0
   for child in tree.children {
@@ -125,6 +199,12 @@ pub fn timeout_with(tree: CallTree, headroom: Headroom) -> Int {
 }
 
 pub spec fn allowance(tree: CallTree, headroom: Headroom) -> Int {
+  claim result >= 1
+
+  if tree.call.is_locked { tree.call.timeout } else { need(tree, headroom) }
+}
+
+pub spec fn need(tree: CallTree, headroom: Headroom) -> Int {
   claim result >= 1
 
   max(1, padded_work(tree.call, headroom) + allowance_beneath(tree, tree.children.size, headroom))

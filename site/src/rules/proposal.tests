@@ -16,7 +16,7 @@ fn retrying() -> CallTree {
 test "timeouts leave room for every retry, pause and fallback" {
   // A needs 10 + (3 × 20 + 2 × 5) + (15 + 5) = 100, twice, with a pause of 30.
   expect timeouts(retrying(), 230) == [100, 20, 15]
-  expect propose(retrying(), 229) == :conflict(230)
+  expect propose(retrying(), 229) == :conflict(230, [])
 }
 
 test "spare time is shared in proportion to usual work" {
@@ -39,7 +39,7 @@ test "a call beside a longer one gets more headroom" {
 
 test "a service gets its multiple of usual work, or its slowest normal work if that's more" {
   tree = node("A", 10, children: [node("B", 10, slowest_work: 40)], slowest_work: 5)
-  expect propose(tree, 49) == :conflict(50)
+  expect propose(tree, 49) == :conflict(50, [])
   expect timeouts(tree, 50) == [50, 40]
   expect timeouts(tree, 70) == [70, 40] and propose(tree, 70) is :timeouts(_, 300)
   expect timeouts(tree, 90) == [90, 45]
@@ -47,7 +47,7 @@ test "a service gets its multiple of usual work, or its slowest normal work if t
 
 test "a call that takes no time still gets a timeout" {
   expect timeouts(node("A", 0), 1) == [1]
-  expect propose(node("A", 0, retries: 1), 1) == :conflict(2)
+  expect propose(node("A", 0, retries: 1), 1) == :conflict(2, [])
 }
 
 test "the largest tree's conflict is worked out exactly" {
@@ -61,22 +61,92 @@ test "the largest tree's conflict is worked out exactly" {
   for _ in 2..10 { tree = CallTree { call, children: [tree] } }
 
   // Each time that a call is made, it costs 10 + 511 + 1 minutes of its own.
-  expect propose(tree, 60_000) == :conflict(522 * 60_000 * 191_111_111_111)
+  expect propose(tree, 60_000) == :conflict(522 * 60_000 * 191_111_111_111, [])
 }
 
 test "no more headroom would have fitted" (world: World, deadline: u8) {
   :timeouts(_, headroom) = propose(world.tree(), Int(deadline) + 1) else return
-  expect headroom == max_headroom or wait_with(world.tree(), headroom + 1) > Int(deadline) + 1
+  tree = world.tree()
+  room = if tree.call.is_locked { Int(tree.call.timeout) } else { Int(deadline) + 1 }
+  expect headroom == max_headroom or room_taken(tree, headroom + 1) > room
 }
 
 fn has_headroom(tree: CallTree, headroom: Int) -> Bool {
   own_time = tree.call.timeout - time_needed(tree) + tree.call.work_to_cover()
   own_time * 100 >= tree.call.work * headroom
     and own_time >= (tree.call.slowest_work else 0)
-    and tree.children.all(child => has_headroom(child, headroom))
+    and tree.children.all(
+      child => has_headroom(
+        child,
+        if child.call.is_locked { lock_headroom(child) } else { headroom },
+      )
+    )
 }
 
 test "every service gets the headroom that's reported" (world: World, deadline: u8) {
   :timeouts(proposed, headroom) = propose(world.tree(), Int(deadline) * 4 + 1) else return
   expect has_headroom(proposed, headroom)
+}
+
+fn with_lock(timeout: Int) -> CallTree {
+  node("A", 10, children: [
+    node(
+      "B",
+      10,
+      timeout: timeout,
+      retries: 1,
+      pause: 7,
+      need: :fallback,
+      children: [node("C", 30)],
+      is_locked: true,
+    ),
+    node("D", 20),
+  ])
+}
+
+test "a lock is kept, and is budgeted for with its retries, pauses and fallback" {
+  // B takes 2 × 60 + 7 + 5 = 132, which leaves 90 for A and D.
+  expect timeouts(with_lock(60), 222) == [222, 60, 45, 60]
+  expect propose(with_lock(60), 161) == :conflict(162, [])
+}
+
+test "a tight lock doesn't hold the main headroom down, nor a tight deadline the lock's" {
+  expect propose(with_lock(40), 60_000) is :timeouts(_, 500)
+  expect timeouts(with_lock(40), 60_000) == [242, 40, 30, 100]
+  expect propose(with_lock(1000), 2042) is :timeouts(_, 100)
+  expect timeouts(with_lock(1000), 2042) == [2042, 1000, 150, 20]
+}
+
+fn nested(outer: Int, inner: Int) -> CallTree {
+  node(
+    "A",
+    10,
+    timeout: outer,
+    children: [
+      node("B", 10, timeout: inner, children: [node("C", 10)], is_locked: true),
+      node("D", 10),
+    ],
+    is_locked: true,
+  )
+}
+
+test "locks nest, and a locked top call's headroom is the main one" {
+  expect timeouts(nested(100, 60), 5000) == [100, 60, 30, 20]
+  expect propose(nested(100, 60), 5000) is :timeouts(_, 200)
+  expect propose(nested(100, 60), 99) == :conflict(100, [])
+}
+
+test "each lock that's too short is named, with the least that would do" {
+  expect propose(nested(40, 20), 40) is :timeouts(_, 100)
+  :conflict(least, locks) = propose(nested(38, 19), 5000) else panic("there's a conflict")
+  expect least == 38 and locks.map(lock => (lock.call.name, lock.needed)) == [("A", 39), ("B", 20)]
+}
+
+test "a call beside a longer lock gets more headroom, and so does one inside it" {
+  inside: List<CallTree> = [node("C", 100), node("D", 50)]
+  tree = node("A", 0, order: :parallel, children: [
+    node("B", 0, timeout: 120, order: :parallel, children: inside, is_locked: true),
+    node("E", 40),
+  ])
+  expect timeouts(tree, 120) == [120, 120, 120, 120, 120]
 }

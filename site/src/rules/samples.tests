@@ -15,6 +15,7 @@ pub fn node(
   order: Order = :sequential,
   children: List<CallTree> = [],
   slowest_work: Millis? = none,
+  is_locked: Bool = false,
 ) -> CallTree {
   id = Int(name[0])
   call = Call {
@@ -24,6 +25,7 @@ pub fn node(
     work,
     slowest_work,
     timeout,
+    is_locked,
     retries,
     pause,
     need,
@@ -46,6 +48,9 @@ pub type Patience = Int where 1 <= it <= 60
 pub type Few = Int where 0 <= it <= 2
 pub type Service = a | b | c | d | e
 
+// Most calls aren't locked, or else nearly every world would be a conflict.
+pub type Lock = unlocked | also_unlocked | roomy | tight
+
 pub data Sketch {
   levels_up: Few,
   service: Service,
@@ -58,6 +63,7 @@ pub data Sketch {
   fallback_work: Short,
   order: Order,
   slowest_work: Short? = none,
+  lock: Lock = :unlocked,
 }
 
 pub data World { top: Sketch, rest: List<Sketch>, troubles: List<(Service, Health)> }
@@ -120,7 +126,8 @@ fn Sketch.leaf(self, id: Int) -> CallTree {
     service: @service.name,
     work: @work,
     slowest_work: @slowest_work.map(it => Millis(it)),
-    timeout: @timeout,
+    timeout: if @lock == :roomy { @timeout * 8 } else { @timeout },
+    is_locked: @lock is :roomy | :tight,
     retries: @retries,
     pause: @pause,
     backoff: @backoff,

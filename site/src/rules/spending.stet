@@ -3,6 +3,7 @@ import ./calls { Call, CallTree }
 import ./proposal { no_headroom, wait_with }
 
 // `time` is the call's own work, pauses and fallbacks, over all of its attempts in the worst case.
+// A locked call counts whole, so its time includes all that's beneath it.
 pub data Spending { call: Call, attempts: Int, time: Int }
 
 // The largest comes first. A call that runs beside a longer one costs nothing, and is left out.
@@ -16,7 +17,8 @@ fn spending(tree: CallTree, times_made: Int) -> List<Spending> {
   attempts = times_made * (tree.call.retries + 1)
   var items = List<Spending>()
   for index, child in tree.children {
-    if tree.call.order == :sequential or index == longest { items += spending(child, attempts) }
+    takes_time = tree.call.order == :sequential or index == longest
+    if takes_time and not tree.call.is_locked { items += spending(child, attempts) }
   }
 
   time = times_made * wait_with(tree, no_headroom) - items.sum(item => item.time)

@@ -8,12 +8,12 @@ import ./words { headroom_words, ms }
 pub view Remedies() {
   live offered = best_remedies(workspace.plan.tree, workspace.plan.deadline)
     .filter(remedy => result_words(remedy.proposal) != result_words(workspace.advice))
-  live longer_deadline = if workspace.advice is :conflict(least) { Timeout.of(least) } else { none }
+  live longer_deadline = if workspace.advice is :conflict(least, _) { Timeout.of(least) } else { none }
 
   if @offered.is_empty() and @longer_deadline is none { return }
   <section class="remedies">
     <h3>
-      if workspace.advice is :conflict(_) { "Ways out" } else { "For more headroom" }
+      if workspace.advice is :conflict(_, _) { "Ways out" } else { "For more headroom" }
     </h3>
     for index, remedy in @offered key index {
       <button on.click={workspace.change_call(remedy.call.id, it => it = remedy.call)}>
@@ -46,6 +46,6 @@ fn deadline_words(proposal: Proposal) -> Text {
 fn result_words(proposal: Proposal) -> Text {
   match proposal {
     :timeouts(_, headroom) => "Fits, with {headroom_words(headroom)} the usual time"
-    :conflict(least) => "Still needs {ms(least)}"
+    :conflict(least, _) => "Still needs {ms(least)}"
   }
 }

@@ -16,7 +16,7 @@ pub view Timeouts() {
   <div class="advice">
     match workspace.advice {
       :timeouts(tree, headroom) => <Offer tree={tree} headroom={headroom}/>
-      :conflict(least) => <Conflict least={least}/>
+      :conflict(least, _) => <Conflict least={least}/>
     }
     <Remedies/>
   </div>

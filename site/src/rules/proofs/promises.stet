@@ -79,7 +79,7 @@ proof fn answered_run_is_the_outline(run: Run, tree: CallTree, faults: Faults) {
 }
 
 proof fn children_need_their_least(tree: CallTree, retimed: CallTree, count: Int) {
-  require same_but_for_timeouts(tree, retimed)
+  require same_but_for_unlocked_timeouts(tree, retimed)
     and fits(retimed)
     and 0 <= count <= tree.children.size
   claim allowance_beneath(tree, count, no_headroom) <= match tree.call.order {
