@@ -17,6 +17,7 @@
 :is(.budget, .load) { margin: 0; border: 1px solid var(--border); border-radius: var(--radius); background: var(--card) }
 :is(.budget, .load) tr:not(:hover) > * { background: var(--card) }
 :is(.budget, .load) tbody :is(td, th) { height: auto; padding-block: 5px; font-size: 13px }
+.budget .lock { margin-right: 4px; vertical-align: -2px }
 .budget .link { color: inherit; text-decoration: none }
 .budget .link:hover { text-decoration: underline }
 

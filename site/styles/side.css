@@ -20,7 +20,7 @@ aside h2 { margin: 0; font-size: 15px; overflow-wrap: anywhere }
 .fields > :is(h3, .whole, .health) { grid-column: 1 / -1 }
 .fields h3, .attempts-title { margin: 0; padding-top: 12px; border-top: 1px solid var(--border); font-size: 13px }
 .fields label { gap: 3px; font-size: 12px }
-.fields :is(input, select) { width: 100%; min-width: 0 }
+.fields :is(input:not([type="checkbox"]), select) { width: 100%; min-width: 0 }
 
 .fit { margin: 12px 0 0; padding: 8px 10px; border-radius: 6px; background: var(--muted); font-size: 12.5px }
 .fit.short { background: color-mix(in srgb, var(--late) 20%, transparent) }

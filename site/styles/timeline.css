@@ -48,3 +48,4 @@ i.pause { background: linear-gradient(var(--muted-foreground) 0 0) center / 100%
 .legend i.deadline { width: 0; height: 14px; border-radius: 0 }
 
 .too-short { display: flex; color: light-dark(#b45309, var(--late)) }
+.lock { display: inline-flex; color: var(--foreground) }

@@ -2,17 +2,20 @@
 import fields
 import ./audit { time_needed }
 import ./calls { CallTree }
-import ./proposal { no_headroom, timeout_with }
+import ./proposal { lock_headroom, no_headroom, timeout_with }
 
 pub data BudgetLine {
   id: Int,
   depth: Int,
   name: Text,
   timeout: Int,
+  is_locked: Bool,
   // How much longer than that timeout one attempt may need, if it's positive.
   shortfall: Int,
-  // In a conflict, this is the least timeout that could work.
+  // In a conflict, this is the least timeout that could work, or else the lock.
   proposed: Int,
+  // The headroom that the proposal gives inside this call's lock.
+  headroom: Int?,
   attempts: Int,
   pauses: Int,
   fallback: Int,
@@ -42,8 +45,14 @@ pub fn budget_lines(
       depth,
       name: call.name,
       timeout: call.timeout,
+      is_locked: call.is_locked,
       shortfall: time_needed(tree) - call.timeout,
       proposed: timeout,
+      headroom: if call.is_locked and proposed is not none {
+        Int(lock_headroom(tree))
+      } else {
+        none
+      },
       attempts: call.retries + 1,
       pauses: call.pauses(call.retries),
       fallback: call.fallback_time(),

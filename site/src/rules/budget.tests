@@ -10,6 +10,8 @@ test "each line has its call's proposed timeout, and fits its room" (world: Worl
   for line in lines {
     expect line.attempts * line.proposed + line.pauses + line.fallback == line.worst_wait
     expect line.worst_wait <= line.room
+    expect (line.headroom is not none) == line.is_locked
+    expect not line.is_locked or line.proposed == line.timeout
   }
 }
 

@@ -78,6 +78,10 @@ pub spec fn outline(tree: CallTree) -> [Call] {
   [tree.call] + tree.children.flat_map(child => outline(child))
 }
 
+pub fn CallTree.has_locks(self) -> Bool {
+  @call.is_locked or @children.any(child => child.has_locks())
+}
+
 pub fn CallTree.levels(self) -> Int {
   claim result >= 1 and every most: Int { (result <= most) == is_no_deeper(self, most) }
 

@@ -4,7 +4,8 @@ import ../rules/budget { BudgetLine, budget_lines }
 import ../rules/calls { max_calls }
 import ../workspace
 import ./gauge { Gauge }
-import ./words { ms }
+import ./lock_mark { LockMark }
+import ./words { headroom_words, ms }
 
 pub view BudgetTable() {
   live is_conflict = workspace.proposed_tree is none
@@ -42,9 +43,15 @@ pub view BudgetTable() {
           if line.shortfall > 0 {
             <span class="tag short">"{line.shortfall.with_commas()} short"</span> " "
           }
+          if line.is_locked { <LockMark/> }
           {ms(line.timeout)}
         </span>
-        "proposed" => <b>{ms(line.proposed)}</b>
+        "proposed" => <span>
+          if line.headroom is some(headroom) {
+            <span class="tag">"{headroom_words(headroom)} inside"</span> " "
+          }
+          <b>{ms(line.proposed)}</b>
+        </span>
         "worst_wait" => <span class="muted">{sum_words(line)}</span>
         else => <Gauge
           part={line.worst_wait}

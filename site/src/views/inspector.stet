@@ -157,6 +157,14 @@ view RetryFields(call: Call) {
         <option value="doubling">"Double"</option>
       </select>
     </label>
+    <label class="whole">
+      <input
+        type="checkbox"
+        checked={call.is_locked}
+        on.change={change_call(call.id, it => it.is_locked = checked)}
+      />
+      "Lock this timeout"
+    </label>
   </div>
 }
 

@@ -8,6 +8,7 @@ import ../rules/calls { Call }
 import ../rules/health { health_of }
 import ../workspace
 import ./arranging { apply_move }
+import ./lock_mark { LockMark }
 import ./strip { Attempts, Piece, Strip, percent }
 import ./words { health_words, limit_words, ms, outcome_words, tick_words }
 
@@ -125,6 +126,7 @@ view CallRow(call: Call, has_children: Bool, track: Track?, span: Int) {
           <Icon name={icons.triangle_alert}/>
         </span>
       }
+      if call.is_locked { <LockMark/> }
       {limit_words(call)}
     </span>
     <span class="count" class.many={attempts > 1}><b>{attempts.with_commas()}</b></span>

@@ -9,7 +9,7 @@ import ../workspace
 import ./budget_table { BudgetTable }
 import ./gauge { Gauge }
 import ./remedies { Remedies }
-import ./words { headroom_words, ms, outcome_words }
+import ./words { headroom_words, ms, outcome_words, scope_words }
 
 pub view Timeouts() {
   <Findings/>
@@ -58,9 +58,10 @@ view Offer(tree: CallTree, headroom: Int) {
   <section class="offer">
     <h3>"A proposal for {ms(deadline)}"</h3>
     <p>
-      "Every service gets at least "
+      "Every service{scope_words(tree)} gets at least "
       <b>{headroom_words(headroom)}</b>
       " its usual time{or_slowest_words(tree)}, plus room for each retry, pause and fallback beneath it."
+      if tree.has_locks() { " Locked timeouts are kept, and each one's row has the multiple inside it." }
     </p>
     <p>
       "With the services as marked, the shopper then {outcome_words(shopper.outcome)} after {ms(shopper.waited)}. "

@@ -1,6 +1,6 @@
 // The wording that several views share.
 import ../rules/bars { Bar }
-import ../rules/calls { Call }
+import ../rules/calls { Call, CallTree }
 import ../rules/health { Health }
 import ../rules/run { Ending, Run }
 import ../rules/verdict { Outcome }
@@ -49,6 +49,16 @@ pub fn limit_words(call: Call) -> Text {
 }
 
 pub fn headroom_words(percent: Int) -> Text { "{percent / 100}.{(percent % 100).zero_pad(2)}×" }
+
+// Where a proposal's main multiple holds. It's empty if that's everywhere.
+pub fn scope_words(tree: CallTree) -> Str {
+  match (tree.call.is_locked, tree.children.any(child => child.has_locks())) {
+    (false, false) => ""
+    (false, true) => " outside the locks"
+    (true, false) => " inside the top call's lock"
+    (true, true) => " inside only the top call's lock"
+  }
+}
 
 // An average has a decimal place until it reaches 100.
 pub fn average_words(thousandths: i128) -> Text {

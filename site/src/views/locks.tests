@@ -1,0 +1,77 @@
+import test_tabs { BrowserTab, css, open_tab }
+import ../rules/examples
+import ./reading { cells, choose_file, choose_new, enter, saved_plan, select, show_report }
+
+with test_tabs
+
+const lock = "Lock this timeout"
+
+fn checkout_locking(name: Str) -> BrowserTab {
+  tab = open_tab("/")
+  select(tab, name)
+  tab.click(lock)
+  tab
+}
+
+test "the Timeline and the table show a lock, and one Undo takes it off" {
+  tab = checkout_locking("Take payment")
+  expect tab.texts(css(".line:has([aria-label=Locked]) .name")) == ["Take payment"]
+  show_report(tab, "Timeouts")
+  expect tab.texts(css("tr:has([aria-label=Locked]) .link")) == ["Take payment"]
+  tab.click("Undo")
+  expect tab.count(css("[aria-label=Locked]")) == 0 and not tab.is_checked(lock)
+  expect saved_plan(tab) == examples.checkout()
+}
+
+test "a lock has its own multiple, and the main one is for the calls outside it" {
+  tab = checkout_locking("Take payment")
+  show_report(tab, "Timeouts")
+  expect tab.has_text(
+    css(".offer"),
+    "Every service outside the locks gets at least 1.53× its usual",
+  )
+  expect [13, 14, 15, 16, 17].map(row => cells(tab, row)[2])
+    == ["698 ms", "31 ms", "1.32× inside 300 ms", "40 ms", "106 ms"]
+}
+
+test "a locked timeout can be edited by hand, and a locked top call's multiple is the main one" {
+  tab = checkout_locking("Checkout page")
+  enter(tab, "Timeout (ms)", "1900")
+  show_report(tab, "Timeouts")
+  expect tab.is_checked(lock)
+  expect tab.has_text(css(".offer"), "Every service inside the top call's lock gets at least 1.35×")
+  expect (cells(tab, 0)[2], cells(tab, 13)[2]) == ("1.35× inside 1,900 ms", "700 ms")
+}
+
+test "a lock outlasts using the proposal, a reload, a download and a New" {
+  tab = checkout_locking("Take payment")
+  show_report(tab, "Timeouts")
+  tab.click("Use these timeouts")
+  expect tab.is_disabled("These are in use") and tab.is_visible("Your timeouts fit")
+  tab.reload()
+  tab.click("Download")
+  choose_new(tab, "Start with one call")
+  expect tab.count(css("[aria-label=Locked]")) == 0
+  choose_file(tab, tab.downloads()[0].body)
+  select(tab, "Take payment")
+  expect tab.is_checked(lock) and tab.value("Timeout (ms)") == "300"
+}
+
+test "a new call has no lock and no slowest normal work, even inside one that has both" {
+  tab = checkout_locking("Take payment")
+  enter(tab, "Slowest normal work (ms)", "12")
+  tab.click("Add call inside")
+  expect not tab.is_checked(lock) and tab.value("Slowest normal work (ms)") == ""
+}
+
+test "a checkout that was downloaded before there were locks opens as it did" {
+  tab = open_tab("/")
+  tab.click("Download")
+  older =
+    tab.downloads()[0].body.utf8_lossy().lines().filter(line => not line.contains("is_locked"))
+  choose_new(tab, "Start with one call")
+  choose_file(tab, older.join("\n").bytes)
+  show_report(tab, "Timeouts")
+  expect saved_plan(tab) == examples.checkout()
+  expect tab.has_text(css(".offer"), "Every service gets at least 1.40× its usual time, plus room")
+}
