@@ -4,7 +4,7 @@ import json
 import storage
 import extra/undo { History }
 import widgets/toasts
-import ./rules/audit { misfits }
+import ./rules/audit { Misfit, misfits }
 import ./rules/bars { lay_out }
 import ./rules/calls { Call, CallTree, Timeout }
 import ./rules/editing { Place, Refusal }
@@ -73,6 +73,7 @@ pub live problem_count = @too_short.size
 
 pub live advice = propose(@plan.tree, @plan.deadline)
 pub live proposed_tree: CallTree? = if @advice is :timeouts(tree, _) { tree } else { none }
+pub live short_locks: List<Misfit> = if @advice is :conflict(_, locks) { locks } else { [] }
 
 // Makes a change, or says why it was refused.
 fn change(make_change: fn(edit Plan) fails Refusal) {

@@ -11,13 +11,15 @@
 .advice .offer { flex: 2 1 320px; border-color: var(--primary) }
 .advice .conflict { flex: 2 1 320px; border-color: var(--bad); background: color-mix(in srgb, var(--bad) 6%, var(--card)) }
 
+.short-locks { margin: 4px 0 0; padding-left: 18px; font-size: 13px; overflow-wrap: anywhere }
+.short-locks li { margin: 3px 0 }
 .spending { margin: 8px 0 0; padding: 0; font-size: 13px }
 .spending li { display: flex; justify-content: space-between; gap: 8px; margin: 3px 0 }
 
 :is(.budget, .load) { margin: 0; border: 1px solid var(--border); border-radius: var(--radius); background: var(--card) }
 :is(.budget, .load) tr:not(:hover) > * { background: var(--card) }
 :is(.budget, .load) tbody :is(td, th) { height: auto; padding-block: 5px; font-size: 13px }
-.budget .lock { margin-right: 4px; vertical-align: -2px }
+:is(.budget, .spending) .lock { margin-right: 4px; vertical-align: -2px }
 .budget .link { color: inherit; text-decoration: none }
 .budget .link:hover { text-decoration: underline }
 

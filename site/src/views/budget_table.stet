@@ -10,6 +10,7 @@ import ./words { headroom_words, ms }
 pub view BudgetTable() {
   live is_conflict = workspace.proposed_tree is none
   live lines = budget_lines(workspace.plan.tree, workspace.proposed_tree, workspace.plan.deadline)
+  live short_locks = Map.of(workspace.short_locks, lock => (lock.call.id, lock.needed))
   live columns = [
     column("name", "Call", sortable: false),
     column("timeout", "Timeout now", sortable: false, numeric: true),
@@ -49,6 +50,9 @@ pub view BudgetTable() {
         "proposed" => <span>
           if line.headroom is some(headroom) {
             <span class="tag">"{headroom_words(headroom)} inside"</span> " "
+          }
+          if @short_locks.get(line.id) is some(needed) {
+            <span class="tag fault">"needs {ms(needed)}"</span> " "
           }
           <b>{ms(line.proposed)}</b>
         </span>

@@ -75,3 +75,43 @@ test "a checkout that was downloaded before there were locks opens as it did" {
   expect saved_plan(tab) == examples.checkout()
   expect tab.has_text(css(".offer"), "Every service gets at least 1.40× its usual time, plus room")
 }
+
+test "a lock that's too short is named, with the least timeout that would do" {
+  tab = checkout_locking("Take payment")
+  select(tab, "Authorize card")
+  tab.click(lock)
+  show_report(tab, "Timeouts")
+  expect tab.texts(css("[role=tab] .tag")) == ["conflict"]
+  expect tab.texts(css(".conflict :is(h3, li)"))
+    == ["Conflict: 1 lock is too short", "“Take payment” needs 410 ms, and is locked at 300 ms."]
+  expect (cells(tab, 15)[2], cells(tab, 17)[2]) == ("needs 410 ms 300 ms", "250 ms")
+  tab.click("Undo")
+  expect tab.texts(css(".offer b")) == ["1.53×"]
+}
+
+test "a locked top call can be too short for its calls, or too long for the deadline" {
+  tab = checkout_locking("Checkout page")
+  show_report(tab, "Timeouts")
+  expect tab.texts(css(".conflict li"))
+    == ["“Checkout page” needs 1,492 ms, and is locked at 1,000 ms."]
+  enter(tab, "Timeout (ms)", "2000")
+  expect tab.texts(css(".conflict b")) == ["4,100 ms"]
+  expect tab.texts(css(".spending li > span")) == ["Checkout page, 2 attempts", "4,100 ms"]
+}
+
+test "a conflict gives the deadline that's needed as well as each lock that's too short" {
+  tab = checkout_locking("Checkout page")
+  select(tab, "Quote shipping")
+  tab.click(lock)
+  enter(tab, "Timeout (ms)", "144")
+  enter(tab, "Deadline (ms)", "2099")
+  show_report(tab, "Timeouts")
+  expect tab.has_text(
+    css(".conflict"),
+    "need 2,100 ms, with each locked call counted whole. That's 1 ms too long.",
+  )
+  expect tab.texts(css(".short-locks li")) == [
+    "“Checkout page” needs 1,491 ms, and is locked at 1,000 ms.",
+    "“Quote shipping” needs 145 ms, and is locked at 144 ms.",
+  ]
+}

@@ -1,5 +1,6 @@
 // The proposed timeouts, or the conflict that rules them out.
 import ../rules/attempts { count_attempts }
+import ../rules/audit { Misfit }
 import ../rules/calls { CallTree }
 import ../rules/run { simulate }
 import ../rules/spending { where_time_goes }
@@ -8,6 +9,7 @@ import ../rules/waste { tally_calls }
 import ../workspace
 import ./budget_table { BudgetTable }
 import ./gauge { Gauge }
+import ./lock_mark { LockMark }
 import ./remedies { Remedies }
 import ./words { headroom_words, ms, outcome_words, scope_words }
 
@@ -16,7 +18,7 @@ pub view Timeouts() {
   <div class="advice">
     match workspace.advice {
       :timeouts(tree, headroom) => <Offer tree={tree} headroom={headroom}/>
-      :conflict(least, _) => <Conflict least={least}/>
+      :conflict(least, locks) => <Conflict least={least} locks={locks}/>
     }
     <Remedies/>
   </div>
@@ -61,7 +63,9 @@ view Offer(tree: CallTree, headroom: Int) {
       "Every service{scope_words(tree)} gets at least "
       <b>{headroom_words(headroom)}</b>
       " its usual time{or_slowest_words(tree)}, plus room for each retry, pause and fallback beneath it."
-      if tree.has_locks() { " Locked timeouts are kept, and each one's row has the multiple inside it." }
+      if tree.has_locks() {
+        " Locked timeouts are kept, and each one's row has the multiple inside it."
+      }
     </p>
     <p>
       "With the services as marked, the shopper then {outcome_words(shopper.outcome)} after {ms(shopper.waited)}. "
@@ -73,31 +77,57 @@ view Offer(tree: CallTree, headroom: Int) {
   </section>
 }
 
-view Conflict(least: Int) {
-  costs = where_time_goes(workspace.plan.tree)
+view Conflict(least: Int, locks: [Misfit]) {
   deadline = workspace.plan.deadline
 
   <section class="conflict">
-    <h3>"Conflict: no timeouts fit {ms(deadline)}"</h3>
-    <p>
-      "Even if each service gets just its usual time{or_slowest_words(workspace.plan.tree)}, all the attempts, pauses and fallbacks need "
-      <b>{ms(least)}</b>
-      ". That's {ms(least - deadline)} too long."
-    </p>
-    <p>"These take the most, with their own work, pauses and fallbacks:"</p>
-    <ol class="spending">
-      for item in costs[..min(costs.size, 5)] key item.call.id {
-        <li>
-          <span>
-            {item.call.name} <span class="muted">
-              ", {item.attempts.with_noun("attempt", "attempts")}"
-            </span>
-          </span>
-          <Gauge part={item.time} whole={least} is_over>{ms(item.time)}</Gauge>
-        </li>
-      }
-    </ol>
+    if least > deadline {
+      <h3>"Conflict: no timeouts fit {ms(deadline)}"</h3>
+      <Overrun least={least}/>
+    } else {
+      <h3>"Conflict: {locks.size.with_noun("lock is", "locks are")} too short"</h3>
+    }
+    if not locks.is_empty() { <ShortLocks locks={locks}/> }
   </section>
+}
+
+view Overrun(least: Int) {
+  tree = workspace.plan.tree
+  costs = where_time_goes(tree)
+
+  <p>
+    "Even if each service gets just its usual time{or_slowest_words(tree)}, all the attempts, pauses and fallbacks need "
+    <b>{ms(least)}</b>
+    if tree.has_locks() { ", with each locked call counted whole" }
+    ". That's {ms(least - workspace.plan.deadline)} too long."
+  </p>
+  <p>"These take the most, with their own work, pauses and fallbacks:"</p>
+  <ol class="spending">
+    for item in costs[..min(costs.size, 5)] key item.call.id {
+      <li>
+        <span>
+          if item.call.is_locked { <LockMark/> }
+          {item.call.name} <span class="muted">
+            ", {item.attempts.with_noun("attempt", "attempts")}"
+          </span>
+        </span>
+        <Gauge part={item.time} whole={least} is_over>{ms(item.time)}</Gauge>
+      </li>
+    }
+  </ol>
+}
+
+view ShortLocks(locks: [Misfit]) {
+  <p>"A lock has to cover its service and the calls beneath it. Even at 1.00×:"</p>
+  <ul class="short-locks">
+    for lock in locks key lock.call.id {
+      <li>
+        "“{lock.call.name}” needs "
+        <b>{ms(lock.needed)}</b>
+        ", and is locked at {ms(lock.call.timeout)}."
+      </li>
+    }
+  </ul>
 }
 
 fn or_slowest_words(tree: CallTree) -> Str {
