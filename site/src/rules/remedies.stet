@@ -1,40 +1,64 @@
 // Single changes that would make a tree need less time.
 import ./calls { Call, CallTree }
 import ./editing
-import ./proposal { Proposal, no_headroom, propose, wait_with }
+import ./proposal { Proposal, no_headroom, propose, room_taken, short_locks, wait_with }
 
 const most_offered = 3
 
-pub type Cut = one_retry | pauses
+pub type Cut = one_retry | pauses | unlock
 
 // `call` is as it would be after the cut, and `proposal` is what would then be proposed.
 pub data Remedy { cut: Cut, call: Call, proposal: Proposal }
 
-// The cuts that save the most time, best first.
+// The cuts that save the most time, best first, and then the locks that are all that's in the way.
 pub fn best_remedies(tree: CallTree, deadline: Int) -> List<Remedy> {
-  var cuts = List<(Int, Cut, Call)>()
-  least_now = wait_with(tree, no_headroom)
-  for call in tree.calls() {
-    if call.retries == 0 { continue }
-    for cut in Cut.all {
-      lighter = cut.apply(call)
-      least = wait_with(with_call(tree, lighter), no_headroom)
-      if least < least_now { cuts.push((least, cut, lighter)) }
-    }
-  }
-
-  cuts.sort_by(((least, _, _)) => least)
-  cuts[..min(cuts.size, most_offered)].map(((_, cut, call)) => Remedy {
+  cuts = best_savings(tree, deadline) + unlockings(tree, deadline)
+  cuts.map(((cut, call)) => Remedy {
     cut,
     call,
     proposal: propose(with_call(tree, call), deadline),
   })
 }
 
+// A cut has to shrink the conflict, or if there's none, make room for the main headroom.
+fn best_savings(tree: CallTree, deadline: Int) -> List<(Cut, Call)> {
+  var cuts = List<((Int, Int), Cut, Call)>()
+  (over_now, taken_now) = (overrun(tree, deadline), room_taken(tree, no_headroom))
+  for call in tree.calls() {
+    if call.retries == 0 { continue }
+    for cut in [Cut.one_retry, :pauses] {
+      lighter = cut.apply(call)
+      changed = with_call(tree, lighter)
+      (over, taken) = (overrun(changed, deadline), room_taken(changed, no_headroom))
+      helps = if over_now > 0 { over < over_now } else { taken < taken_now }
+      if helps { cuts.push(((over, taken), cut, lighter)) }
+    }
+  }
+
+  cuts.sort_by(((cost, _, _)) => cost)
+  cuts[..min(cuts.size, most_offered)].map(((_, cut, call)) => (cut, call))
+}
+
+fn unlockings(tree: CallTree, deadline: Int) -> List<(Cut, Call)> {
+  if overrun(tree, deadline) == 0 { return [] }
+
+  unlocked = tree.calls().filter(call => call.is_locked).map(call => Cut.unlock.apply(call))
+  enough = unlocked.filter(call => overrun(with_call(tree, call), deadline) == 0)
+  enough[..min(enough.size, most_offered)].map(call => (Cut.unlock, call))
+}
+
+// The time that the deadline and the locks are short by, all together. It's 0 if there's no
+// conflict.
+fn overrun(tree: CallTree, deadline: Int) -> Int {
+  max(0, wait_with(tree, no_headroom) - deadline)
+    + short_locks(tree).sum(lock => lock.needed - lock.call.timeout)
+}
+
 fn Cut.apply(self, call: Call) -> Call {
   match self {
     :one_retry => Call { ..call, retries: call.retries - 1 }
     :pauses => Call { ..call, pause: 0 }
+    :unlock => Call { ..call, is_locked: false }
   }
 }
 

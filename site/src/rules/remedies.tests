@@ -1,4 +1,4 @@
-import ./samples { node }
+import ./samples { World, node }
 
 test "only cuts that shorten the longest path are offered" {
   tree = node("A", 0, order: :parallel, children: [
@@ -11,7 +11,44 @@ test "only cuts that shorten the longest path are offered" {
 
 test "a cut drops just one retry" {
   found = best_remedies(node("A", 10, retries: 3), 5)
-  expect found.map(remedy => (Int(remedy.call.retries), remedy.proposal)) == [(2, :conflict(30, []))]
+  expect found.map(remedy => (Int(remedy.call.retries), remedy.proposal))
+    == [(2, :conflict(30, []))]
 }
 
 expect best_remedies(node("A", 100), 50).is_empty()
+
+fn offers(tree: CallTree, deadline: Int) -> List<(Text, Cut)> {
+  best_remedies(tree, deadline).map(remedy => (remedy.call.name, remedy.cut))
+}
+
+test "a lock that's too short is helped by a cut inside it, and not by a larger one outside" {
+  locked = node("B", 0, timeout: 15, children: [node("C", 10, retries: 1)], is_locked: true)
+  expect offers(node("A", 100, retries: 3, children: [locked]), 5000)
+    == [("C", :one_retry), ("B", :unlock)]
+}
+
+test "under a locked top call, it's a cut beneath that gives more headroom" {
+  tree =
+    node("A", 0, timeout: 40, retries: 1, children: [node("B", 10, retries: 1)], is_locked: true)
+  expect offers(tree, 5000) == [("B", :one_retry)]
+}
+
+test "the first three locks whose unlocking ends the conflict are offered" {
+  children = [("B", 19), ("C", 20), ("D", 90), ("E", 30), ("F", 99)].map(
+    ((name, timeout)) => node(name, 10, timeout: timeout, is_locked: true)
+  )
+  tree = node("A", 0, children: children)
+  expect offers(tree, 248) == [("C", :unlock), ("D", :unlock), ("E", :unlock)]
+  expect offers(tree, 258).is_empty()
+}
+
+test "an unlocking is offered just when it alone ends the conflict" (world: World, deadline: u8) {
+  (tree, room) = (world.tree(), Int(deadline) * 4 + 1)
+  due = tree.calls().filter(call => {
+    propose(tree, room) is :conflict(_, _)
+      and propose(with_call(tree, Call { ..call, is_locked: false }), room) is :timeouts(_, _)
+  })
+
+  offered = best_remedies(tree, room).filter(remedy => remedy.cut == :unlock)
+  expect offered.map(remedy => remedy.call.id) == due[..min(due.size, 3)].map(call => call.id)
+}

@@ -1,6 +1,10 @@
 import test_tabs { BrowserTab, css, open_tab }
 import ../rules/examples
-import ./reading { cells, choose_file, choose_new, enter, saved_plan, select, show_report }
+import ../rules/plan { Plan }
+import ../rules/samples { node }
+import ./reading {
+  cells, choose_file, choose_new, enter, open_plan, saved_plan, select, show_report,
+}
 
 with test_tabs
 
@@ -114,4 +118,83 @@ test "a conflict gives the deadline that's needed as well as each lock that's to
     "“Checkout page” needs 1,491 ms, and is locked at 1,000 ms.",
     "“Quote shipping” needs 145 ms, and is locked at 144 ms.",
   ]
+}
+
+fn ways_out(tab: BrowserTab) -> List<Text> { tab.texts(css(".remedies :is(span, small)")) }
+
+test "a long lock makes a conflict, which unlocking it or dropping a retry ends" {
+  tab = checkout_locking("Authorize card")
+  show_report(tab, "Timeouts")
+  expect tab.texts(css(".conflict b")) == ["4,444 ms"]
+  expect ways_out(tab)[..2]
+    == ["Drop a retry from “Checkout page”", "Fits, with 3.30× the usual time outside the locks"]
+  expect ways_out(tab)[6..] == [
+    "Unlock “Authorize card”",
+    "Fits, with 1.40× the usual time",
+    "Raise the deadline to 4,444 ms",
+    "Fits, with no headroom outside the locks",
+  ]
+  tab.click(css("span", text: "Unlock “Authorize card”"))
+  expect saved_plan(tab) == examples.checkout()
+  tab.click("Undo")
+
+  tab.click(css("span", text: "Drop a retry from “Checkout page”"))
+  expect tab.texts(css(".offer b")) == ["3.30×"]
+  expect [0, 15, 17].map(row => cells(tab, row)[2]) == ["3,987 ms", "640 ms", "3.12× inside 250 ms"]
+  tab.click("Use these timeouts")
+  tab.click("Download")
+  choose_new(tab, "Start with one call")
+  choose_file(tab, tab.downloads()[0].body)
+  tab.click(css(".budget .link", text: "Authorize card"))
+  expect tab.is_checked(lock) and tab.value("Timeout (ms)") == "250"
+}
+
+test "a lock that's too short gets no longer deadline, and only an unlocking that ends it" {
+  tab = checkout_locking("Take payment")
+  select(tab, "Authorize card")
+  tab.click(lock)
+  show_report(tab, "Timeouts")
+  expect ways_out(tab) == [
+    "Drop a retry from “Score risk”",
+    "“Take payment” still needs 340 ms",
+    "Drop the pauses from “Score risk”",
+    "“Take payment” still needs 350 ms",
+    "Unlock “Authorize card”",
+    "Fits, with 1.53× the usual time outside the locks",
+  ]
+
+  // The page needs 2 × (338 + 2 × (47 + 625) + 50) + 100, whatever is cut inside the lock.
+  enter(tab, "Deadline (ms)", "3000")
+  expect ways_out(tab) == [
+    "Drop a retry from “Checkout page”",
+    "“Take payment” still needs 410 ms",
+    "Drop a retry from “Place the order”",
+    "“Take payment” still needs 410 ms",
+    "Drop a retry from “Take payment”",
+    "“Take payment” still needs 410 ms",
+  ]
+  enter(tab, "Deadline (ms)", "1000")
+  expect ways_out(tab)[1] == "Still needs 1,732 ms, and “Take payment” still needs 410 ms"
+}
+
+test "a way out counts the locks that it leaves too short" {
+  inner = node("B", 0, timeout: 15, children: [node("C", 10, retries: 2)], is_locked: true)
+  tab = open_plan(Plan {
+    deadline: 900,
+    tree: node("A", 1, timeout: 15, children: [inner], is_locked: true),
+  })
+
+  show_report(tab, "Timeouts")
+  expect tab.texts(css(".conflict h3")) == ["Conflict: 2 locks are too short"]
+  expect ways_out(tab) == ["Drop a retry from “C”", "2 locks are still too short, by 6 ms in all"]
+}
+
+// At 1.44×, one attempt would need 2,003 ms.
+test "a longer deadline for a locked top call says what multiple it leads to" {
+  tab = checkout_locking("Checkout page")
+  enter(tab, "Timeout (ms)", "2000")
+  show_report(tab, "Timeouts")
+  expect ways_out(tab).last() == "Fits, with 1.43× the usual time inside the top call's lock"
+  tab.click(css("span", text: "Raise the deadline to 4,100 ms"))
+  expect tab.texts(css(".offer b")) == ["1.43×"]
 }

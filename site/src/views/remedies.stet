@@ -1,14 +1,16 @@
 // Ways out of a conflict, or to more headroom, each with what it would lead to.
+import ../rules/audit { Misfit }
 import ../rules/calls { Timeout }
 import ../rules/proposal { Proposal, no_headroom, propose }
 import ../rules/remedies { Remedy, best_remedies }
 import ../workspace
-import ./words { headroom_words, ms }
+import ./words { headroom_words, ms, scope_words }
 
 pub view Remedies() {
   live offered = best_remedies(workspace.plan.tree, workspace.plan.deadline)
     .filter(remedy => result_words(remedy.proposal) != result_words(workspace.advice))
-  live longer_deadline = if workspace.advice is :conflict(least, _) { Timeout.of(least) } else { none }
+  // No deadline would mend a lock that's too short.
+  live longer_deadline = if workspace.advice is :conflict(least, []) { Timeout.of(least) } else { none }
 
   if @offered.is_empty() and @longer_deadline is none { return }
   <section class="remedies">
@@ -34,18 +36,31 @@ fn cut_words(remedy: Remedy) -> Text {
   match remedy.cut {
     :one_retry => "Drop a retry from “{remedy.call.name}”"
     :pauses => "Drop the pauses from “{remedy.call.name}”"
+    :unlock => "Unlock “{remedy.call.name}”"
   }
 }
 
 // Even the least deadline can leave headroom, since some is free up to the slowest normal work.
 fn deadline_words(proposal: Proposal) -> Text {
-  is_snug = proposal is :timeouts(_, headroom) and headroom == no_headroom
-  if is_snug { "Fits, with no headroom" } else { result_words(proposal) }
+  if proposal is :timeouts(tree, headroom) and headroom == no_headroom {
+    return "Fits, with no headroom{scope_words(tree)}"
+  }
+
+  result_words(proposal)
 }
 
 fn result_words(proposal: Proposal) -> Text {
   match proposal {
-    :timeouts(_, headroom) => "Fits, with {headroom_words(headroom)} the usual time"
-    :conflict(least, _) => "Still needs {ms(least)}"
+    :timeouts(tree, headroom) => "Fits, with {headroom_words(headroom)} the usual time{scope_words(tree)}"
+    :conflict(least, []) => "Still needs {ms(least)}"
+    :conflict(least, locks) if least > workspace.plan.deadline => "Still needs {ms(least)}, and {short_lock_words(locks)}"
+    :conflict(_, locks) => short_lock_words(locks)
   }
+}
+
+fn short_lock_words(locks: [Misfit]) -> Text {
+  if locks is [lock] { return "“{lock.call.name}” still needs {ms(lock.needed)}" }
+
+  shortfall = locks.sum(lock => lock.needed - lock.call.timeout)
+  "{locks.size} locks are still too short, by {ms(shortfall)} in all"
 }
