@@ -1,0 +1,64 @@
+// Tries each service alone, with all of the others healthy.
+import ./calls { CallTree }
+import ./health { Faults, Health }
+import ./run { simulate }
+import ./verdict { Outcome, judge }
+
+const max_slowdown = 100
+
+// How a page stands up to trouble in one service.
+pub data Trial {
+  // The largest slowdown that leaves the page whole. It's none if even a healthy page isn't.
+  tolerates: Int?,
+  when_down: Outcome,
+  when_hung: Outcome,
+}
+
+// `proposed` is none if there's no proposal.
+pub data WeakSpot { service: Text, now: Trial, proposed: Trial? }
+
+// The service that tolerates least is first, and ties are in the order of their first calls.
+pub fn weak_spots(tree: CallTree, proposed: read CallTree?, deadline: Int) -> List<WeakSpot> {
+  var spots = List<WeakSpot>()
+  for service in tree.services() {
+    spots.push(WeakSpot {
+      service,
+      now: try_out(tree, deadline, service),
+      proposed: proposed.map(it => try_out(it, deadline, service)),
+    })
+  }
+
+  spots.sort_by(spot => spot.now.tolerates else 0)
+  spots
+}
+
+fn try_out(tree: CallTree, deadline: Int, service: Str) -> Trial {
+  Trial {
+    tolerates: tolerance(tree, deadline, service),
+    when_down: outcome_with(tree, deadline, service, :down),
+    when_hung: outcome_with(tree, deadline, service, :hung),
+  }
+}
+
+fn tolerance(tree: CallTree, deadline: Int, service: Str) -> Int? {
+  if outcome_with(tree, deadline, service, :healthy) != :complete { return none }
+
+  // A page that's spoiled by one slowdown is spoiled by every larger one.
+  var borne = 1, too_slow = max_slowdown + 1
+  while too_slow - borne > 1 {
+    middle = (borne + too_slow) / 2
+    if outcome_with(tree, deadline, service, :slow(middle)) == :complete {
+      borne = middle
+    } else {
+      too_slow = middle
+    }
+  }
+
+  borne
+}
+
+fn outcome_with(tree: CallTree, deadline: Int, service: Str, health: Health) -> Outcome {
+  var faults = Faults()
+  faults[service] = health
+  judge(simulate(tree, faults), deadline).outcome
+}
