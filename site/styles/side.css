@@ -17,6 +17,7 @@ aside h2 { margin: 0; font-size: 15px; overflow-wrap: anywhere }
 .slowdown input { grid-column: 1; --primary: #c9302c }
 
 .fields { display: grid; grid-template-columns: repeat(2, minmax(0, 1fr)); gap: 10px; margin-top: 14px }
+.fields.work { grid-template-columns: minmax(0, 4fr) minmax(0, 5fr); align-items: end }
 .fields > :is(h3, .whole, .health) { grid-column: 1 / -1 }
 .fields h3, .attempts-title { margin: 0; padding-top: 12px; border-top: 1px solid var(--border); font-size: 13px }
 .fields label { gap: 3px; font-size: 12px }

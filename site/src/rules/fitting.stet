@@ -36,5 +36,7 @@ pub spec fn same_but_for_unlocked_timeouts(a: CallTree, b: CallTree) -> Bool {
   b.call == Call { ..a.call, timeout: b.call.timeout }
     and (not a.call.is_locked or b.call.timeout == a.call.timeout)
     and a.children.size == b.children.size
-    and every i in 0..a.children.size { same_but_for_unlocked_timeouts(a.children[i], b.children[i]) }
+    and every i in 0..a.children.size {
+      same_but_for_unlocked_timeouts(a.children[i], b.children[i])
+    }
 }

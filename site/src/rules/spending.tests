@@ -14,7 +14,9 @@ test "the longest parallel call is found wherever it is, and a call that costs n
 }
 
 test "a locked call counts whole, with nothing listed beneath it" {
-  locked = node("B", 1, timeout: 50, retries: 1, pause: 4, children: [node("C", 30)], is_locked: true)
+  locked =
+    node("B", 1, timeout: 50, retries: 1, pause: 4, children: [node("C", 30)], is_locked: true)
   found = where_time_goes(node("A", 10, retries: 1, children: [locked]))
-  expect found.map(item => (item.call.name, item.attempts, item.time)) == [("B", 4, 208), ("A", 2, 20)]
+  expect found.map(item => (item.call.name, item.attempts, item.time))
+    == [("B", 4, 208), ("A", 2, 20)]
 }

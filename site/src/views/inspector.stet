@@ -86,7 +86,7 @@ view ServiceField(call: Call) {
 view WorkFields(tree: CallTree) {
   call = tree.call
 
-  <div class="fields">
+  <div class="fields work">
     <h3>"The service"</h3>
     <label>
       "Own work (ms)"

@@ -9,8 +9,13 @@ import ./words { headroom_words, ms, scope_words }
 pub view Remedies() {
   live offered = best_remedies(workspace.plan.tree, workspace.plan.deadline)
     .filter(remedy => result_words(remedy.proposal) != result_words(workspace.advice))
+
   // No deadline would mend a lock that's too short.
-  live longer_deadline = if workspace.advice is :conflict(least, []) { Timeout.of(least) } else { none }
+  live longer_deadline = if workspace.advice is :conflict(least, []) {
+    Timeout.of(least)
+  } else {
+    none
+  }
 
   if @offered.is_empty() and @longer_deadline is none { return }
   <section class="remedies">
@@ -51,9 +56,11 @@ fn deadline_words(proposal: Proposal) -> Text {
 
 fn result_words(proposal: Proposal) -> Text {
   match proposal {
-    :timeouts(tree, headroom) => "Fits, with {headroom_words(headroom)} the usual time{scope_words(tree)}"
+    :timeouts(tree, headroom) =>
+      "Fits, with {headroom_words(headroom)} the usual time{scope_words(tree)}"
     :conflict(least, []) => "Still needs {ms(least)}"
-    :conflict(least, locks) if least > workspace.plan.deadline => "Still needs {ms(least)}, and {short_lock_words(locks)}"
+    :conflict(least, locks) if least > workspace.plan.deadline =>
+      "Still needs {ms(least)}, and {short_lock_words(locks)}"
     :conflict(_, locks) => short_lock_words(locks)
   }
 }
