@@ -11,12 +11,14 @@ import ./views/services { Services }
 import ./views/summary { Summary }
 import ./views/timeline { Timeline }
 import ./views/timeouts { Timeouts }
+import ./views/weak_spots_table { WeakSpotsTable }
 import ./workspace
 
 table Report | label: Str {
   timeline   | "Timeline"
   timeouts   | "Timeouts"
   load       | "Load"
+  weak_spots | "Weak spots"
 }
 
 view Page() {
@@ -83,6 +85,7 @@ view Reports() {
       :timeline => <Timeline/>
       :timeouts => <Timeouts/>
       :load => <LoadTable/>
+      :weak_spots => <WeakSpotsTable/>
     }
   </tabs.Panel>
 }

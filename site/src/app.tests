@@ -133,7 +133,7 @@ test "the heaviest plan's figures are exact in every report, even beyond 64 bits
 test "every report fits a phone" {
   tab = open_tab("/")
   tab.resize(360, 740)
-  for name in ["Timeouts", "Load", "Timeline"] {
+  for name in ["Timeouts", "Load", "Weak spots", "Timeline"] {
     show_report(tab, name)
     expect not tab.overflows_horizontally(css("html"))
   }

@@ -17,8 +17,9 @@
   .top button { flex: none; width: 34px; padding: 0 }
   .verdict h2 { font-size: 17px; line-height: 1.3 }
   .app .legend { gap: 0 8px; font-size: 10.5px }
+  .app .switcher [role="tablist"] { justify-content: space-between; gap: 8px }
   .tools select { width: 124px }
-  .app :is(.budget, .load) tbody :is(td, th) { padding-block: 0 }
+  .app :is(.budget, .load, .weak) tbody :is(td, th) { padding-block: 0 }
   .costs { gap: 8px 14px }
   .costs dd { font-size: 11px }
   .costs dd:first-of-type { font-size: 19px }

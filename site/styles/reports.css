@@ -16,9 +16,9 @@
 .spending { margin: 8px 0 0; padding: 0; font-size: 13px }
 .spending li { display: flex; justify-content: space-between; gap: 8px; margin: 3px 0 }
 
-:is(.budget, .load) { margin: 0; border: 1px solid var(--border); border-radius: var(--radius); background: var(--card) }
-:is(.budget, .load) tr:not(:hover) > * { background: var(--card) }
-:is(.budget, .load) tbody :is(td, th) { height: auto; padding-block: 5px; font-size: 13px }
+:is(.budget, .load, .weak) { margin: 0; border: 1px solid var(--border); border-radius: var(--radius); background: var(--card) }
+:is(.budget, .load, .weak) tr:not(:hover) > * { background: var(--card) }
+:is(.budget, .load, .weak) tbody :is(td, th) { height: auto; padding-block: 5px; font-size: 13px }
 :is(.budget, .spending) .lock { margin-right: 4px; vertical-align: -2px }
 .budget .link { color: inherit; text-decoration: none }
 .budget .link:hover { text-decoration: underline }
@@ -33,6 +33,12 @@
 .load-intro p { flex: 1 1 320px; margin: 0; max-width: none; font-size: 13px; color: var(--muted-foreground) }
 .assumption { max-width: none; margin: 0 0 12px; font-size: 13px }
 .proposed { color: var(--primary-text); font-weight: 600; white-space: nowrap }
-.proposed.rise { color: light-dark(#b91c1c, var(--bad)) }
+.proposed:is(.rise, .worse) { color: light-dark(#b91c1c, var(--bad)) }
 .proposed svg { display: inline; width: 13px; height: 13px; margin-left: 3px; vertical-align: -2px; stroke-width: 3 }
 .proposed.rise svg { border-radius: 3px; background: light-dark(#b91c1c, var(--bad)); color: var(--card) }
+
+.weak-intro { margin: 0 0 12px; max-width: none; font-size: 13px; color: var(--muted-foreground) }
+.weak table :is(td, th) { text-align: left; white-space: normal; overflow-wrap: anywhere }
+.weak .proposed { white-space: normal }
+.proposed .tag { background: none; color: inherit; box-shadow: inset 0 0 0 1px }
+.proposed.worse .tag { background: light-dark(#b91c1c, var(--bad)); color: var(--card); box-shadow: none }

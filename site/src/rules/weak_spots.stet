@@ -1,4 +1,5 @@
 // Tries each service alone, with all of the others healthy.
+import fields
 import ./calls { CallTree }
 import ./health { Faults, Health }
 import ./run { simulate }
@@ -16,6 +17,7 @@ pub data Trial {
 
 // `proposed` is none if there's no proposal.
 pub data WeakSpot { service: Text, now: Trial, proposed: Trial? }
+pub WeakSpot is fields.Fields
 
 // The service that tolerates least is first, and ties are in the order of their first calls.
 pub fn weak_spots(tree: CallTree, proposed: read CallTree?, deadline: Int) -> List<WeakSpot> {
