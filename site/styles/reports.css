@@ -6,7 +6,8 @@
 .advice section { flex: 1 1 260px; min-width: 0; padding: 14px 16px; border: 1px solid var(--border); border-radius: var(--radius); background: var(--card) }
 .advice h3 { margin: 0; font-size: 15px }
 .advice p { margin: 6px 0 0; font-size: 13px }
-.advice .primary { margin-top: 10px }
+.decision { display: flex; flex-wrap: wrap; align-items: center; gap: 6px 12px; margin-top: 10px }
+.advice .weakened { flex: 1 1 180px; margin: 0; font-weight: 600 }
 .remedies button { width: 100%; margin-top: 6px }
 .advice .offer { flex: 2 1 320px; border-color: var(--primary) }
 .advice .conflict { flex: 2 1 320px; border-color: var(--bad); background: color-mix(in srgb, var(--bad) 6%, var(--card)) }

@@ -34,6 +34,14 @@ pub fn weak_spots(tree: CallTree, proposed: read CallTree?, deadline: Int) -> Li
   spots
 }
 
+// How many services would tolerate less with the proposed timeouts than they do now.
+pub fn count_weakened(tree: CallTree, proposed: CallTree, deadline: Int) -> Int {
+  tree.services().count(service => {
+    tolerance(tree, deadline, service) is some(now)
+      and (tolerance(proposed, deadline, service) else 0) < now
+  })
+}
+
 fn try_out(tree: CallTree, deadline: Int, service: Str) -> Trial {
   Trial {
     tolerates: tolerance(tree, deadline, service),

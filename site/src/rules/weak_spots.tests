@@ -57,6 +57,10 @@ fn expect_as_played(tree: CallTree, deadline: Int) {
   })
 
   expect weak_spots(tree, proposed, deadline) == due.sorted_by(spot => spot.now.tolerates else 0)
+  if proposed is some(it) {
+    expect count_weakened(tree, it, deadline)
+      == due.count(spot => (spot.proposed?.tolerates else 0) < (spot.now.tolerates else 0))
+  }
 }
 
 test "each entry is what the slow model gets with just that service marked" (

@@ -6,6 +6,7 @@ import ../rules/run { simulate }
 import ../rules/spending { where_time_goes }
 import ../rules/verdict { judge }
 import ../rules/waste { tally_calls }
+import ../rules/weak_spots { count_weakened }
 import ../workspace
 import ./budget_table { BudgetTable }
 import ./gauge { Gauge }
@@ -51,6 +52,7 @@ view Findings() {
 }
 
 view Offer(tree: CallTree, headroom: Int) {
+  live weakened = count_weakened(workspace.plan.tree, tree, workspace.plan.deadline)
   deadline = workspace.plan.deadline
   request = simulate(tree, workspace.plan.faults)
   shopper = judge(request, deadline)
@@ -71,9 +73,16 @@ view Offer(tree: CallTree, headroom: Int) {
       "With the services as marked, the shopper then {outcome_words(shopper.outcome)} after {ms(shopper.waited)}. "
       "That takes {count_attempts(request, :everything).with_noun("attempt", "attempts")}, with {abandoned.with_commas()} left running."
     </p>
-    <button class="primary" disabled={is_in_use} on.click={workspace.use_proposal()}>
-      if is_in_use { "These are in use" } else { "Use these timeouts" }
-    </button>
+    <div class="decision">
+      <button class="primary" disabled={is_in_use} on.click={workspace.use_proposal()}>
+        if is_in_use { "These are in use" } else { "Use these timeouts" }
+      </button>
+      if @weakened > 0 {
+        <p class="weakened">
+          "{@weakened.with_noun("service", "services")} would tolerate less than now. See Weak spots."
+        </p>
+      }
+    </div>
   </section>
 }
 

@@ -1,7 +1,7 @@
 import test_tabs { css, open_tab }
 import ../rules/plan { Plan }
 import ../rules/samples { node }
-import ./reading { cells, enter, headline, open_plan, share, show_report }
+import ./reading { cells, enter, headline, open_plan, share, show_plan, show_report }
 
 with test_tabs
 
@@ -121,4 +121,21 @@ test "a conflict that no single change would end offers no way out" {
   tab = open_plan(Plan { deadline: 60_000, tree: node("A", 60_000, children: [node("B", 1)]) })
   show_report(tab, "Timeouts")
   expect tab.texts(css(".conflict b")) == ["60,001 ms"] and tab.count(css(".remedies")) == 0
+}
+
+test "the proposal says how many services would tolerate less, if any" {
+  tab = open_tab("/")
+  show_report(tab, "Timeouts")
+  warning = "16 services would tolerate less than now. See Weak spots."
+  expect tab.texts(css(".weakened")) == [warning]
+  tab.click("Heal all")
+  expect tab.texts(css(".weakened")) == [warning]
+  tab.click("Use these timeouts")
+  expect tab.count(css(".weakened")) == 0
+
+  // A timeout of 59 ms tolerates 5×, as the proposed 50 ms does.
+  for (timeout, warnings) in [(59, 0), (60, 1)] {
+    show_plan(tab, Plan { deadline: 900, tree: node("A", 10, timeout: timeout) })
+    expect tab.count(css(".weakened")) == warnings
+  }
 }
