@@ -51,20 +51,33 @@ fn try_out(tree: CallTree, deadline: Int, service: Str) -> Trial {
 }
 
 fn tolerance(tree: CallTree, deadline: Int, service: Str) -> Int? {
-  if outcome_with(tree, deadline, service, :healthy) != :complete { return none }
+  if not is_whole(tree, deadline, service, 1) { return none }
 
   // A page that's spoiled by one slowdown is spoiled by every larger one.
   var borne = 1, too_slow = max_slowdown + 1
   while too_slow - borne > 1 {
     middle = (borne + too_slow) / 2
-    if outcome_with(tree, deadline, service, :slow(middle)) == :complete {
-      borne = middle
-    } else {
-      too_slow = middle
-    }
+    if is_whole(tree, deadline, service, middle) { borne = middle } else { too_slow = middle }
   }
 
   borne
+}
+
+fn is_whole(tree: CallTree, deadline: Int, service: Str, times: Int) -> Bool {
+  whole_wait(tree, service, times) is some(wait) and wait <= deadline
+}
+
+// How long a call takes with one service slowed down, or none if it or any beneath it times out.
+// A full simulation would give the same, but a large plan needs thousands of these at each edit.
+fn whole_wait(tree: CallTree, service: Str, times: Int) -> Int? {
+  var beneath = 0
+  for child in tree.children {
+    wait = try whole_wait(child, service, times)
+    beneath = if tree.call.order == :sequential { beneath + wait } else { max(beneath, wait) }
+  }
+
+  work = if tree.call.service == service { tree.call.work * times } else { Int(tree.call.work) }
+  if work + beneath <= tree.call.timeout { work + beneath } else { none }
 }
 
 fn outcome_with(tree: CallTree, deadline: Int, service: Str, health: Health) -> Outcome {
