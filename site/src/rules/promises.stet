@@ -1,9 +1,11 @@
 // What the rules add up to, for the shopper and for the engineer. Nothing here is built.
 import ./attempts { access_log }
-import ./calls { CallTree, outline }
-import ./fitting { fits, fits_deadline, longest_wait, same_but_for_unlocked_timeouts }
+import ./calls { Call, CallTree, Timeout, outline }
+import ./fitting {
+  fits, fits_deadline, longest_wait, most_normal_work, same_but_for_unlocked_timeouts,
+}
 import ./health { Faults, health_of }
-import ./proposal { allowance, allowance_beneath, no_headroom }
+import ./proposal { allowance, allowance_beneath, locks_suffice, no_headroom, propose }
 import ./run { Run, is_run_of, simulate }
 import ./verdict { is_all_answered, judge }
 
@@ -52,6 +54,28 @@ pub proof fn healthy_page_is_whole(tree: CallTree, deadline: Int, faults: Faults
   everything_is_answered(simulate(tree, faults), tree, faults)
 }
 
+// That holds even if every call takes its slowest normal time, or any that take less.
+pub proof fn slowest_normal_page_is_whole(
+  tree: CallTree,
+  deadline: Int,
+  day: CallTree,
+  faults: Faults,
+) {
+  require fits_deadline(tree, deadline) and is_normal_day(tree, day) and faults.is_empty()
+  claim judge(simulate(day, faults), deadline).outcome == :complete
+
+  normal_day_fits(tree, day)
+  healthy_page_is_whole(day, deadline, faults)
+}
+
+// The same calls, but each with any work up to its usual or its slowest normal work.
+spec fn is_normal_day(tree: CallTree, day: CallTree) -> Bool {
+  day.call == Call { ..tree.call, work: day.call.work }
+    and (day.call.work <= tree.call.work or day.call.work <= (tree.call.slowest_work else 0))
+    and day.children.size == tree.children.size
+    and every i in 0..tree.children.size { is_normal_day(tree.children[i], day.children[i]) }
+}
+
 // A page is only called whole if each call in the outline was attempted just once, and none of them
 // went to a service that's down or hung.
 pub proof fn whole_page_lacks_nothing(tree: CallTree, deadline: Int, faults: Faults) {
@@ -62,10 +86,15 @@ pub proof fn whole_page_lacks_nothing(tree: CallTree, deadline: Int, faults: Fau
   answered_run_is_the_outline(simulate(tree, faults), tree, faults)
 }
 
-// A conflict is never a false alarm, since no timeouts fit a deadline below the one that it names.
+// A conflict is never a false alarm. If any timeouts that keep the locks would fit, some are
+// proposed, and none fit a deadline below the one that a conflict names.
 pub proof fn conflict_is_real(tree: CallTree, retimed: CallTree, deadline: Int) {
   require same_but_for_unlocked_timeouts(tree, retimed) and fits_deadline(retimed, deadline)
   claim longest_wait(tree.call, allowance(tree, no_headroom)) <= deadline
+  claim if Timeout.of(deadline) is some(limit) {
+    if propose(tree, limit) returns proposal { proposal is :timeouts(_, _) }
+  }
 
   children_need_their_least(tree, retimed, tree.children.size)
+  kept_locks_suffice(tree, retimed)
 }

@@ -36,19 +36,21 @@ pub fn propose(tree: CallTree, deadline: Timeout) -> Proposal {
     gives_headroom(proposed, headroom) and is_most_headroom(tree, deadline, headroom)
   }
 
-  // Each lock has the headroom that its own row reports.
+  // Inside each lock, the calls have any headroom that would fit there.
   claim if result is :timeouts(proposed, _) { gives_locks_their_headroom(tree, proposed) }
 
   least = wait_with(tree, no_headroom)
   locks = short_locks(tree)
   if least > deadline or not locks.is_empty() { return :conflict(least, locks) }
 
-  :timeouts(fit(tree, deadline, no_headroom), headroom_in(tree, deadline, no_headroom))
+  headroom = headroom_in(tree, deadline, no_headroom)
+  :timeouts(fit(tree, deadline, headroom), headroom)
 }
 
 // The locks that can't cover their service and the calls beneath it, in the order of the outline.
 pub fn short_locks(tree: CallTree) -> List<Misfit> {
   claim result.is_empty() == locks_suffice(tree)
+  claim result.map(lock => (lock.call, lock.needed)) == unmet_needs(tree)
 
   var found = List<Misfit>()
   if tree.call.is_locked {
@@ -59,6 +61,16 @@ pub fn short_locks(tree: CallTree) -> List<Misfit> {
   for child in tree.children { found.append(short_locks(child)) }
 
   found
+}
+
+spec fn unmet_needs(tree: CallTree) -> [(Call, Int)] {
+  least = need(tree, no_headroom)
+  beneath = tree.children.flat_map(child => unmet_needs(child))
+  if tree.call.is_locked and least > tree.call.timeout {
+    [(tree.call, least)] + beneath
+  } else {
+    beneath
+  }
 }
 
 pub spec fn locks_suffice(tree: CallTree) -> Bool {
@@ -73,11 +85,17 @@ pub spec fn gives_headroom(tree: CallTree, percent: Int) -> Bool {
 }
 
 pub spec fn gives_locks_their_headroom(tree: CallTree, proposed: CallTree) -> Bool {
-  (not tree.call.is_locked or gives_headroom(proposed, lock_headroom(tree)))
+  (not tree.call.is_locked or fills_lock(tree, proposed))
     and tree.children.size == proposed.children.size
     and every i in 0..tree.children.size {
       gives_locks_their_headroom(tree.children[i], proposed.children[i])
     }
+}
+
+pub spec fn fills_lock(tree: CallTree, proposed: CallTree) -> Bool {
+  every percent: Headroom {
+    need(tree, percent) > tree.call.timeout or gives_headroom(proposed, percent)
+  }
 }
 
 // A locked call's headroom is held down by its lock, and any other's by the room that it's given.
@@ -99,11 +117,38 @@ proof fn gives_less_headroom_too(tree: CallTree, more: Headroom, less: Headroom)
   }
 }
 
+proof fn most_headroom_fills_lock(tree: CallTree, fitted: CallTree, most: Headroom) {
+  require gives_headroom(fitted, most)
+  require most == max_headroom or need(tree, most + 1) > tree.call.timeout
+  claim fills_lock(tree, fitted)
+
+  prove every percent: Headroom {
+    need(tree, percent) > tree.call.timeout or gives_headroom(fitted, percent)
+  } by {
+    if percent <= most {
+      gives_less_headroom_too(fitted, most, percent)
+    } else {
+      more_headroom_needs_more(tree, tree.children.size, most + 1, percent)
+    }
+  }
+}
+
+proof fn more_headroom_needs_more(tree: CallTree, count: Int, less: Headroom, more: Headroom) {
+  require 0 <= count <= tree.children.size and less <= more
+  claim allowance_beneath(tree, count, less) <= allowance_beneath(tree, count, more)
+  claim padded_work(tree.call, less) <= padded_work(tree.call, more)
+
+  if count > 0 {
+    child = tree.children[count - 1]
+    more_headroom_needs_more(tree, count - 1, less, more)
+    more_headroom_needs_more(child, child.children.size, less, more)
+  }
+}
+
 // Sets the timeouts of a tree that's known to fit in `room` with the headroom `assured`.
 fn fit(tree: CallTree, room: Timeout, assured: Headroom) -> CallTree {
   proved require locks_suffice(tree) and longest_wait(tree.call, allowance(tree, assured)) <= room
   claim fits_deadline(result, room) and same_but_for_unlocked_timeouts(tree, result)
-  claim gives_headroom(result, headroom_in(tree, room, assured))
   claim tree.call.is_locked or gives_headroom(result, assured)
   claim gives_locks_their_headroom(tree, result)
 
@@ -127,12 +172,19 @@ fn fit(tree: CallTree, room: Timeout, assured: Headroom) -> CallTree {
 
   timeout = if tree.call.is_locked { Int(tree.call.timeout) } else { needed }
   fitted = CallTree { call: Call { ..tree.call, timeout }, children }
-  proof if not tree.call.is_locked { gives_less_headroom_too(fitted, headroom, assured) }
+  proof if tree.call.is_locked {
+    most_headroom_fills_lock(tree, fitted, headroom)
+  } else {
+    gives_less_headroom_too(fitted, headroom, assured)
+  }
+
   fitted
 }
 
 // The headroom outside a lock has no say in the headroom inside it.
 fn headroom_in(tree: CallTree, room: Timeout, assured: Headroom) -> Headroom {
+  proved require locks_suffice(tree) and longest_wait(tree.call, allowance(tree, assured)) <= room
+
   if tree.call.is_locked { lock_headroom(tree) } else { most_headroom(tree, room, assured) }
 }
 
@@ -146,9 +198,9 @@ pub fn lock_headroom(tree: CallTree) -> Headroom {
 }
 
 fn most_headroom(tree: CallTree, room: Timeout, assured: Headroom) -> Headroom {
-  proved require room_taken(tree, assured) <= room
-  claim result >= assured and room_taken(tree, result) <= room
-  claim result == max_headroom or room_taken(tree, result + 1) > room
+  proved require room_needed(tree, assured) <= room
+  claim result >= assured and room_needed(tree, result) <= room
+  claim result == max_headroom or room_needed(tree, result + 1) > room
 
   var enough = assured, too_much = max_headroom + 1
   while too_much - enough > 1 {
@@ -161,7 +213,14 @@ fn most_headroom(tree: CallTree, room: Timeout, assured: Headroom) -> Headroom {
 
 // What grows with the headroom: one attempt inside a lock, or else the caller's whole wait.
 pub fn room_taken(tree: CallTree, headroom: Headroom) -> Int {
+  claim result == room_needed(tree, headroom)
+
   if tree.call.is_locked { need_with(tree, headroom) } else { wait_with(tree, headroom) }
+}
+
+pub spec fn room_needed(tree: CallTree, headroom: Headroom) -> Int {
+  attempt = need(tree, headroom)
+  if tree.call.is_locked { attempt } else { longest_wait(tree.call, attempt) }
 }
 
 fn padded_work(call: Call, headroom: Headroom) -> Int {

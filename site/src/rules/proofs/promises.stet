@@ -85,12 +85,31 @@ proof fn children_need_their_least(tree: CallTree, retimed: CallTree, count: Int
   claim allowance_beneath(tree, count, no_headroom) <= match tree.call.order {
     :sequential =>
       retimed.children[..count].sum(child => longest_wait(child.call, child.call.timeout))
-    :parallel => retimed.call.timeout - tree.call.work
+    :parallel => retimed.call.timeout - most_normal_work(tree.call)
   }
 
   if count > 0 {
     child = tree.children[count - 1]
     children_need_their_least(tree, retimed, count - 1)
     children_need_their_least(child, retimed.children[count - 1], child.children.size)
+  }
+}
+
+proof fn kept_locks_suffice(tree: CallTree, retimed: CallTree) {
+  require same_but_for_unlocked_timeouts(tree, retimed) and fits(retimed)
+  claim locks_suffice(tree)
+
+  children_need_their_least(tree, retimed, tree.children.size)
+  prove every i in 0..tree.children.size { locks_suffice(tree.children[i]) } by {
+    kept_locks_suffice(tree.children[i], retimed.children[i])
+  }
+}
+
+proof fn normal_day_fits(tree: CallTree, day: CallTree) {
+  require fits(tree) and is_normal_day(tree, day)
+  claim fits(day)
+
+  prove every i in 0..day.children.size { fits(day.children[i]) } by {
+    normal_day_fits(tree.children[i], day.children[i])
   }
 }
