@@ -126,6 +126,7 @@ proof fn most_headroom_fills_lock(tree: CallTree, fitted: CallTree, most: Headro
     need(tree, percent) > tree.call.timeout or gives_headroom(fitted, percent)
   } by {
     if percent <= most {
+      // Any headroom up to the most is given, and any beyond it wouldn't fit.
       gives_less_headroom_too(fitted, most, percent)
     } else {
       more_headroom_needs_more(tree, tree.children.size, most + 1, percent)
