@@ -1,7 +1,8 @@
 import test_tabs { css, open_tab }
-import ./rules/calls { Call, CallTree }
+import ./rules/calls { Call, CallTree, Millis }
 import ./rules/plan { Plan }
 import ./rules/plan_text { write_plan }
+import ./rules/samples { node }
 import ./views/reading { attempts, cells, enter, select, show_report }
 
 with test_tabs
@@ -77,6 +78,8 @@ test "the largest plan is counted exactly in every report" {
   expect cells(tab, 0)[2..4] == ["1,910,000,000,000", "1,910,000,000,000,000,000"]
   show_report(tab, "Timeouts")
   expect tab.texts(css(".conflict b")) == ["{(521 * 60_000 * 191_111_111_111).with_commas()} ms"]
+  show_report(tab, "Weak spots")
+  expect cells(tab, 1)[2..] == ["Leaves with nothing", "Leaves with nothing"]
 }
 
 // The same outline, but with every number at its limit, and one service that takes all the load.
@@ -128,6 +131,53 @@ test "the heaviest plan's figures are exact in every report, even beyond 64 bits
   show_report(tab, "Timeouts")
   expect tab.texts(css(".conflict b"))
     == ["{((522 * 191_111_111_111 - 1) * 60_000).with_commas()} ms"]
+  show_report(tab, "Weak spots")
+  expect cells(tab, 0) == [
+    "Relay",
+    "The page isn't whole even when healthy",
+    "Leaves with nothing",
+    "Leaves with nothing",
+  ]
+}
+
+// It has 200 services on 10 levels. The last 191 are locked, and each has a slowest normal work.
+fn widest_plan(slowest_work: Millis) -> Plan {
+  var tree = node("Relay 9", 1, timeout: 60_000, children: List.filled_by(191, index => {
+    node(
+      "Store {index}",
+      2,
+      timeout: 200 - index,
+      retries: 1,
+      slowest_work: slowest_work,
+      is_locked: true,
+    )
+  }))
+
+  for level in reverse 1..9 {
+    tree = node("Relay {level}", 1, timeout: 60_000, children: [tree])
+  }
+
+  Plan { deadline: 60_000, tree }
+}
+
+test "200 services are each tried, and 191 locks are each kept or named" {
+  set_time_limit(120s)
+  tab = open_tab("/")
+  show_report(tab, "Weak spots")
+  tab.store(:local, "plan", write_plan(widest_plan(10)))
+  expect tab.count(css("tbody tr")) == 200
+
+  // Timeouts of 11 and 10 ms both tolerate 5×, so the one that's called first is first.
+  expect cells(tab, 0) == ["Store 189", "5×", "Error", "Error"]
+  expect cells(tab, 1)[..2] == ["Store 190", "5×"]
+
+  // Each lock is tried twice, and each of the 9 relays has 5 ms of its own.
+  show_report(tab, "Timeouts")
+  expect cells(tab, 0)[2] == "{(191 * (200 + 10) + 9 * 5).with_commas()} ms"
+  expect cells(tab, 199)[2] == "5.00× inside 10 ms"
+
+  tab.store(:local, "plan", write_plan(widest_plan(60_000)))
+  expect tab.count(css(".short-locks li")) == 191
 }
 
 test "every report fits a phone" {

@@ -1,4 +1,6 @@
 import ./audit { time_needed }
+import ./health { Faults }
+import ./model { play }
 import ./samples { World, node }
 
 fn timeouts(tree: CallTree, deadline: Timeout) -> List<Int> {
@@ -149,4 +151,21 @@ test "a call beside a longer lock gets more headroom, and so does one inside it"
     node("E", 40),
   ])
   expect timeouts(tree, 120) == [120, 120, 120, 120, 120]
+}
+
+fn at_its_slowest(tree: CallTree) -> CallTree {
+  CallTree {
+    call: Call { ..tree.call, work: max(tree.call.work, tree.call.slowest_work else 0) },
+    children: tree.children.map(child => at_its_slowest(child)),
+  }
+}
+
+test "in the slow model, a proposal gives the whole page with every call at its slowest" (
+  world: World,
+  deadline: u8,
+) {
+  room = Int(deadline) * 8 + 1
+  :timeouts(proposed, _) = propose(world.tree(), room) else return
+  played = play(at_its_slowest(proposed), Faults(), room)
+  expect played.is_answered and played.missing.is_empty() and played.end <= room
 }
