@@ -43,7 +43,7 @@ and fallback. You can still edit it by hand, and it stays locked.
   would do, and no longer deadline is offered.
 - In a conflict's breakdown, a locked call counts whole, with nothing listed beneath it.
 - Unlocking a call is a way out if that alone ends the conflict. The first three in the outline are
-  offered.
+  offered, after any retries or pauses to drop.
 
 Older plans, new calls and the example have no locks and no slowest normal times.
 
@@ -90,16 +90,19 @@ proved, for every level:
   waits until the first required call fails, or else until the last call is over.
 
 **Proposed timeouts fit within their parent's, including retries and pauses, or the conflict is
-shown.** Timeouts *fit* if each covers the service's usual work, and every attempt, pause and
-fallback of the calls beneath it, and the deadline covers the top call in the same way. These are
-proved:
-- The proposed timeouts fit, and nothing else is changed.
-- Each service has time for at least the multiple of its own work that's reported. Unless that's 5×,
-  giving them all 0.01× more would miss the deadline.
-- A conflict is reported only if no timeouts at all could fit.
+shown.** Timeouts *fit* if each covers the service's usual work and its slowest normal work, and
+every attempt, pause and fallback of the calls beneath it, and the deadline covers the top call in
+the same way. These are proved:
+- The proposed timeouts fit, each lock is kept exactly, and nothing else is changed.
+- Each service that the main multiple is for has time for at least that multiple of its usual work.
+  Unless that's 5×, giving them all 0.01× more would miss the deadline, or the top call's lock.
+- Inside each lock, down to the next, each service has time for the largest multiple that fits the
+  lock, up to 5×. That the lock's row shows that multiple is only tested.
+- A conflict is reported only if no timeouts that keep the locks could fit. It names just the locks
+  that are too short at 1.00×, each with what it needs.
 - With timeouts that fit, the shopper gets a page or an error by the deadline whatever is broken,
   and a call to a healthy service never times out, however deep it is. If nothing is broken, the
-  page is whole.
+  page is whole, even if every call takes its slowest normal time.
 - With timeouts that fit, a broken service never costs the page if every call to it is optional, has
   a fallback, or is beneath such a call.
 - The timeouts that are named as too short are just those that don't cover what's beneath them.
@@ -109,6 +112,12 @@ deadline. Otherwise it's an error if the top call got no answer, a whole page if
 and else a reduced page. That lists just the unanswered calls whose callers above were all answered,
 and none of them is required. For a whole page, each call in the outline was attempted just once,
 and none went to a service that's down or hung.
+
+**Each entry in Weak spots is what you'd get by marking just that service.** It's proved, for your
+timeouts and the proposed ones, that the page is whole at each slowdown up to the one that's given,
+and at none from there to 100×, and that the outcomes for down and hung are those of a plan with
+just that mark. Every service has a row, and none comes before one that tolerates less. The order of
+ties, the words "better" and "worse", and the count beside the proposal are only tested.
 
 **What becomes of a fault** is partly proved:
 - Editing a call never changes how another call's service is marked. If its old service had a fault,
@@ -138,6 +147,8 @@ end at the values that the rules hand to the page.
   that's left running, "In flight", "Wasted" and the trail down to the trouble. For 30 random plans
   and a few written ones, the summary, the rows' counts and the bars are also read back from the
   page and compared with it. So are the times in the list of attempts, for 8 random plans.
+- **Older plans.** That a plan with no locks or slowest normal times keeps its figures is tested
+  against those that were recorded before, for the checkout and 300 random plans.
 - **Otherwise only tested:** the lanes and the axis, the extra time for a call beside a longer one,
   the table of timeouts, a conflict's breakdown and ways out, that a valid edit or file is accepted
   and does what it should, when New and Open ask, the wording of a refusal, the marks for a rise and
@@ -164,6 +175,8 @@ end at the values that the rules hand to the page.
 - The least timeout for a lock counts each lock beneath it as it stands, even one that's too short.
   So raising the inner one can raise what the outer one needs. No lock shows a multiple during a
   conflict, since nothing is proposed.
+- In a conflict, the retries and pauses to drop are ranked by how much they leave the deadline and
+  the locks short, all together. One that helps neither isn't offered.
 - In Weak spots, a whole page is best, then a reduced page, then an error. Leaving with nothing is
   worst, since the shopper has waited out the deadline and been told nothing.
 - So that every count fits in 64 bits, a plan has at most 200 calls, 10 levels and 9 retries a call,
