@@ -47,6 +47,20 @@ and fallback. You can still edit it by hand, and it stays locked.
 
 Older plans, new calls and the example have no locks and no slowest normal times.
 
+**Round to,** in Timeouts, is a step of 1, 5, 10, 25, 50 or 100 ms. Each timeout that the proposal
+picks is rounded up to a whole number of steps, and is at least one. The table, Load, Weak spots and
+all that the proposal says go by those timeouts. Your own can still be any whole number.
+- Rounded timeouts still fit. A caller covers the rounded timeouts beneath it, and the multiple is
+  the largest that fits after rounding. So a coarser step can lower it, and some timeouts with it.
+- A lock is your own timeout, so neither it nor the least that it needs is rounded. The unlocked
+  calls inside it are.
+- If no timeouts in whole steps fit, that's a conflict, which names the step. If a finer step would
+  fit, it says so, and the largest such step is a way out.
+- In a conflict's breakdown, what rounding adds to a call's timeout counts as that call's time.
+- The step is part of the plan, as `round_to` in its file. Older plans and New's starts have 1 ms.
+
+A time above 60,000 ms is refused, with a message that names the field and gives that as the most.
+
 The plan is kept in the browser, and can be downloaded and opened as JSON. Undo goes back 200
 changes, until the page is reloaded or another tab changes the plan. Slides of one slider, with no
 other change between them, are undone together.
