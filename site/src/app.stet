@@ -3,12 +3,14 @@ import widgets/shortcuts
 import widgets/tabs
 import widgets/toasts
 import widgets/tooltips
+import ./rules/calls { max_millis }
 import ./views/commands { CommandButtons, Help }
 import ./views/inspector { Inspector }
 import ./views/load_table { LoadTable }
 import ./views/plan_menu { PlanMenu, ReplaceQuestion }
 import ./views/services { Services }
 import ./views/summary { Summary }
+import ./views/time_entry { TypedTimeout, check_time }
 import ./views/timeline { Timeline }
 import ./views/timeouts { Timeouts }
 import ./views/weak_spots_table { WeakSpotsTable }
@@ -75,8 +77,9 @@ view Reports() {
       <input
         type="number"
         min="1"
-        value={workspace.plan.deadline}
-        on.change={workspace.set_deadline(value)}
+        max={max_millis}
+        value={TypedTimeout(workspace.plan.deadline)}
+        on.change={if check_time("Deadline (ms)", value) { workspace.set_deadline(value) }}
       />
     </label>
   </div>

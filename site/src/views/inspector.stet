@@ -4,12 +4,13 @@ import text_search
 import unicode
 import widgets/combobox
 import ../rules/audit { time_needed }
-import ../rules/calls { Call, CallTree }
+import ../rules/calls { Call, CallTree, Millis, max_millis }
 import ../rules/editing { new_name, service_spelling }
 import ../workspace { change_call }
 import ./arranging { ArrangeButtons }
 import ./attempt_list { AttemptList }
 import ./services { HealthPicker }
+import ./time_entry { TypedMillis, TypedTimeout, check_time }
 import ./words { ms }
 
 pub view Inspector(tree: CallTree) {
@@ -93,8 +94,11 @@ view WorkFields(tree: CallTree) {
       <input
         type="number"
         min="0"
-        value={call.work}
-        on.change={change_call(call.id, it => it.work = value)}
+        max={max_millis}
+        value={TypedMillis(call.work)}
+        on.change={
+          if check_time("Own work (ms)", value) { change_call(call.id, it => it.work = value) }
+        }
       />
     </label>
     <label>
@@ -103,8 +107,13 @@ view WorkFields(tree: CallTree) {
         type="number"
         min="0"
         placeholder="such as its p99"
-        value={call.slowest_work}
-        on.change={change_call(call.id, it => it.slowest_work = value)}
+        max={max_millis}
+        value={call.slowest_work.map(it => TypedMillis(it))}
+        on.change={
+          if check_time("Slowest normal work (ms)", value else 0) {
+            change_call(call.id, it => it.slowest_work = value.map(time => Millis(time)))
+          }
+        }
       />
     </label>
     if not tree.children.is_empty() {
@@ -127,8 +136,11 @@ view RetryFields(call: Call) {
       <input
         type="number"
         min="1"
-        value={call.timeout}
-        on.change={change_call(call.id, it => it.timeout = value)}
+        max={max_millis}
+        value={TypedTimeout(call.timeout)}
+        on.change={
+          if check_time("Timeout (ms)", value) { change_call(call.id, it => it.timeout = value) }
+        }
       />
     </label>
     <label>
@@ -146,8 +158,11 @@ view RetryFields(call: Call) {
       <input
         type="number"
         min="0"
-        value={call.pause}
-        on.change={change_call(call.id, it => it.pause = value)}
+        max={max_millis}
+        value={TypedMillis(call.pause)}
+        on.change={
+          if check_time("Pause (ms)", value) { change_call(call.id, it => it.pause = value) }
+        }
       />
     </label>
     <label>
@@ -204,8 +219,13 @@ view FailureFields(call: Call) {
         <input
           type="number"
           min="0"
-          value={call.fallback_work}
-          on.change={change_call(call.id, it => it.fallback_work = value)}
+          max={max_millis}
+          value={TypedMillis(call.fallback_work)}
+          on.change={
+            if check_time("Fallback takes (ms)", value) {
+              change_call(call.id, it => it.fallback_work = value)
+            }
+          }
         />
       </label>
     }
