@@ -3,12 +3,15 @@ import json { Json }
 import ./calls { Call, CallTree, Timeout, outline }
 import ./editing { Refusal, check_limits, is_within_limits, service_key }
 import ./health { Faults, Health }
+import ./rounding { Step }
 
 pub type Traffic = Int where 1 <= it <= 1_000_000, "must be from 1 to 1,000,000"
 
 pub data Plan {
   // How long the shopper waits before leaving.
   deadline: Timeout,
+  // Each timeout that a proposal picks is a whole number of these.
+  round_to: Step = 1,
   // Shoppers' requests each second.
   traffic: Traffic = 200,
   faults: Faults = Map(),

@@ -1,7 +1,8 @@
+import ./rounding { Step }
 import ./samples { World, node, only }
 
-test "a plan reads back as it was written" (world: World) {
-  plan = world.plan(900)
+test "a plan reads back as it was written" (world: World, step: Step) {
+  plan = Plan { ..world.plan(900), round_to: step }
   expect read_plan(write_plan(plan)) == plan
 }
 
@@ -22,6 +23,18 @@ test "an older file or save has no lock and no slowest normal work" {
   plan = read_plan(older_file)
   expect not plan.tree.call.is_locked and plan.tree.call.slowest_work is none
   expect read_saved_plan(older_file) == plan
+}
+
+test "an older file or save has a step of 1 ms" {
+  expect read_plan(older_file).round_to == 1 and read_saved_plan(older_file)?.round_to == 1
+}
+
+test "a step that isn't one of the six is refused, naming the field" {
+  for step in [-5, 0, 2, 7, 20, 200] {
+    text = by_hand.replace(`"deadline"`, `"round_to": ` + "{step}, " + `"deadline"`)
+    expect complaint(text) == "The field “round_to” must be 1, 5, 10, 25, 50 or 100 ms."
+    expect read_saved_plan(text) is none
+  }
 }
 
 test "a file or a save that breaks a rule is refused" {
@@ -99,6 +112,7 @@ const wrong_values: List<Text> = [
 fn full_file() -> Text {
   write_plan(Plan {
     deadline: 900,
+    round_to: 25,
     faults: only("B", :down),
     tree: node("A", 1, children: [node("B", 1, slowest_work: 2, is_locked: true)]),
   })
@@ -126,6 +140,7 @@ test "a file that's cut short anywhere is said to be incomplete" {
 test "whatever is wrong with a field's value, the sentence names the field" {
   for (path, value) in [
     ("deadline", "900"),
+    ("round_to", "25"),
     ("faults.B", `"down"`),
     ("tree.children[0].call.need", `"required"`),
     ("tree.children[0].call.timeout", "1000"),
