@@ -71,7 +71,7 @@ pub live too_short = misfits(@plan.tree)
 pub live problem_count = @too_short.size
   + if @plan.tree.call.worst_wait() > @plan.deadline { 1 } else { 0 }
 
-pub live advice = propose(@plan.tree, @plan.deadline)
+pub live advice = propose(@plan.tree, @plan.deadline, @plan.round_to)
 pub live proposed_tree: CallTree? = if @advice is :timeouts(tree, _) { tree } else { none }
 pub live short_locks: List<Misfit> = if @advice is :conflict(_, locks) { locks } else { [] }
 

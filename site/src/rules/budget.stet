@@ -3,6 +3,7 @@ import fields
 import ./audit { time_needed }
 import ./calls { CallTree }
 import ./proposal { lock_headroom, no_headroom, timeout_with }
+import ./rounding { Step }
 
 pub data BudgetLine {
   id: Int,
@@ -30,13 +31,14 @@ pub fn budget_lines(
   tree: CallTree,
   proposed: read CallTree?,
   room: Int,
+  step: Step,
   depth: Int = 0,
 ) -> List<BudgetLine> {
   call = tree.call
   timeout = if proposed is some(it) {
     Int(it.call.timeout)
   } else {
-    timeout_with(tree, no_headroom)
+    timeout_with(tree, no_headroom, step)
   }
 
   var lines: List<BudgetLine> = [
@@ -49,7 +51,7 @@ pub fn budget_lines(
       shortfall: time_needed(tree) - call.timeout,
       proposed: timeout,
       headroom: if call.is_locked and proposed is not none {
-        Int(lock_headroom(tree))
+        Int(lock_headroom(tree, step))
       } else {
         none
       },
@@ -63,8 +65,8 @@ pub fn budget_lines(
 
   for index, child in tree.children {
     lines += match proposed {
-      some(it) => budget_lines(child, it.children[index], timeout, depth: depth + 1)
-      none => budget_lines(child, none, room, depth: depth + 1)
+      some(it) => budget_lines(child, it.children[index], timeout, step, depth: depth + 1)
+      none => budget_lines(child, none, room, step, depth: depth + 1)
     }
   }
 

@@ -12,5 +12,5 @@ test "the checkout is quick on a good day, and a slow fraud check sinks it" {
   run = simulate(plan.tree, plan.faults)
   expect judge(run, plan.deadline).outcome == :error
   expect count_attempts(run, :service("Fraud")) == 2 * 2 * 2 * 3
-  expect propose(plan.tree, plan.deadline) is :timeouts(_, _)
+  expect propose(plan.tree, plan.deadline, plan.round_to) is :timeouts(_, _)
 }

@@ -17,19 +17,19 @@ fn proposal_figures(proposal: Proposal) -> List<Int> {
 }
 
 fn all_figures(tree: CallTree, deadline: Int) -> List<Int> {
-  proposal = propose(tree, deadline)
+  proposal = propose(tree, deadline, 1)
   proposed: CallTree? = if proposal is :timeouts(it, _) { it } else { none }
   proposal_figures(proposal)
     + misfits(tree).flat_map(misfit => [misfit.call.id, misfit.needed])
-    + where_time_goes(tree).flat_map(item => [item.call.id, item.attempts, item.time])
-    + budget_lines(tree, proposed, deadline)
+    + where_time_goes(tree, 1).flat_map(item => [item.call.id, item.attempts, item.time])
+    + budget_lines(tree, proposed, deadline, 1)
       .flat_map(line => [line.shortfall, line.proposed, line.worst_wait, line.room])
-    + best_remedies(tree, deadline)
+    + best_remedies(tree, deadline, 1)
       .flat_map(remedy => [remedy.call.id, Int(remedy.cut)] + proposal_figures(remedy.proposal))
 }
 
 test "the checkout's proposal is as it was" {
-  expect proposal_figures(propose(examples.checkout().tree, 4000)) == [
+  expect proposal_figures(propose(examples.checkout().tree, 4000, 1)) == [
     140, 1937, 17, 68, 18, 28, 56, 224, 100, 150, 195, 21, 70, 105, 715, 28, 312, 42, 112, 17, 107,
     49, 21, 90, 26,
   ]

@@ -6,6 +6,7 @@ import ./fitting {
 }
 import ./health { Faults, health_of }
 import ./proposal { allowance, allowance_beneath, locks_suffice, no_headroom, propose }
+import ./rounding { Step }
 import ./run { Run, is_run_of, simulate }
 import ./verdict { is_all_answered, judge }
 
@@ -88,13 +89,13 @@ pub proof fn whole_page_lacks_nothing(tree: CallTree, deadline: Int, faults: Fau
 
 // A conflict is never a false alarm. If any timeouts that keep the locks would fit, some are
 // proposed, and none fit a deadline below the one that a conflict names.
-pub proof fn conflict_is_real(tree: CallTree, retimed: CallTree, deadline: Int) {
+pub proof fn conflict_is_real(tree: CallTree, retimed: CallTree, deadline: Int, step: Step) {
   require same_but_for_unlocked_timeouts(tree, retimed) and fits_deadline(retimed, deadline)
-  claim longest_wait(tree.call, allowance(tree, no_headroom)) <= deadline
+  claim longest_wait(tree.call, allowance(tree, no_headroom, step)) <= deadline
   claim if Timeout.of(deadline) is some(limit) {
-    if propose(tree, limit) returns proposal { proposal is :timeouts(_, _) }
+    if propose(tree, limit, step) returns proposal { proposal is :timeouts(_, _) }
   }
 
-  children_need_their_least(tree, retimed, tree.children.size)
-  kept_locks_suffice(tree, retimed)
+  children_need_their_least(tree, retimed, tree.children.size, step)
+  kept_locks_suffice(tree, retimed, step)
 }

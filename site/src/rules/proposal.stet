@@ -1,12 +1,14 @@
 // Proposes timeouts that fit a deadline. Each service is allowed its usual work times a headroom,
 // or its slowest normal work if that's more, plus the worst case of every call beneath it. The
 // headroom is as large as the deadline allows. A locked timeout is kept, and is like a deadline of
-// its own for the calls inside it.
+// its own for the calls inside it. Any other is rounded up to a step before its caller budgets for
+// it, since rounding afterward could take it past that caller's timeout, a lock or the deadline.
 import ./audit { Misfit }
 import ./calls { Call, CallTree, Timeout }
 import ./fitting {
   fits, fits_deadline, has_time_for, longest_wait, most_normal_work, same_but_for_unlocked_timeouts,
 }
+import ./rounding { Step, round_up, rounded_up }
 
 pub const no_headroom = 100
 
@@ -22,50 +24,50 @@ pub type Proposal =
   | timeouts(tree: CallTree, headroom: Headroom)
   | conflict(least_deadline: Int, short_locks: List<Misfit>)
 
-pub fn propose(tree: CallTree, deadline: Timeout) -> Proposal {
+pub fn propose(tree: CallTree, deadline: Timeout, step: Step) -> Proposal {
   claim match result {
     :timeouts(proposed, _) =>
       fits_deadline(proposed, deadline) and same_but_for_unlocked_timeouts(tree, proposed)
-    :conflict(least, locks) => (least > deadline or not locks_suffice(tree))
-      and least == longest_wait(tree.call, allowance(tree, no_headroom))
-      and locks == short_locks(tree)
+    :conflict(least, locks) => (least > deadline or not locks_suffice(tree, step))
+      and least == longest_wait(tree.call, allowance(tree, no_headroom, step))
+      and locks == short_locks(tree, step)
   }
 
   // The headroom that's reported is really given, and a percent more for all wouldn't fit.
   claim if result is :timeouts(proposed, headroom) {
-    gives_headroom(proposed, headroom) and is_most_headroom(tree, deadline, headroom)
+    gives_headroom(proposed, headroom) and is_most_headroom(tree, deadline, headroom, step)
   }
 
   // Inside each lock, the calls have any headroom that would fit there.
-  claim if result is :timeouts(proposed, _) { gives_locks_their_headroom(tree, proposed) }
+  claim if result is :timeouts(proposed, _) { gives_locks_their_headroom(tree, proposed, step) }
 
-  least = wait_with(tree, no_headroom)
-  locks = short_locks(tree)
+  least = wait_with(tree, no_headroom, step)
+  locks = short_locks(tree, step)
   if least > deadline or not locks.is_empty() { return :conflict(least, locks) }
 
-  headroom = headroom_in(tree, deadline, no_headroom)
-  :timeouts(fit(tree, deadline, headroom), headroom)
+  headroom = headroom_in(tree, deadline, no_headroom, step)
+  :timeouts(fit(tree, deadline, headroom, step), headroom)
 }
 
 // The locks that can't cover their service and the calls beneath it, in the order of the outline.
-pub fn short_locks(tree: CallTree) -> List<Misfit> {
-  claim result.is_empty() == locks_suffice(tree)
-  claim result.map(lock => (lock.call, lock.needed)) == unmet_needs(tree)
+pub fn short_locks(tree: CallTree, step: Step) -> List<Misfit> {
+  claim result.is_empty() == locks_suffice(tree, step)
+  claim result.map(lock => (lock.call, lock.needed)) == unmet_needs(tree, step)
 
   var found = List<Misfit>()
   if tree.call.is_locked {
-    needed = need_with(tree, no_headroom)
+    needed = need_with(tree, no_headroom, step)
     if needed > tree.call.timeout { found.push(Misfit { call: tree.call, needed }) }
   }
 
-  for child in tree.children { found.append(short_locks(child)) }
+  for child in tree.children { found.append(short_locks(child, step)) }
 
   found
 }
 
-spec fn unmet_needs(tree: CallTree) -> [(Call, Int)] {
-  least = need(tree, no_headroom)
-  beneath = tree.children.flat_map(child => unmet_needs(child))
+spec fn unmet_needs(tree: CallTree, step: Step) -> [(Call, Int)] {
+  least = need(tree, no_headroom, step)
+  beneath = tree.children.flat_map(child => unmet_needs(child, step))
   if tree.call.is_locked and least > tree.call.timeout {
     [(tree.call, least)] + beneath
   } else {
@@ -73,9 +75,9 @@ spec fn unmet_needs(tree: CallTree) -> [(Call, Int)] {
   }
 }
 
-pub spec fn locks_suffice(tree: CallTree) -> Bool {
-  (not tree.call.is_locked or need(tree, no_headroom) <= tree.call.timeout)
-    and every child in tree.children { locks_suffice(child) }
+pub spec fn locks_suffice(tree: CallTree, step: Step) -> Bool {
+  (not tree.call.is_locked or need(tree, no_headroom, step) <= tree.call.timeout)
+    and every child in tree.children { locks_suffice(child, step) }
 }
 
 // The top call has this headroom, and so does each call beneath it, down to the next lock.
@@ -84,27 +86,27 @@ pub spec fn gives_headroom(tree: CallTree, percent: Int) -> Bool {
     and every child in tree.children { child.call.is_locked or gives_headroom(child, percent) }
 }
 
-pub spec fn gives_locks_their_headroom(tree: CallTree, proposed: CallTree) -> Bool {
-  (not tree.call.is_locked or fills_lock(tree, proposed))
+pub spec fn gives_locks_their_headroom(tree: CallTree, proposed: CallTree, step: Step) -> Bool {
+  (not tree.call.is_locked or fills_lock(tree, proposed, step))
     and tree.children.size == proposed.children.size
     and every i in 0..tree.children.size {
-      gives_locks_their_headroom(tree.children[i], proposed.children[i])
+      gives_locks_their_headroom(tree.children[i], proposed.children[i], step)
     }
 }
 
-pub spec fn fills_lock(tree: CallTree, proposed: CallTree) -> Bool {
+pub spec fn fills_lock(tree: CallTree, proposed: CallTree, step: Step) -> Bool {
   every percent: Headroom {
-    need(tree, percent) > tree.call.timeout or gives_headroom(proposed, percent)
+    need(tree, percent, step) > tree.call.timeout or gives_headroom(proposed, percent)
   }
 }
 
 // A locked call's headroom is held down by its lock, and any other's by the room that it's given.
-pub spec fn is_most_headroom(tree: CallTree, room: Int, headroom: Headroom) -> Bool {
+pub spec fn is_most_headroom(tree: CallTree, room: Int, headroom: Headroom, step: Step) -> Bool {
   headroom == max_headroom
     or if tree.call.is_locked {
-      need(tree, headroom + 1) > tree.call.timeout
+      need(tree, headroom + 1, step) > tree.call.timeout
     } else {
-      longest_wait(tree.call, need(tree, headroom + 1)) > room
+      longest_wait(tree.call, rounded_up(need(tree, headroom + 1, step), step)) > room
     }
 }
 
@@ -117,64 +119,71 @@ proof fn gives_less_headroom_too(tree: CallTree, more: Headroom, less: Headroom)
   }
 }
 
-proof fn most_headroom_fills_lock(tree: CallTree, fitted: CallTree, most: Headroom) {
+proof fn most_headroom_fills_lock(tree: CallTree, fitted: CallTree, most: Headroom, step: Step) {
   require gives_headroom(fitted, most)
-  require most == max_headroom or need(tree, most + 1) > tree.call.timeout
-  claim fills_lock(tree, fitted)
+  require most == max_headroom or need(tree, most + 1, step) > tree.call.timeout
+  claim fills_lock(tree, fitted, step)
 
   prove every percent: Headroom {
-    need(tree, percent) > tree.call.timeout or gives_headroom(fitted, percent)
+    need(tree, percent, step) > tree.call.timeout or gives_headroom(fitted, percent)
   } by {
     if percent <= most {
       // Any headroom up to the most is given, and any beyond it wouldn't fit.
       gives_less_headroom_too(fitted, most, percent)
     } else {
-      more_headroom_needs_more(tree, tree.children.size, most + 1, percent)
+      more_headroom_needs_more(tree, tree.children.size, most + 1, percent, step)
     }
   }
 }
 
-proof fn more_headroom_needs_more(tree: CallTree, count: Int, less: Headroom, more: Headroom) {
+proof fn more_headroom_needs_more(
+  tree: CallTree,
+  count: Int,
+  less: Headroom,
+  more: Headroom,
+  step: Step,
+) {
   require 0 <= count <= tree.children.size and less <= more
-  claim allowance_beneath(tree, count, less) <= allowance_beneath(tree, count, more)
+  claim allowance_beneath(tree, count, less, step) <= allowance_beneath(tree, count, more, step)
   claim padded_work(tree.call, less) <= padded_work(tree.call, more)
 
   if count > 0 {
     child = tree.children[count - 1]
-    more_headroom_needs_more(tree, count - 1, less, more)
-    more_headroom_needs_more(child, child.children.size, less, more)
+    more_headroom_needs_more(tree, count - 1, less, more, step)
+    more_headroom_needs_more(child, child.children.size, less, more, step)
   }
 }
 
 // Sets the timeouts of a tree that's known to fit in `room` with the headroom `assured`.
-fn fit(tree: CallTree, room: Timeout, assured: Headroom) -> CallTree {
-  proved require locks_suffice(tree) and longest_wait(tree.call, allowance(tree, assured)) <= room
+fn fit(tree: CallTree, room: Timeout, assured: Headroom, step: Step) -> CallTree {
+  proved require locks_suffice(tree, step)
+    and longest_wait(tree.call, allowance(tree, assured, step)) <= room
   claim fits_deadline(result, room) and same_but_for_unlocked_timeouts(tree, result)
   claim tree.call.is_locked or gives_headroom(result, assured)
-  claim gives_locks_their_headroom(tree, result)
+  claim gives_locks_their_headroom(tree, result, step)
 
-  headroom = headroom_in(tree, room, assured)
-  needed = need_with(tree, headroom)
+  headroom = headroom_in(tree, room, assured, step)
+  needed = need_with(tree, headroom, step)
   var children = List<CallTree>()
   for at, child in tree.children {
     invariant if tree.call.order == :sequential {
       children.sum(done => longest_wait(done.call, done.call.timeout))
-        <= allowance_beneath(tree, at, headroom)
+        <= allowance_beneath(tree, at, headroom, step)
     }
 
     // A call that runs beside a longer one can have more headroom for free.
     share = match tree.call.order {
-      :sequential => wait_with(child, headroom)
+      :sequential => wait_with(child, headroom, step)
       :parallel => needed - padded_work(tree.call, headroom)
     }
 
-    children.push(fit(child, share, headroom))
+    children.push(fit(child, share, headroom, step))
   }
 
-  timeout = if tree.call.is_locked { Int(tree.call.timeout) } else { needed }
+  timeout = if tree.call.is_locked { Int(tree.call.timeout) } else { round_up(needed, step) }
   fitted = CallTree { call: Call { ..tree.call, timeout }, children }
   proof if tree.call.is_locked {
-    most_headroom_fills_lock(tree, fitted, headroom)
+    most_headroom_fills_lock(tree, fitted, headroom, step)
   } else {
     gives_less_headroom_too(fitted, headroom, assured)
   }
@@ -183,45 +192,54 @@ fn fit(tree: CallTree, room: Timeout, assured: Headroom) -> CallTree {
 }
 
 // The headroom outside a lock has no say in the headroom inside it.
-fn headroom_in(tree: CallTree, room: Timeout, assured: Headroom) -> Headroom {
-  proved require locks_suffice(tree) and longest_wait(tree.call, allowance(tree, assured)) <= room
+fn headroom_in(tree: CallTree, room: Timeout, assured: Headroom, step: Step) -> Headroom {
+  proved require locks_suffice(tree, step)
+    and longest_wait(tree.call, allowance(tree, assured, step)) <= room
 
-  if tree.call.is_locked { lock_headroom(tree) } else { most_headroom(tree, room, assured) }
+  if tree.call.is_locked {
+    lock_headroom(tree, step)
+  } else {
+    most_headroom(tree, room, assured, step)
+  }
 }
 
 // The largest headroom that fits inside a lock that's long enough.
-pub fn lock_headroom(tree: CallTree) -> Headroom {
-  require tree.call.is_locked and need_with(tree, no_headroom) <= tree.call.timeout
-  claim need(tree, result) <= tree.call.timeout
-  claim result == max_headroom or need(tree, result + 1) > tree.call.timeout
+pub fn lock_headroom(tree: CallTree, step: Step) -> Headroom {
+  require tree.call.is_locked and need_with(tree, no_headroom, step) <= tree.call.timeout
+  claim need(tree, result, step) <= tree.call.timeout
+  claim result == max_headroom or need(tree, result + 1, step) > tree.call.timeout
 
-  most_headroom(tree, tree.call.timeout, no_headroom)
+  most_headroom(tree, tree.call.timeout, no_headroom, step)
 }
 
-fn most_headroom(tree: CallTree, room: Timeout, assured: Headroom) -> Headroom {
-  proved require room_needed(tree, assured) <= room
-  claim result >= assured and room_needed(tree, result) <= room
-  claim result == max_headroom or room_needed(tree, result + 1) > room
+fn most_headroom(tree: CallTree, room: Timeout, assured: Headroom, step: Step) -> Headroom {
+  proved require room_needed(tree, assured, step) <= room
+  claim result >= assured and room_needed(tree, result, step) <= room
+  claim result == max_headroom or room_needed(tree, result + 1, step) > room
 
   var enough = assured, too_much = max_headroom + 1
   while too_much - enough > 1 {
     middle = (enough + too_much) / 2
-    if room_taken(tree, middle) <= room { enough = middle } else { too_much = middle }
+    if room_taken(tree, middle, step) <= room { enough = middle } else { too_much = middle }
   }
 
   enough
 }
 
 // What grows with the headroom: one attempt inside a lock, or else the caller's whole wait.
-pub fn room_taken(tree: CallTree, headroom: Headroom) -> Int {
-  claim result == room_needed(tree, headroom)
+pub fn room_taken(tree: CallTree, headroom: Headroom, step: Step) -> Int {
+  claim result == room_needed(tree, headroom, step)
 
-  if tree.call.is_locked { need_with(tree, headroom) } else { wait_with(tree, headroom) }
+  if tree.call.is_locked {
+    need_with(tree, headroom, step)
+  } else {
+    wait_with(tree, headroom, step)
+  }
 }
 
-pub spec fn room_needed(tree: CallTree, headroom: Headroom) -> Int {
-  attempt = need(tree, headroom)
-  if tree.call.is_locked { attempt } else { longest_wait(tree.call, attempt) }
+pub spec fn room_needed(tree: CallTree, headroom: Headroom, step: Step) -> Int {
+  attempt = need(tree, headroom, step)
+  if tree.call.is_locked { attempt } else { longest_wait(tree.call, rounded_up(attempt, step)) }
 }
 
 fn padded_work(call: Call, headroom: Headroom) -> Int {
@@ -233,55 +251,63 @@ fn padded_work(call: Call, headroom: Headroom) -> Int {
 
 // The worst wait for a call, if it and every call beneath it had this headroom. A locked call
 // counts whole.
-pub fn wait_with(tree: CallTree, headroom: Headroom) -> Int {
-  claim result == longest_wait(tree.call, allowance(tree, headroom))
+pub fn wait_with(tree: CallTree, headroom: Headroom, step: Step) -> Int {
+  claim result == longest_wait(tree.call, allowance(tree, headroom, step))
 
-  tree.call.worst_wait_with(timeout_with(tree, headroom))
+  tree.call.worst_wait_with(timeout_with(tree, headroom, step))
 }
 
-pub fn timeout_with(tree: CallTree, headroom: Headroom) -> Int {
-  claim result == allowance(tree, headroom)
+pub fn timeout_with(tree: CallTree, headroom: Headroom, step: Step) -> Int {
+  claim result == allowance(tree, headroom, step)
 
-  if tree.call.is_locked { tree.call.timeout } else { need_with(tree, headroom) }
+  if tree.call.is_locked {
+    tree.call.timeout
+  } else {
+    round_up(need_with(tree, headroom, step), step)
+  }
 }
 
-// The least timeout that would give a call this headroom, whether or not it's locked.
-fn need_with(tree: CallTree, headroom: Headroom) -> Int {
-  claim result == need(tree, headroom)
+// The least timeout that would give a call this headroom, whether or not it's locked. The timeouts
+// beneath it are rounded, but this one isn't yet.
+fn need_with(tree: CallTree, headroom: Headroom, step: Step) -> Int {
+  claim result == need(tree, headroom, step)
 
   var beneath = 0
   for child in tree.children {
-    wait = wait_with(child, headroom)
+    wait = wait_with(child, headroom, step)
     beneath = if tree.call.order == :sequential { beneath + wait } else { max(beneath, wait) }
   }
 
   max(1, padded_work(tree.call, headroom) + beneath)
 }
 
-pub spec fn allowance(tree: CallTree, headroom: Headroom) -> Int {
+pub spec fn allowance(tree: CallTree, headroom: Headroom, step: Step) -> Int {
   claim result >= 1
 
-  if tree.call.is_locked { tree.call.timeout } else { need(tree, headroom) }
+  if tree.call.is_locked { tree.call.timeout } else { rounded_up(need(tree, headroom, step), step) }
 }
 
-pub spec fn need(tree: CallTree, headroom: Headroom) -> Int {
+pub spec fn need(tree: CallTree, headroom: Headroom, step: Step) -> Int {
   claim result >= 1
 
-  max(1, padded_work(tree.call, headroom) + allowance_beneath(tree, tree.children.size, headroom))
+  max(
+    1,
+    padded_work(tree.call, headroom) + allowance_beneath(tree, tree.children.size, headroom, step),
+  )
 }
 
 // The time that's set aside for the first `count` of a call's children.
-pub spec fn allowance_beneath(tree: CallTree, count: Int, headroom: Headroom) -> Int {
+pub spec fn allowance_beneath(tree: CallTree, count: Int, headroom: Headroom, step: Step) -> Int {
   require 0 <= count <= tree.children.size
   claim result >= 0
   claim every i in 0..count {
-    longest_wait(tree.children[i].call, allowance(tree.children[i], headroom)) <= result
+    longest_wait(tree.children[i].call, allowance(tree.children[i], headroom, step)) <= result
   }
 
   if count == 0 { return 0 }
 
-  earlier = allowance_beneath(tree, count - 1, headroom)
+  earlier = allowance_beneath(tree, count - 1, headroom, step)
   child = tree.children[count - 1]
-  wait = longest_wait(child.call, allowance(child, headroom))
+  wait = longest_wait(child.call, allowance(child, headroom, step))
   if tree.call.order == :sequential { earlier + wait } else { max(earlier, wait) }
 }

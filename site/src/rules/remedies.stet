@@ -2,6 +2,7 @@
 import ./calls { Call, CallTree }
 import ./editing
 import ./proposal { Proposal, no_headroom, propose, room_taken, short_locks, wait_with }
+import ./rounding { Step }
 
 const most_offered = 3
 
@@ -11,25 +12,25 @@ pub type Cut = one_retry | pauses | unlock
 pub data Remedy { cut: Cut, call: Call, proposal: Proposal }
 
 // The cuts that save the most time, best first, and then the locks that are all that's in the way.
-pub fn best_remedies(tree: CallTree, deadline: Int) -> List<Remedy> {
-  cuts = best_savings(tree, deadline) + unlockings(tree, deadline)
+pub fn best_remedies(tree: CallTree, deadline: Int, step: Step) -> List<Remedy> {
+  cuts = best_savings(tree, deadline, step) + unlockings(tree, deadline, step)
   cuts.map(((cut, call)) => Remedy {
     cut,
     call,
-    proposal: propose(with_call(tree, call), deadline),
+    proposal: propose(with_call(tree, call), deadline, step),
   })
 }
 
 // A cut has to shrink the conflict, or if there's none, make room for the main headroom.
-fn best_savings(tree: CallTree, deadline: Int) -> List<(Cut, Call)> {
+fn best_savings(tree: CallTree, deadline: Int, step: Step) -> List<(Cut, Call)> {
   var cuts = List<((Int, Int), Cut, Call)>()
-  (over_now, taken_now) = (overrun(tree, deadline), room_taken(tree, no_headroom))
+  (over_now, taken_now) = (overrun(tree, deadline, step), room_taken(tree, no_headroom, step))
   for call in tree.calls() {
     if call.retries == 0 { continue }
     for cut in [Cut.one_retry, :pauses] {
       lighter = cut.apply(call)
       changed = with_call(tree, lighter)
-      (over, taken) = (overrun(changed, deadline), room_taken(changed, no_headroom))
+      (over, taken) = (overrun(changed, deadline, step), room_taken(changed, no_headroom, step))
       helps = if over_now > 0 { over < over_now } else { taken < taken_now }
       if helps { cuts.push(((over, taken), cut, lighter)) }
     }
@@ -39,19 +40,19 @@ fn best_savings(tree: CallTree, deadline: Int) -> List<(Cut, Call)> {
   cuts[..min(cuts.size, most_offered)].map(((_, cut, call)) => (cut, call))
 }
 
-fn unlockings(tree: CallTree, deadline: Int) -> List<(Cut, Call)> {
-  if overrun(tree, deadline) == 0 { return [] }
+fn unlockings(tree: CallTree, deadline: Int, step: Step) -> List<(Cut, Call)> {
+  if overrun(tree, deadline, step) == 0 { return [] }
 
   unlocked = tree.calls().filter(call => call.is_locked).map(call => Cut.unlock.apply(call))
-  enough = unlocked.filter(call => overrun(with_call(tree, call), deadline) == 0)
+  enough = unlocked.filter(call => overrun(with_call(tree, call), deadline, step) == 0)
   enough[..min(enough.size, most_offered)].map(call => (Cut.unlock, call))
 }
 
 // The time that the deadline and the locks are short by, all together. It's 0 if there's no
 // conflict.
-fn overrun(tree: CallTree, deadline: Int) -> Int {
-  max(0, wait_with(tree, no_headroom) - deadline)
-    + short_locks(tree).sum(lock => lock.needed - lock.call.timeout)
+fn overrun(tree: CallTree, deadline: Int, step: Step) -> Int {
+  max(0, wait_with(tree, no_headroom, step) - deadline)
+    + short_locks(tree, step).sum(lock => lock.needed - lock.call.timeout)
 }
 
 fn Cut.apply(self, call: Call) -> Call {

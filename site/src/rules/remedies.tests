@@ -1,3 +1,4 @@
+import ./rounding { steps }
 import ./samples { World, node }
 
 test "only cuts that shorten the longest path are offered" {
@@ -5,20 +6,20 @@ test "only cuts that shorten the longest path are offered" {
     node("B", 10, retries: 3),
     node("C", 100, retries: 1, pause: 30),
   ])
-  found = best_remedies(tree, 50).map(remedy => (remedy.call.name, remedy.cut, remedy.proposal))
+  found = best_remedies(tree, 50, 1).map(remedy => (remedy.call.name, remedy.cut, remedy.proposal))
   expect found == [("C", :one_retry, :conflict(100, [])), ("C", :pauses, :conflict(200, []))]
 }
 
 test "a cut drops just one retry" {
-  found = best_remedies(node("A", 10, retries: 3), 5)
+  found = best_remedies(node("A", 10, retries: 3), 5, 1)
   expect found.map(remedy => (Int(remedy.call.retries), remedy.proposal))
     == [(2, :conflict(30, []))]
 }
 
-expect best_remedies(node("A", 100), 50).is_empty()
+expect best_remedies(node("A", 100), 50, 1).is_empty()
 
 fn offers(tree: CallTree, deadline: Int) -> List<(Text, Cut)> {
-  best_remedies(tree, deadline).map(remedy => (remedy.call.name, remedy.cut))
+  best_remedies(tree, deadline, 1).map(remedy => (remedy.call.name, remedy.cut))
 }
 
 test "a lock that's too short is helped by a cut inside it, and not by a larger one outside" {
@@ -43,12 +44,20 @@ test "the first three locks whose unlocking ends the conflict are offered" {
 }
 
 test "an unlocking is offered just when it alone ends the conflict" (world: World, deadline: u8) {
+  step = steps[each(0..steps.size)]
   (tree, room) = (world.tree(), Int(deadline) * 4 + 1)
   due = tree.calls().filter(call => {
-    propose(tree, room) is :conflict(_, _)
-      and propose(with_call(tree, Call { ..call, is_locked: false }), room) is :timeouts(_, _)
+    propose(tree, room, step) is :conflict(_, _)
+      and propose(with_call(tree, Call { ..call, is_locked: false }), room, step) is :timeouts(_, _)
   })
 
-  offered = best_remedies(tree, room).filter(remedy => remedy.cut == :unlock)
+  offered = best_remedies(tree, room, step).filter(remedy => remedy.cut == :unlock)
   expect offered.map(remedy => remedy.call.id) == due[..min(due.size, 3)].map(call => call.id)
+}
+
+test "a cut that rounding would swallow isn't offered" {
+  tree = node("A", 5, children: [node("B", 10, retries: 1, pause: 10)])
+  expect offers(tree, 20) == [("B", :one_retry), ("B", :pauses)]
+  expect best_remedies(tree, 20, 25).map(remedy => (remedy.cut, remedy.proposal))
+    == [(:one_retry, :conflict(50, []))]
 }

@@ -49,7 +49,7 @@ fn played_trial(tree: CallTree, service: Str, deadline: Int) -> Trial {
 }
 
 fn expect_as_played(tree: CallTree, deadline: Int) {
-  proposed: CallTree? = if propose(tree, deadline) is :timeouts(it, _) { it } else { none }
+  proposed: CallTree? = if propose(tree, deadline, 1) is :timeouts(it, _) { it } else { none }
   due = tree.services().map(service => WeakSpot {
     service,
     now: played_trial(tree, service, deadline),

@@ -102,7 +102,7 @@ view Conflict(least: Int, locks: [Misfit]) {
 
 view Overrun(least: Int) {
   tree = workspace.plan.tree
-  costs = where_time_goes(tree)
+  costs = where_time_goes(tree, workspace.plan.round_to)
 
   <p>
     "Even if each service gets just its usual time{or_slowest_words(tree)}, all the attempts, pauses and fallbacks need "

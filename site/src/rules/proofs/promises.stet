@@ -78,11 +78,11 @@ proof fn answered_run_is_the_outline(run: Run, tree: CallTree, faults: Faults) {
   }
 }
 
-proof fn children_need_their_least(tree: CallTree, retimed: CallTree, count: Int) {
+proof fn children_need_their_least(tree: CallTree, retimed: CallTree, count: Int, step: Step) {
   require same_but_for_unlocked_timeouts(tree, retimed)
     and fits(retimed)
     and 0 <= count <= tree.children.size
-  claim allowance_beneath(tree, count, no_headroom) <= match tree.call.order {
+  claim allowance_beneath(tree, count, no_headroom, step) <= match tree.call.order {
     :sequential =>
       retimed.children[..count].sum(child => longest_wait(child.call, child.call.timeout))
     :parallel => retimed.call.timeout - most_normal_work(tree.call)
@@ -90,18 +90,18 @@ proof fn children_need_their_least(tree: CallTree, retimed: CallTree, count: Int
 
   if count > 0 {
     child = tree.children[count - 1]
-    children_need_their_least(tree, retimed, count - 1)
-    children_need_their_least(child, retimed.children[count - 1], child.children.size)
+    children_need_their_least(tree, retimed, count - 1, step)
+    children_need_their_least(child, retimed.children[count - 1], child.children.size, step)
   }
 }
 
-proof fn kept_locks_suffice(tree: CallTree, retimed: CallTree) {
+proof fn kept_locks_suffice(tree: CallTree, retimed: CallTree, step: Step) {
   require same_but_for_unlocked_timeouts(tree, retimed) and fits(retimed)
-  claim locks_suffice(tree)
+  claim locks_suffice(tree, step)
 
-  children_need_their_least(tree, retimed, tree.children.size)
-  prove every i in 0..tree.children.size { locks_suffice(tree.children[i]) } by {
-    kept_locks_suffice(tree.children[i], retimed.children[i])
+  children_need_their_least(tree, retimed, tree.children.size, step)
+  prove every i in 0..tree.children.size { locks_suffice(tree.children[i], step) } by {
+    kept_locks_suffice(tree.children[i], retimed.children[i], step)
   }
 }
 
