@@ -13,6 +13,7 @@ import ./rules/health { Faults, Health, Slowdown }
 import ./rules/plan { Plan, Pruned, Traffic, check_plan, prune_faults, quoted_names }
 import ./rules/plan_text { read_saved_plan, write_plan }
 import ./rules/proposal { propose }
+import ./rules/rounding { Step }
 import ./rules/run { simulate }
 import ./rules/verdict { judge }
 import ./rules/waste { quiet_at, tally_calls }
@@ -161,6 +162,7 @@ pub fn select(id: Int?) { @selected_id = id }
 pub fn set_health(service: Str, health: Health) { change(it => it.set_health(service, health)) }
 pub fn set_faults(faults: Faults) { change(it => it.faults = faults) }
 pub fn set_deadline(deadline: Timeout) { change(it => it.deadline = deadline) }
+pub fn set_round_to(step: Step) { change(it => it.round_to = step) }
 pub fn set_traffic(traffic: Traffic) { change(it => it.traffic = traffic) }
 
 pub fn slide(service: Str, times: Slowdown) {

@@ -1,4 +1,6 @@
-.findings { margin-bottom: 12px }
+.timeouts-intro, .load-intro { display: flex; flex-wrap: wrap; align-items: center; gap: 8px 24px; margin-bottom: 12px }
+
+.findings { flex: 1 1 320px }
 .findings h3 { margin: 0; font-size: 15px }
 .findings p { margin: 2px 0 0; max-width: none; font-size: 13px; color: var(--muted-foreground) }
 
@@ -30,7 +32,6 @@
 .gauge.over { font-weight: 600 }
 .gauge.over i { background: var(--bad) }
 
-.load-intro { display: flex; flex-wrap: wrap; align-items: center; gap: 8px 24px; margin-bottom: 12px }
 .load-intro p { flex: 1 1 320px; margin: 0; max-width: none; font-size: 13px; color: var(--muted-foreground) }
 .assumption { max-width: none; margin: 0 0 12px; font-size: 13px }
 .proposed { color: var(--primary-text); font-weight: 600; white-space: nowrap }

@@ -2,6 +2,7 @@
 import ../rules/attempts { count_attempts }
 import ../rules/audit { Misfit }
 import ../rules/calls { CallTree }
+import ../rules/rounding { steps }
 import ../rules/run { simulate }
 import ../rules/spending { where_time_goes }
 import ../rules/verdict { judge }
@@ -15,7 +16,15 @@ import ./remedies { Remedies }
 import ./words { headroom_words, ms, outcome_words, scope_words }
 
 pub view Timeouts() {
-  <Findings/>
+  <div class="timeouts-intro">
+    <Findings/>
+    <label class="inline">
+      "Round to"
+      <select value={workspace.plan.round_to} on.change={workspace.set_round_to(value)}>
+        for step in steps { <option value="{step}">{ms(step)}</option> }
+      </select>
+    </label>
+  </div>
   <div class="advice">
     match workspace.advice {
       :timeouts(tree, headroom) => <Offer tree={tree} headroom={headroom}/>
@@ -53,7 +62,7 @@ view Findings() {
 
 view Offer(tree: CallTree, headroom: Int) {
   live weakened = count_weakened(workspace.plan.tree, tree, workspace.plan.deadline)
-  deadline = workspace.plan.deadline
+  (deadline, step) = (workspace.plan.deadline, workspace.plan.round_to)
   request = simulate(tree, workspace.plan.faults)
   shopper = judge(request, deadline)
   abandoned = tally_calls(request, deadline).values().sum(tally => tally.abandoned)
@@ -65,6 +74,7 @@ view Offer(tree: CallTree, headroom: Int) {
       "Every service{scope_words(tree)} gets at least "
       <b>{headroom_words(headroom)}</b>
       " its usual time{or_slowest_words(tree)}, plus room for each retry, pause and fallback beneath it."
+      if step > 1 { " Each timeout that's picked is rounded up, in steps of {ms(step)}." }
       if tree.has_locks() {
         " Locked timeouts are kept, and each one's row has the multiple inside it."
       }

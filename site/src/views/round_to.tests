@@ -1,0 +1,167 @@
+import test_tabs { BrowserTab, css, open_tab }
+import ../rules/examples
+import ../rules/plan_text { write_plan }
+import ./reading {
+  cells, choose_file, choose_new, enter, headline, messages, saved_plan, select, show_report,
+}
+
+with test_tabs
+
+// It's left on Timeouts, with Page's form open.
+fn one_call(work: Str) -> BrowserTab {
+  tab = open_tab("/")
+  choose_new(tab, "Start with one call")
+  select(tab, "Page")
+  enter(tab, "Own work (ms)", work)
+  show_report(tab, "Timeouts")
+  tab
+}
+
+fn round_to(tab: BrowserTab, step: Int) {
+  show_report(tab, "Timeouts")
+  tab.type("Round to", "{step} ms")
+}
+
+fn proposed(tab: BrowserTab) -> List<Text> { tab.texts(css(".budget tbody b")) }
+
+test "the proposal is rounded up to the step that it names, and one's own timeout stays" {
+  set_time_limit(120s)
+  tab = one_call("12")
+  expect tab.value("Round to") == "1"
+  expect tab.texts(css(".timeouts-intro option"))
+    == ["1 ms", "5 ms", "10 ms", "25 ms", "50 ms", "100 ms"]
+  for (step, timeout) in [(5, 60), (10, 60), (25, 75), (50, 100), (100, 100), (1, 60)] {
+    round_to(tab, step)
+    expect cells(tab, 0)[1..4] == ["2,000 ms", "{timeout} ms", "1 × {timeout}"]
+    expect tab.has_text(css(".offer"), "rounded up, in steps of {step} ms.") == (step > 1)
+  }
+
+  enter(tab, "Own work (ms)", "0")
+  round_to(tab, 10)
+  expect proposed(tab) == ["10 ms"]
+}
+
+test "Weak spots and “Use these timeouts” go by the step, and each change is undone" {
+  set_time_limit(120s)
+  tab = one_call("12")
+  for (step, times) in [(25, 6), (50, 8)] {
+    round_to(tab, step)
+    show_report(tab, "Weak spots")
+    expect cells(tab, 0)[..2] == ["Frontend", "100× → {times}× worse"]
+  }
+
+  show_report(tab, "Timeouts")
+  tab.click("Use these timeouts")
+  expect cells(tab, 0)[1] == "100 ms" and tab.is_disabled("These are in use")
+  tab.click("Undo")
+  expect cells(tab, 0)[1] == "2,000 ms" and tab.value("Round to") == "50"
+  tab.click("Undo")
+  expect cells(tab, 0)[1..3] == ["2,000 ms", "75 ms"] and tab.value("Round to") == "25"
+  tab.click("Redo")
+  expect tab.value("Round to") == "50"
+}
+
+test "the shopper's wait and the load go by the step" {
+  set_time_limit(120s)
+  tab = one_call("12")
+  enter(tab, "Retries", "2")
+  enter(tab, "Pause (ms)", "10")
+  tab.click("Frontend: Hung")
+  for (step, wait, in_flight) in [(25, 245, "45.0"), (1, 200, "36.0")] {
+    round_to(tab, step)
+    expect tab.has_text(css(".offer"), "gets an error after {wait} ms.")
+    show_report(tab, "Load")
+    expect cells(tab, 0)[4] == "1,200 → {in_flight}"
+  }
+}
+
+test "a caller is rounded after the call inside it" {
+  set_time_limit(120s)
+  tab = one_call("8")
+  tab.click("Add call inside")
+  expect tab.value("Own work (ms)") == "20" and tab.value("Retries") == "0"
+  expect proposed(tab) == ["140 ms", "100 ms"]
+  round_to(tab, 25)
+  expect proposed(tab) == ["150 ms", "100 ms"]
+}
+
+test "the step is saved, downloaded and opened, and a file with another is refused" {
+  set_time_limit(120s)
+  tab = one_call("12")
+  round_to(tab, 25)
+  tab.reload()
+  show_report(tab, "Timeouts")
+  expect tab.value("Round to") == "25"
+  tab.click("Download")
+  choose_new(tab, "Start with the example checkout")
+  expect tab.value("Round to") == "1"
+  file = tab.downloads()[0].body.utf8_lossy()
+  choose_file(tab, file.bytes)
+  expect tab.value("Round to") == "25"
+
+  before = saved_plan(tab)
+  choose_file(tab, file.replace(`"round_to": 25`, `"round_to": 7`).bytes)
+  expect messages(tab).first()
+    == "That file couldn't be opened. The field “round_to” must be 1, 5, 10, 25, 50 or 100 ms."
+  expect saved_plan(tab) == before and tab.value("Round to") == "25"
+}
+
+test "a step changes nothing else in the checkout, and an older file has 1 ms" {
+  set_time_limit(120s)
+  tab = open_tab("/")
+  show_report(tab, "Timeouts")
+  expect tab.value("Round to") == "1" and tab.texts(css(".offer b")) == ["1.40×"]
+  expect cells(tab, 1)[..3] == ["Check session", "100 ms", "17 ms"]
+  round_to(tab, 10)
+  expect saved_plan(tab).tree == examples.checkout().tree
+  expect headline(tab) == "The shopper gets an error after 2,100 ms"
+  expect tab.texts(css(".costs dd"))[0] == "66"
+
+  tab.click(css(".budget .link", text: "Check session"))
+  enter(tab, "Timeout (ms)", "333")
+  expect cells(tab, 1)[1] == "333 ms" and tab.value("Timeout (ms)") == "333"
+
+  older = write_plan(examples.checkout()).replace(`"round_to":1,`, "")
+  expect not older.contains("round_to")
+  choose_file(tab, older.bytes)
+  tab.click("Replace without downloading")
+  expect tab.value("Round to") == "1" and cells(tab, 1)[2] == "17 ms"
+}
+
+test "“Use these timeouts” sets just those in the table, and they fit, with a lock kept" {
+  set_time_limit(120s)
+  tab = open_tab("/")
+  select(tab, "Check session")
+  enter(tab, "Timeout (ms)", "33")
+  tab.click("Lock this timeout")
+  enter(tab, "Deadline (ms)", "12345")
+  for step in [5, 10, 25, 50, 100] {
+    round_to(tab, step)
+    shown = proposed(tab)
+    tab.click("Use these timeouts")
+    calls = saved_plan(tab).tree.calls()
+    expect calls.map(call => "{call.timeout.with_commas()} ms") == shown and proposed(tab) == shown
+    expect calls.filter(call => call.timeout % step != 0).map(call => Int(call.timeout)) == [33]
+    expect tab.is_visible("Your timeouts fit") and tab.is_disabled("These are in use")
+  }
+}
+
+test "the choice works by keyboard, and keeps the focus through a conflict" {
+  set_time_limit(120s)
+  tab = one_call("12")
+  enter(tab, "Deadline (ms)", "60")
+  tab.focus("Round to")
+  for _ in 0..5 { tab.press("down") }
+  expect saved_plan(tab).round_to == 100 and tab.is_visible(css(".conflict"))
+  tab.press("up")
+  expect tab.is_focused("Round to") and proposed(tab) == ["50 ms"]
+}
+
+test "the choice is within a phone's screen" {
+  tab = open_tab("/")
+  tab.resize(360, 740)
+  round_to(tab, 10)
+  box = tab.bounding_box("Round to")
+  expect box.x >= 0.0 and box.x + box.width <= 360.0 and box.height >= 24.0
+  expect saved_plan(tab).round_to == 10 and not tab.overflows_horizontally(css("html"))
+}
