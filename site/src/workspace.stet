@@ -13,6 +13,7 @@ import ./rules/health { Faults, Health, Slowdown }
 import ./rules/plan { Plan, Pruned, Traffic, check_plan, prune_faults, quoted_names }
 import ./rules/plan_text { read_saved_plan, write_plan }
 import ./rules/proposal { propose }
+import ./rules/remedies
 import ./rules/rounding { Step }
 import ./rules/run { simulate }
 import ./rules/verdict { judge }
@@ -75,6 +76,13 @@ pub live problem_count = @too_short.size
 pub live advice = propose(@plan.tree, @plan.deadline, @plan.round_to)
 pub live proposed_tree: CallTree? = if @advice is :timeouts(tree, _) { tree } else { none }
 pub live short_locks: List<Misfit> = if @advice is :conflict(_, locks) { locks } else { [] }
+
+// The step that would end the conflict, if it's only the rounding that doesn't fit.
+pub live finer_step: Step? = if @advice is :conflict(_, _) {
+  remedies.finer_step(@plan.tree, @plan.deadline, @plan.round_to)
+} else {
+  none
+}
 
 // Makes a change, or says why it was refused.
 fn change(make_change: fn(edit Plan) fails Refusal) {

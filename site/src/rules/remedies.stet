@@ -1,8 +1,8 @@
 // Single changes that would make a tree need less time.
-import ./calls { Call, CallTree }
+import ./calls { Call, CallTree, Timeout }
 import ./editing
 import ./proposal { Proposal, no_headroom, propose, room_taken, short_locks, wait_with }
-import ./rounding { Step }
+import ./rounding { Step, steps }
 
 const most_offered = 3
 
@@ -19,6 +19,12 @@ pub fn best_remedies(tree: CallTree, deadline: Int, step: Step) -> List<Remedy> 
     call,
     proposal: propose(with_call(tree, call), deadline, step),
   })
+}
+
+// The largest step below this one at which some timeouts fit. Each is tried, since 25 ms can fit
+// where 10 doesn't.
+pub fn finer_step(tree: CallTree, deadline: Timeout, step: Step) -> Step? {
+  steps.last_where(finer => finer < step and overrun(tree, deadline, finer) == 0)
 }
 
 // A cut has to shrink the conflict, or if there's none, make room for the main headroom.

@@ -61,3 +61,12 @@ test "a cut that rounding would swallow isn't offered" {
   expect best_remedies(tree, 20, 25).map(remedy => (remedy.cut, remedy.proposal))
     == [(:one_retry, :conflict(50, []))]
 }
+
+test "the finer step is the largest that fits, if any does" {
+  expect [19, 20, 24, 25, 99].map(deadline => finer_step(node("A", 20), deadline, 100))
+    == [none, some(10), some(10), some(25), some(50)]
+  expect finer_step(node("A", 21), 21, 5) == 1 and finer_step(node("A", 21), 20, 1) is none
+
+  // Here 25 ms fits, though 10 ms doesn't.
+  expect finer_step(node("A", 21), 25, 50) == 25 and finer_step(node("A", 21), 29, 10) == 5
+}

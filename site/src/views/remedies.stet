@@ -17,11 +17,17 @@ pub view Remedies() {
     none
   }
 
-  if @offered.is_empty() and @longer_deadline is none { return }
+  if @offered.is_empty() and @longer_deadline is none and workspace.finer_step is none { return }
   <section class="remedies">
     <h3>
       if workspace.advice is :conflict(_, _) { "Ways out" } else { "For more headroom" }
     </h3>
+    if workspace.finer_step is some(step) {
+      <button on.click={workspace.set_round_to(step)}>
+        <span>"Round to {ms(step)} instead"</span>
+        <small>{result_words(propose(workspace.plan.tree, workspace.plan.deadline, step))}</small>
+      </button>
+    }
     for index, remedy in @offered key index {
       <button on.click={workspace.change_call(remedy.call.id, it => it = remedy.call)}>
         <span>{cut_words(remedy)}</span>

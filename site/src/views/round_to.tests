@@ -1,8 +1,11 @@
 import test_tabs { BrowserTab, css, open_tab }
 import ../rules/examples
+import ../rules/plan { Plan }
 import ../rules/plan_text { write_plan }
+import ../rules/samples { node }
 import ./reading {
-  cells, choose_file, choose_new, enter, headline, messages, saved_plan, select, show_report,
+  cells, choose_file, choose_new, enter, headline, messages, open_plan, saved_plan, select,
+  show_report,
 }
 
 with test_tabs
@@ -164,4 +167,55 @@ test "the choice is within a phone's screen" {
   box = tab.bounding_box("Round to")
   expect box.x >= 0.0 and box.x + box.width <= 360.0 and box.height >= 24.0
   expect saved_plan(tab).round_to == 10 and not tab.overflows_horizontally(css("html"))
+}
+
+// B takes 3 × 50 and A 10 more, which is rounded to 200. In steps of 25, that's 3 × 25 + 25.
+fn tight_plan(deadline: Int) -> Plan {
+  Plan { deadline, round_to: 50, tree: node("A", 10, children: [node("B", 20, retries: 2)]) }
+}
+
+test "a conflict that's only the rounding's says so, and each way out leads where it says" {
+  set_time_limit(120s)
+  tab = open_plan(tight_plan(120))
+  show_report(tab, "Timeouts")
+  expect tab.texts(css(".conflict :is(h3, p)")) == [
+    "Conflict: no timeouts in steps of 50 ms fit 120 ms",
+    "Even if each service gets just its usual time, rounded up, all the attempts, pauses and fallbacks need 200 ms. That's 80 ms too long.",
+    "These take the most, with their own work, rounding, pauses and fallbacks:",
+    "It's only the rounding that doesn't fit. A finer step would.",
+  ]
+  expect tab.texts(css(".spending .gauge")) == ["150 ms", "50 ms"]
+  expect proposed(tab) == ["200 ms", "50 ms"]
+  expect tab.texts(css(".remedies button > *")) == [
+    "Round to 25 ms instead", "Fits, with 1.25× the usual time",
+    "Drop a retry from “B”", "Still needs 150 ms",
+    "Raise the deadline to 200 ms", "Fits, with 2.50× the usual time",
+  ]
+
+  tab.click(css("span", text: "Round to 25 ms instead"))
+  expect tab.value("Round to") == "25" and tab.texts(css(".offer b")) == ["1.25×"]
+  tab.click("Undo")
+  tab.click(css("span", text: "Raise the deadline to 200 ms"))
+  expect proposed(tab) == ["200 ms", "50 ms"] and tab.texts(css(".offer b")) == ["2.50×"]
+}
+
+test "rounding isn't blamed for a conflict that every step has" {
+  for (deadline, count) in [(69, 0), (70, 1)] {
+    tab = open_plan(tight_plan(deadline))
+    show_report(tab, "Timeouts")
+    expect tab.count(css(".by-rounding")) == count
+    expect tab.texts(css(".remedies span")).count(way => way.starts_with("Round to")) == count
+  }
+}
+
+test "a lock that's too short for the rounded calls inside it is named, with the step" {
+  var plan = tight_plan(2000)
+  plan.tree.call.timeout = 159
+  plan.tree.call.is_locked = true
+  tab = open_plan(plan)
+  show_report(tab, "Timeouts")
+  expect tab.has_text(css(".conflict"), "the calls beneath it in steps of 50 ms.")
+  expect tab.texts(css(".short-locks li")) == ["“A” needs 160 ms, and is locked at 159 ms."]
+  tab.click(css("span", text: "Round to 25 ms instead"))
+  expect proposed(tab) == ["159 ms", "25 ms"]
 }

@@ -74,7 +74,9 @@ view Offer(tree: CallTree, headroom: Int) {
       "Every service{scope_words(tree)} gets at least "
       <b>{headroom_words(headroom)}</b>
       " its usual time{or_slowest_words(tree)}, plus room for each retry, pause and fallback beneath it."
-      if step > 1 { " Each timeout that's picked is rounded up, in steps of {ms(step)}." }
+      if step > 1 {
+        " Each timeout that's picked is rounded up, in steps of {ms(step)}."
+      }
       if tree.has_locks() {
         " Locked timeouts are kept, and each one's row has the multiple inside it."
       }
@@ -101,26 +103,32 @@ view Conflict(least: Int, locks: [Misfit]) {
 
   <section class="conflict">
     if least > deadline {
-      <h3>"Conflict: no timeouts fit {ms(deadline)}"</h3>
+      <h3>"Conflict: no timeouts{in_steps_words()} fit {ms(deadline)}"</h3>
       <Overrun least={least}/>
     } else {
       <h3>"Conflict: {locks.size.with_noun("lock is", "locks are")} too short"</h3>
     }
     if not locks.is_empty() { <ShortLocks locks={locks}/> }
+    if workspace.finer_step is not none {
+      <p class="by-rounding">"It's only the rounding that doesn't fit. A finer step would."</p>
+    }
   </section>
 }
 
 view Overrun(least: Int) {
   tree = workspace.plan.tree
-  costs = where_time_goes(tree, workspace.plan.round_to)
+  step = workspace.plan.round_to
+  costs = where_time_goes(tree, step)
 
   <p>
-    "Even if each service gets just its usual time{or_slowest_words(tree)}, all the attempts, pauses and fallbacks need "
+    "Even if each service gets just its usual time{or_slowest_words(tree)}{if step > 1 { ", rounded up" } else { "" }}, all the attempts, pauses and fallbacks need "
     <b>{ms(least)}</b>
     if tree.has_locks() { ", with each locked call counted whole" }
     ". That's {ms(least - workspace.plan.deadline)} too long."
   </p>
-  <p>"These take the most, with their own work, pauses and fallbacks:"</p>
+  <p>
+    "These take the most, with their own work, {if step > 1 { "rounding, " } else { "" }}pauses and fallbacks:"
+  </p>
   <ol class="spending">
     for item in costs[..min(costs.size, 5)] key item.call.id {
       <li>
@@ -137,7 +145,9 @@ view Overrun(least: Int) {
 }
 
 view ShortLocks(locks: [Misfit]) {
-  <p>"A lock has to cover its service and the calls beneath it. Even at 1.00×:"</p>
+  <p>
+    "A lock has to cover its service and the calls beneath it{in_steps_words()}. Even at 1.00×:"
+  </p>
   <ul class="short-locks">
     for lock in locks key lock.call.id {
       <li>
@@ -147,6 +157,10 @@ view ShortLocks(locks: [Misfit]) {
       </li>
     }
   </ul>
+}
+
+fn in_steps_words() -> Text {
+  if workspace.plan.round_to > 1 { " in steps of {ms(workspace.plan.round_to)}" } else { "" }
 }
 
 fn or_slowest_words(tree: CallTree) -> Str {
