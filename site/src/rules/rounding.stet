@@ -13,7 +13,8 @@ pub fn round_up(time: Int, step: Step) -> Int {
   proved require time >= 0
   claim result == rounded_up(time, step)
 
-  time.ceil_div(step) * step
+  // Finding the ways out rounds each call hundreds of times, so it pays to skip the division.
+  if step == 1 { time } else { time.ceil_div(step) * step }
 }
 
 // The first whole number of steps that's no shorter than the time.
