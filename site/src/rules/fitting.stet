@@ -1,5 +1,6 @@
 // What it means for timeouts to fit. These definitions are only for claims, and are never built.
 import ./calls { Call, CallTree }
+import ./rounding { Step }
 
 // Every attempt runs to its timeout, every pause is taken, and then the fallback runs.
 pub spec fn longest_wait(call: Call, timeout: Int) -> Int {
@@ -30,6 +31,12 @@ pub spec fn has_time_for(tree: CallTree, own_time: Int) -> Bool {
 
 pub spec fn fits_deadline(tree: CallTree, deadline: Int) -> Bool {
   fits(tree) and longest_wait(tree.call, tree.call.timeout) <= deadline
+}
+
+// Each unlocked timeout is a whole number of steps, and at least one.
+pub spec fn is_in_steps(tree: CallTree, step: Step) -> Bool {
+  (tree.call.is_locked or (tree.call.timeout % step == 0 and tree.call.timeout >= step))
+    and every child in tree.children { is_in_steps(child, step) }
 }
 
 pub spec fn same_but_for_unlocked_timeouts(a: CallTree, b: CallTree) -> Bool {

@@ -2,10 +2,11 @@
 import ./attempts { access_log }
 import ./calls { Call, CallTree, Timeout, outline }
 import ./fitting {
-  fits, fits_deadline, longest_wait, most_normal_work, same_but_for_unlocked_timeouts,
+  fits, fits_deadline, is_in_steps, longest_wait, most_normal_work, same_but_for_unlocked_timeouts,
 }
 import ./health { Faults, health_of }
 import ./proposal { allowance, allowance_beneath, locks_suffice, no_headroom, propose }
+import ./remedies { finer_step }
 import ./rounding { Step }
 import ./run { Run, is_run_of, simulate }
 import ./verdict { is_all_answered, judge }
@@ -87,10 +88,11 @@ pub proof fn whole_page_lacks_nothing(tree: CallTree, deadline: Int, faults: Fau
   answered_run_is_the_outline(simulate(tree, faults), tree, faults)
 }
 
-// A conflict is never a false alarm. If any timeouts that keep the locks would fit, some are
-// proposed, and none fit a deadline below the one that a conflict names.
+// A conflict is never a false alarm. If any timeouts in whole steps that keep the locks would fit,
+// some are proposed, and none fit a deadline below the one that a conflict names.
 pub proof fn conflict_is_real(tree: CallTree, retimed: CallTree, deadline: Int, step: Step) {
   require same_but_for_unlocked_timeouts(tree, retimed) and fits_deadline(retimed, deadline)
+  require is_in_steps(retimed, step)
   claim longest_wait(tree.call, allowance(tree, no_headroom, step)) <= deadline
   claim if Timeout.of(deadline) is some(limit) {
     if propose(tree, limit, step) returns proposal { proposal is :timeouts(_, _) }
@@ -98,4 +100,22 @@ pub proof fn conflict_is_real(tree: CallTree, retimed: CallTree, deadline: Int, 
 
   children_need_their_least(tree, retimed, tree.children.size, step)
   kept_locks_suffice(tree, retimed, step)
+}
+
+// Rounding never leaves the engineer at a dead end. If any timeouts at all that keep the locks
+// would fit, then some are proposed, or else a finer step is offered, at which some are.
+pub proof fn rounding_hides_no_fit(
+  tree: CallTree,
+  retimed: CallTree,
+  deadline: Timeout,
+  step: Step,
+) {
+  require same_but_for_unlocked_timeouts(tree, retimed) and fits_deadline(retimed, deadline)
+  claim if finer_step(tree, deadline, step) returns offered {
+    if propose(tree, deadline, offered else step) returns proposal { proposal is :timeouts(_, _) }
+  }
+
+  any_timeouts_are_in_steps_of_one(retimed)
+  conflict_is_real(tree, retimed, deadline, 1)
+  kept_locks_suffice(tree, retimed, 1)
 }

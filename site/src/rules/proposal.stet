@@ -6,7 +6,8 @@
 import ./audit { Misfit }
 import ./calls { Call, CallTree, Timeout }
 import ./fitting {
-  fits, fits_deadline, has_time_for, longest_wait, most_normal_work, same_but_for_unlocked_timeouts,
+  fits, fits_deadline, has_time_for, is_in_steps, longest_wait, most_normal_work,
+  same_but_for_unlocked_timeouts,
 }
 import ./rounding { Step, round_up, rounded_up }
 
@@ -32,6 +33,8 @@ pub fn propose(tree: CallTree, deadline: Timeout, step: Step) -> Proposal {
       and least == longest_wait(tree.call, allowance(tree, no_headroom, step))
       and locks == short_locks(tree, step)
   }
+
+  claim if result is :timeouts(proposed, _) { is_in_steps(proposed, step) }
 
   // The headroom that's reported is really given, and a percent more for all wouldn't fit.
   claim if result is :timeouts(proposed, headroom) {
@@ -159,6 +162,7 @@ fn fit(tree: CallTree, room: Timeout, assured: Headroom, step: Step) -> CallTree
   proved require locks_suffice(tree, step)
     and longest_wait(tree.call, allowance(tree, assured, step)) <= room
   claim fits_deadline(result, room) and same_but_for_unlocked_timeouts(tree, result)
+  claim is_in_steps(result, step)
   claim tree.call.is_locked or gives_headroom(result, assured)
   claim gives_locks_their_headroom(tree, result, step)
 

@@ -1,7 +1,10 @@
 // Single changes that would make a tree need less time.
 import ./calls { Call, CallTree, Timeout }
 import ./editing
-import ./proposal { Proposal, no_headroom, propose, room_taken, short_locks, wait_with }
+import ./fitting { longest_wait }
+import ./proposal {
+  Proposal, allowance, locks_suffice, no_headroom, propose, room_taken, short_locks, wait_with,
+}
 import ./rounding { Step, steps }
 
 const most_offered = 3
@@ -24,7 +27,22 @@ pub fn best_remedies(tree: CallTree, deadline: Int, step: Step) -> List<Remedy> 
 // The largest step below this one at which some timeouts fit. Each is tried, since 25 ms can fit
 // where 10 doesn't.
 pub fn finer_step(tree: CallTree, deadline: Timeout, step: Step) -> Step? {
-  steps.last_where(finer => finer < step and overrun(tree, deadline, finer) == 0)
+  claim if result is some(finer) { finer < step and has_room(tree, deadline, finer) }
+  claim every other: Step {
+    if other < step and has_room(tree, deadline, other) { result is some(finer) and finer >= other }
+  }
+
+  steps.last_where(finer => {
+    finer < step
+      and wait_with(tree, no_headroom, finer) <= deadline
+      and short_locks(tree, finer).is_empty()
+  })
+}
+
+// At 1.00×, the deadline and every lock are long enough.
+spec fn has_room(tree: CallTree, deadline: Int, step: Step) -> Bool {
+  longest_wait(tree.call, allowance(tree, no_headroom, step)) <= deadline
+    and locks_suffice(tree, step)
 }
 
 // A cut has to shrink the conflict, or if there's none, make room for the main headroom.

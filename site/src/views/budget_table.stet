@@ -9,7 +9,9 @@ import ./words { headroom_words, ms }
 
 pub view BudgetTable() {
   live is_conflict = workspace.proposed_tree is none
-  live lines = budget_lines(workspace.plan.tree, workspace.proposed_tree, workspace.plan.deadline, workspace.plan.round_to)
+  live lines = budget_lines(
+    workspace.plan.tree, workspace.proposed_tree, workspace.plan.deadline, workspace.plan.round_to,
+  )
   live short_locks = Map.of(workspace.short_locks, lock => (lock.call.id, lock.needed))
   live columns = [
     column("name", "Call", sortable: false),

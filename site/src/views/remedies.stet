@@ -7,8 +7,9 @@ import ../workspace
 import ./words { headroom_words, ms, scope_words }
 
 pub view Remedies() {
-  live offered = best_remedies(workspace.plan.tree, workspace.plan.deadline, workspace.plan.round_to)
-    .filter(remedy => result_words(remedy.proposal) != result_words(workspace.advice))
+  live offered = best_remedies(
+    workspace.plan.tree, workspace.plan.deadline, workspace.plan.round_to,
+  ).filter(remedy => result_words(remedy.proposal) != result_words(workspace.advice))
 
   // No deadline would mend a lock that's too short.
   live longer_deadline = if workspace.advice is :conflict(least, []) {
@@ -37,7 +38,9 @@ pub view Remedies() {
     if @longer_deadline is some(deadline) {
       <button on.click={workspace.set_deadline(deadline)}>
         <span>"Raise the deadline to {ms(deadline)}"</span>
-        <small>{deadline_words(propose(workspace.plan.tree, deadline, workspace.plan.round_to))}</small>
+        <small>
+          {deadline_words(propose(workspace.plan.tree, deadline, workspace.plan.round_to))}
+        </small>
       </button>
     }
   </section>

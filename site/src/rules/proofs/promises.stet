@@ -81,6 +81,7 @@ proof fn answered_run_is_the_outline(run: Run, tree: CallTree, faults: Faults) {
 proof fn children_need_their_least(tree: CallTree, retimed: CallTree, count: Int, step: Step) {
   require same_but_for_unlocked_timeouts(tree, retimed)
     and fits(retimed)
+    and is_in_steps(retimed, step)
     and 0 <= count <= tree.children.size
   claim allowance_beneath(tree, count, no_headroom, step) <= match tree.call.order {
     :sequential =>
@@ -97,11 +98,20 @@ proof fn children_need_their_least(tree: CallTree, retimed: CallTree, count: Int
 
 proof fn kept_locks_suffice(tree: CallTree, retimed: CallTree, step: Step) {
   require same_but_for_unlocked_timeouts(tree, retimed) and fits(retimed)
+  require is_in_steps(retimed, step)
   claim locks_suffice(tree, step)
 
   children_need_their_least(tree, retimed, tree.children.size, step)
   prove every i in 0..tree.children.size { locks_suffice(tree.children[i], step) } by {
     kept_locks_suffice(tree.children[i], retimed.children[i], step)
+  }
+}
+
+proof fn any_timeouts_are_in_steps_of_one(tree: CallTree) {
+  claim is_in_steps(tree, 1)
+
+  prove every child in tree.children { is_in_steps(child, 1) } by {
+    any_timeouts_are_in_steps_of_one(child)
   }
 }
 
