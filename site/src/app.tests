@@ -131,6 +131,11 @@ test "the heaviest plan's figures are exact in every report, even beyond 64 bits
   show_report(tab, "Timeouts")
   expect tab.texts(css(".conflict b"))
     == ["{((522 * 191_111_111_111 - 1) * 60_000).with_commas()} ms"]
+
+  // Every time here falls on a step.
+  tab.type("Round to", "100 ms")
+  expect tab.texts(css(".conflict b"))
+    == ["{((522 * 191_111_111_111 - 1) * 60_000).with_commas()} ms"]
   show_report(tab, "Weak spots")
   expect cells(tab, 0) == [
     "Relay",
@@ -175,6 +180,10 @@ test "200 services are each tried, and 191 locks are each kept or named" {
   show_report(tab, "Timeouts")
   expect cells(tab, 0)[2] == "{(191 * (200 + 10) + 9 * 5).with_commas()} ms"
   expect cells(tab, 199)[2] == "5.00× inside 10 ms"
+
+  // The locks' 40,110 ms and the last relay round up to 40,200, and each other relay adds a step.
+  tab.type("Round to", "100 ms")
+  expect (cells(tab, 0)[2], cells(tab, 199)[2]) == ("41,000 ms", "5.00× inside 10 ms")
 
   tab.store(:local, "plan", write_plan(widest_plan(60_000)))
   expect tab.count(css(".short-locks li")) == 191

@@ -267,3 +267,12 @@ test "every unlocked timeout is in whole steps, and none is too short" (
     expect misfits(proposed).is_empty() and proposed.call.worst_wait() <= room
   }
 }
+
+test "given time for 5×, every timeout is the first step that's long enough" {
+  for seed in 1..=100 {
+    tree = seeded_world(seed).tree()
+    for step in steps {
+      expect propose(tree, 60_000, step) == :timeouts(counted_up(tree, 500, step), 500)
+    }
+  }
+}
