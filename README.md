@@ -59,7 +59,8 @@ all that the proposal says go by those timeouts. Your own can still be any whole
 - In a conflict's breakdown, what rounding adds to a call's timeout counts as that call's time.
 - The step is part of the plan, as `round_to` in its file. Older plans and New's starts have 1 ms.
 
-A time above 60,000 ms is refused, with a message that names the field and gives that as the most.
+A typed time above 60,000 ms is refused, with a message that names the field and gives that as the
+most. A number that's too large to read at all, at about 19 digits, gets the browser's words for it.
 
 The plan is kept in the browser, and can be downloaded and opened as JSON. Undo goes back 200
 changes, until the page is reloaded or another tab changes the plan. Slides of one slider, with no
@@ -107,13 +108,17 @@ proved, for every level:
 shown.** Timeouts *fit* if each covers the service's usual work and its slowest normal work, and
 every attempt, pause and fallback of the calls beneath it, and the deadline covers the top call in
 the same way. These are proved:
-- The proposed timeouts fit, each lock is kept exactly, and nothing else is changed.
+- The proposed timeouts fit, each lock is kept exactly, and nothing else is changed. Each of the
+  others is a whole number of steps, and at least one.
 - Each service that the main multiple is for has time for at least that multiple of its usual work.
-  Unless that's 5×, giving them all 0.01× more would miss the deadline, or the top call's lock.
+  Unless that's 5×, giving them all 0.01× more and rounding up would miss the deadline, or the top
+  call's lock.
 - Inside each lock, down to the next, each service has time for the largest multiple that fits the
-  lock, up to 5×. That the lock's row shows that multiple is only tested.
-- A conflict is reported only if no timeouts that keep the locks could fit. It names just the locks
-  that are too short at 1.00×, each with what it needs.
+  lock after rounding, up to 5×. That the lock's row shows that multiple is only tested.
+- A conflict is reported only if no timeouts in whole steps that keep the locks could fit. It names
+  just the locks that are too short at 1.00×, each with what it needs.
+- If any timeouts at all that keep the locks could fit, then some are proposed, or else a finer step
+  is found at which some are. That the page offers that step is only tested.
 - With timeouts that fit, the shopper gets a page or an error by the deadline whatever is broken,
   and a call to a healthy service never times out, however deep it is. If nothing is broken, the
   page is whole, even if every call takes its slowest normal time.
@@ -162,7 +167,10 @@ end at the values that the rules hand to the page.
   and a few written ones, the summary, the rows' counts and the bars are also read back from the
   page and compared with it. So are the times in the list of attempts, for 8 random plans.
 - **Older plans.** That a plan with no locks or slowest normal times keeps its figures is tested
-  against those that were recorded before, for the checkout and 300 random plans.
+  at a step of 1 ms, against those that were recorded before, for the checkout and 300 random plans.
+- **Rounding no further than the next step** is proved of a single time. That a proposal's timeouts
+  are no longer than that is tested against a model that counts up in steps, for 100 random plans
+  at each step. That "Use these timeouts" sets those in the table is tested on the page.
 - **Otherwise only tested:** the lanes and the axis, the extra time for a call beside a longer one,
   the table of timeouts, a conflict's breakdown and ways out, that a valid edit or file is accepted
   and does what it should, when New and Open ask, the wording of a refusal, the marks for a rise and
@@ -191,6 +199,8 @@ end at the values that the rules hand to the page.
   conflict, since nothing is proposed.
 - In a conflict, the retries and pauses to drop are ranked by how much they leave the deadline and
   the locks short, all together. One that helps neither isn't offered.
+- Where round timeouts can't fit, the page shows a conflict. It never proposes one that's off the
+  step, or that's too short. At a deadline of 4,000 ms, the example is a conflict from 25 ms up.
 - In Weak spots, a whole page is best, then a reduced page, then an error. Leaving with nothing is
   worst, since the shopper has waited out the deadline and been told nothing.
 - So that every count fits in 64 bits, a plan has at most 200 calls, 10 levels and 9 retries a call,
