@@ -108,23 +108,28 @@ proved, for every level:
 shown.** Timeouts *fit* if each covers the service's usual work and its slowest normal work, and
 every attempt, pause and fallback of the calls beneath it, and the deadline covers the top call in
 the same way. These are proved:
-- The proposed timeouts fit, each lock is kept exactly, and nothing else is changed. Each of the
-  others is a whole number of steps, and at least one.
+- The proposed timeouts fit, each lock is kept exactly, and nothing but timeouts is changed. Each
+  unlocked timeout is a whole number of steps, and at least one.
 - Each service that the main multiple is for has time for at least that multiple of its usual work.
-  Unless that's 5×, giving them all 0.01× more and rounding up would miss the deadline, or the top
-  call's lock.
-- Inside each lock, down to the next, each service has time for the largest multiple that fits the
-  lock after rounding, up to 5×. That the lock's row shows that multiple is only tested.
+  Unless that's the cap of 5×, giving them all 0.01× more wouldn't fit after rounding.
+- Inside each lock, down to the next, each service has time for at least the largest multiple that
+  fits the lock after rounding, up to the cap.
 - A conflict is reported only if no timeouts in whole steps that keep the locks could fit. It names
   just the locks that are too short at 1.00×, each with what it needs.
-- If any timeouts at all that keep the locks could fit, then some are proposed, or else a finer step
-  is found at which some are. That the page offers that step is only tested.
+- If only the rounding doesn't fit, a finer step is found that has a proposal.
 - With timeouts that fit, the shopper gets a page or an error by the deadline whatever is broken,
   and a call to a healthy service never times out, however deep it is. If nothing is broken, the
   page is whole, even if every call takes its slowest normal time.
-- With timeouts that fit, a broken service never costs the page if every call to it is optional, has
-  a fallback, or is beneath such a call.
-- The timeouts that are named as too short are just those that don't cover what's beneath them.
+- With timeouts that fit, the shopper gets at least a reduced page if every call to a broken service
+  is optional, has a fallback, or is beneath such a call.
+- The timeouts that are named as too short are just those that don't cover their service's
+  work and the calls beneath it.
+
+These parts are only tested:
+- that the cap is 5×, and that no proposed timeout is rounded further than the next step;
+- that the table shows the proposed timeouts and each lock's multiple, that "Use these timeouts"
+  sets those timeouts, and that the page offers the finer step;
+- that "Your timeouts fit" also checks your top call against the deadline.
 
 **What the shopper gets** is proved too. The shopper leaves if, and only if, the wait passes the
 deadline. Otherwise it's an error if the top call got no answer, a whole page if every call got one,
@@ -132,20 +137,23 @@ and else a reduced page. That lists just the unanswered calls whose callers abov
 and none of them is required. For a whole page, each call in the outline was attempted just once,
 and none went to a service that's down or hung.
 
-**Each entry in Weak spots is what you'd get by marking just that service.** It's proved, for your
-timeouts and the proposed ones, that the page is whole at each slowdown up to the one that's given,
-and at none from there to 100×, and that the outcomes for down and hung are those of a plan with
-just that mark. Every service has a row, and none comes before one that tolerates less. The order of
-ties, the words "better" and "worse", and the count beside the proposal are only tested.
+**Each entry in Weak spots is what you'd get by marking just that service.** That's proved for
+"Tolerates", with your timeouts and the proposed ones: the page is whole at each slowdown up to the
+one that's given, and at none from there to 100×. It's also proved that every service has a row, and
+that none comes before one that tolerates less. "When down" and "When hung" use the proved rules
+above, but that they're given the right mark is only tested. So are the order of ties, the words
+"better" and "worse", and the count beside the proposal.
 
 **What becomes of a fault** is partly proved:
 - Editing a call never changes how another call's service is marked. If its old service had a fault,
   the new one gets that when no other call has either name. Otherwise no fault moves.
-- The step that takes faults out takes just those whose service has no call, and lists each of them.
-  A file that opens has no such fault.
+- When unused faults are cleared away, just those whose service has no call go, and each is listed
+  for a message. A file that opens has no such fault.
 
-That every edit goes through those steps, that matching spellings loses no fault on the way, and
-that the list becomes a message or a refusal, is only tested, on random edits and files.
+That the page follows those rules at every edit, and shows the message or refuses the file, is only
+tested, on random edits and files. So is keeping a fault when spellings are matched, and that has a
+known bug: a file that marks one service under two spellings keeps only the last mark, without
+saying so (see REVIEWS.md).
 
 **The limits** of 200 calls and 10 levels are checked whenever a call is added or moved, or a plan is
 read. It's proved that none of those gets past the check, and that an addition or a move that's
@@ -168,13 +176,13 @@ end at the values that the rules hand to the page.
   page and compared with it. So are the times in the list of attempts, for 8 random plans.
 - **Older plans.** That a plan with no locks or slowest normal times keeps its figures is tested
   at a step of 1 ms, against those that were recorded before, for the checkout and 300 random plans.
-- **Rounding no further than the next step** is proved of a single time. That a proposal's timeouts
-  are no longer than that is tested against a model that counts up in steps, for 100 random plans
-  at each step. That "Use these timeouts" sets those in the table is tested on the page.
+- **Rounding no further than the next step** is tested against a model that counts up in steps, for
+  100 random plans at each step. That checks every timeout when there's time for 5×, and just the
+  top call's when there isn't.
 - **Otherwise only tested:** the lanes and the axis, the extra time for a call beside a longer one,
-  the table of timeouts, a conflict's breakdown and ways out, that a valid edit or file is accepted
-  and does what it should, when New and Open ask, the wording of a refusal, the marks for a rise and
-  a fall, undo, saving, and all else that's drawn.
+  a conflict's breakdown and ways out, that a valid edit or file is accepted and does what it
+  should, when New and Open ask, the wording of a refusal, the marks for a rise and a fall, undo,
+  saving, and all else that's drawn.
 
 ## The rules that the brief left open
 
