@@ -59,6 +59,10 @@ all that the proposal says go by those timeouts. Your own can still be any whole
 - In a conflict's breakdown, what rounding adds to a call's timeout counts as that call's time.
 - The step is part of the plan, as `round_to` in its file. Older plans and New's starts have 1 ms.
 
+**A way out, or to more headroom, changes only what it named when you pressed it.** An entry that
+you're still typing is stored first, and kept. If that moves the way out, or changes what it would
+replace or set, the press does nothing. A double click or a double tap is one press.
+
 A typed time above 60,000 ms is refused, with a message that names the field and gives that as the
 most. A number that's too large to read at all, at about 19 digits, gets the browser's words for it.
 
@@ -179,6 +183,8 @@ end at the values that the rules hand to the page.
 - **Rounding no further than the next step** is tested against a model that counts up in steps, for
   100 random plans at each step. That checks every timeout when there's time for 5×, and just the
   top call's when there isn't.
+- **Pressing a way out** is tested in Chromium, for each kind, by mouse and by finger, once and
+  twice, and with 24 drawn entries still being typed. The plan is compared with the button's words.
 - **Otherwise only tested:** the lanes and the axis, the extra time for a call beside a longer one,
   a conflict's breakdown and ways out, that a valid edit or file is accepted and does what it
   should, when New and Open ask, the wording of a refusal, the marks for a rise and a fall, undo,

@@ -179,3 +179,27 @@ test "whatever is being typed, it's kept, and a way out does what it said or not
   // An entry doesn't stop every press.
   expect taken >= 3
 }
+
+test "a double tap doesn't take the way out that an entry has just put in its place" {
+  set_time_limit(120s)
+  tab = open_timeouts(:finger)
+  show_plan(tab, crowded_plan())
+  wait(1s)
+  tab.type("Deadline (ms)", "590")
+  press(tab, way(1), :finger, times: 2)
+  expect tab.texts(way(1)) == ["Round to 25 ms instead"]
+  expect saved_plan(tab) == Plan { ..crowded_plan(), deadline: 590 }
+
+  wait(1s)
+  press(tab, way(1), :finger)
+  expect saved_plan(tab).round_to == 25
+}
+
+test "a way out works by keyboard, and Tab then goes to those that are left" {
+  set_time_limit(120s)
+  tab = open_timeouts(:mouse)
+  tab.press_in(css(".remedies button:first-of-type"), "enter")
+  tab.press("tab")
+  tab.press("space")
+  expect retries(tab) == [0, 0, 1, 2]
+}
