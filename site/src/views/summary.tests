@@ -1,5 +1,8 @@
 import test_tabs { css, open_tab }
-import ./reading { attempts, enter, headline }
+import ../rules/calls { Timeout }
+import ../rules/plan { Plan }
+import ../rules/samples { node, only }
+import ./reading { attempts, enter, headline, open_plan, show_plan }
 
 with test_tabs
 
@@ -90,4 +93,57 @@ test "a missed deadline isn't blamed on an optional call that took no time" {
   tab.click("Promotions: Down")
   expect headline(tab) == "The shopper leaves with nothing after 300 ms"
   expect tab.texts(css(".trail li")) == ["Checkout page took 348 ms"]
+}
+
+const checkout_is_late = "Checkout page would take 348 ms even with all mended beneath it"
+const page_is_late = "Page would take 1,020 ms even with all mended beneath it"
+
+test "the trail stops at the checkout just when the deadline is too short for it when healed" {
+  tab = open_tab("/")
+  for deadline in [150, 300, 347] {
+    enter(tab, "Deadline (ms)", "{deadline}")
+    expect headline(tab) == "The shopper leaves with nothing after {deadline} ms"
+    expect tab.texts(css(".trail li")) == [checkout_is_late]
+  }
+
+  for (deadline, outcome) in [
+    ("348", "leaves with nothing after 348 ms"),
+    ("1000", "leaves with nothing after 1,000 ms"),
+    ("4000", "gets an error after 2,100 ms"),
+  ] {
+    enter(tab, "Deadline (ms)", deadline)
+    expect headline(tab) == "The shopper {outcome}"
+    expect tab.texts(css(".trail li")) == [
+      "Checkout page timed out",
+      "Place the order timed out",
+      "Take payment timed out",
+      "Score risk timed out",
+    ]
+  }
+}
+
+// Page's own work takes 1,000 ms, and Ads then refuses it.
+fn slow_page(deadline: Timeout) -> Plan {
+  var faults = only("Page", :slow(10))
+  faults["Ads"] = :down
+  Plan { deadline, faults, tree: node("Page", 100, timeout: 5000, children: [node("Ads", 20)]) }
+}
+
+test "a call that failed ends the trail if the shopper would have left anyway" {
+  tab = open_tab("/")
+  for deadline in [500, 1000] {
+    show_plan(tab, slow_page(deadline))
+    expect headline(tab) == "The shopper leaves with nothing after {deadline.with_commas()} ms"
+    expect tab.texts(css(".trail li")) == [page_is_late]
+  }
+
+  show_plan(tab, slow_page(1001))
+  expect headline(tab) == "The shopper gets an error after 1,001 ms"
+  expect tab.texts(css(".trail li")) == ["Page failed", "Ads refused"]
+}
+
+test "a call beneath the top ends the trail in the same way" {
+  plan = slow_page(500)
+  tab = open_plan(Plan { ..plan, tree: node("Top", 20, timeout: 5000, children: [plan.tree]) })
+  expect tab.texts(css(".trail li")) == ["Top failed", page_is_late]
 }
