@@ -115,3 +115,17 @@ test "each step of the trail leads to what's to blame for the one before" (
     }
   }
 }
+
+test "when the shopper leaves, the trail goes past no call that would miss the deadline anyway" (
+  world: World,
+  deadline: Patience,
+) {
+  (tree, faults) = (world.tree(), world.faults())
+  if play(tree, faults, deadline).end <= deadline { return }
+
+  steps = trail(tree, simulate(tree, faults), deadline)
+  for at, step in steps {
+    branch = editing.find(tree, step.call.id) else panic("a step is a call in the outline")
+    expect at == steps.size - 1 or held_by_only(step.call.id, branch, faults) <= deadline
+  }
+}
