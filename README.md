@@ -141,6 +141,11 @@ and else a reduced page. That lists just the unanswered calls whose callers abov
 and none of them is required. For a whole page, each call in the outline was attempted just once,
 and none went to a service that's down or hung.
 
+**When the shopper leaves, the trail never goes past a call that would miss the deadline anyway.**
+That's proved at every level, and so is that the trail hands the page that call's time. Working out
+the time with all mended beneath a call is only tested, against the slow model, and so is which
+call the trail goes to next.
+
 **Each entry in Weak spots is what you'd get by marking just that service.** That's proved for
 "Tolerates", with your timeouts and the proposed ones: the page is whole at each slowdown up to the
 one that's given, and at none from there to 100×. It's also proved that every service has a row, and
@@ -203,8 +208,14 @@ end at the values that the rules hand to the page.
 - A timeout is for one attempt, and an answer that comes just as it ends is in time. Errors and
   timeouts are both retried. Nothing is ever canceled.
 - A fallback runs in the caller after the last attempt, takes its own time, and always works.
-- The trail under the headline stops at a call that would be late even with all mended beneath it.
-  Otherwise it follows a required call that failed, or else the trouble that adds the most time.
+- When the shopper leaves, the trail under the headline stops at the first call on it that would
+  miss the deadline even with all mended beneath it, however that call ended, and gives that time.
+  *Mended* is healthy, with no timeout cutting anything short, and the time is for one attempt. A
+  hung service has no time to give. A call with none beneath it, whose timeout is within the
+  deadline, just says that it timed out.
+- Any trail also stops at a call that timed out, or was answered after the deadline, and would be
+  even with all mended beneath it. Otherwise it follows a required call that failed, or else the
+  trouble that adds the most time.
 - A proposal gives each service the same multiple of its usual time, as large as fits, up to 5×,
   and more to a call that runs beside a longer one. It ignores the faults that are marked. A tight
   one can add load, or turn a whole page into an error, and the reports show that.

@@ -57,16 +57,61 @@ fn unanswered(run: Run) -> List<Call> {
   run.children.flat_map(child => unanswered(child))
 }
 
-pub data Step { call: Call, ending: Ending, attempt_wait: Int }
+pub data Step {
+  call: Call,
+  ending: Ending,
+  attempt_wait: Int,
+  has_children: Bool,
+  // If the shopper leaves, and this call would miss the deadline even with all mended beneath it,
+  // this is how long it would then take.
+  late_anyway: Int? = none,
+}
 
 // The chain of calls from the top down to the trouble that's to blame. It's empty if all is well.
 // `run` is the run of `tree`.
 pub fn trail(tree: CallTree, run: Run, deadline: Int) -> List<Step> {
+  claim if run.waited() > deadline { stops_at_first_late_call(result, tree, run, deadline) }
+
+  trail_from(tree, run, deadline, has_left: run.waited() > deadline)
+}
+
+// Each step is a call that the one before made. Just those that would miss the deadline anyway have
+// their time, and no step follows one of them.
+spec fn stops_at_first_late_call(steps: [Step], tree: CallTree, run: Run, deadline: Int) -> Bool {
+  first = steps.first() else return true
+  time = mended_time(tree, run)
+  if first.call != run.call { return false }
+  if time > deadline { return steps.size == 1 and first.late_anyway == time }
+
+  first.late_anyway is none
+    and (steps.size == 1 or any i in 0..min(tree.children.size, run.children.size) {
+      stops_at_first_late_call(steps[1..], tree.children[i], run.children[i], deadline)
+    })
+}
+
+fn trail_from(tree: CallTree, run: Run, deadline: Int, has_left: Bool) -> List<Step> {
+  claim if has_left { stops_at_first_late_call(result, tree, run, deadline) }
+
   if not has_trouble(run) { return [] }
 
-  step = Step { call: run.call, ending: run.ending, attempt_wait: run.attempt_wait() }
+  step = Step {
+    call: run.call,
+    ending: run.ending,
+    attempt_wait: run.attempt_wait(),
+    has_children: not tree.children.is_empty(),
+  }
+
+  time = mended_time(tree, run)
+  if has_left and time > deadline { return [Step { ..step, late_anyway: time }] }
+
   at = child_to_blame(tree, run, deadline) else return [step]
-  [step] + trail(tree.children[at], run.children[at], deadline)
+  [step] + trail_from(tree.children[at], run.children[at], deadline, has_left)
+}
+
+// How long a service works on an attempt once all is mended beneath it. One that's down or hung
+// does no work, and makes no calls.
+fn mended_time(tree: CallTree, run: Run) -> Int {
+  if run.health is :down | :hung { 0 } else { run.work + usual_wait(tree) }
 }
 
 // A position among the run's children, or none if the trouble is the call's own.

@@ -85,15 +85,29 @@ test "each step of the trail leads to what's to blame for the one before" (
   expect steps.is_empty() == play(tree, faults, deadline).log
     .all(entry => entry.ending == :answered and health_of(faults, entry.service) == :healthy)
 
+  has_left = play(tree, faults, deadline).end > deadline
   for at, step in steps {
-    if health_of(faults, step.call.service) is :down | :hung { continue }
+    if health_of(faults, step.call.service) is :down | :hung {
+      expect step.late_anyway is none
+      continue
+    }
+
     branch = editing.find(tree, step.call.id) else panic("a step is a call in the outline")
     next = steps.get(at + 1)?.call.id else step.call.id
+
+    // Once the shopper leaves, a call that would miss the deadline anyway ends it, with that time.
+    alone = held_by_only(step.call.id, branch, faults)
+    if has_left and alone > deadline {
+      expect next == step.call.id and step.late_anyway == alone
+      continue
+    }
+
+    expect step.late_anyway is none
 
     // A call that would be late with all mended beneath it has only itself to blame.
     limit = if step.ending == :timed_out { Int(step.call.timeout) } else { Int(deadline) }
     held = play(branch, faults, deadline).log[0].held()
-    if step.ending != :failed and min(held, held_by_only(step.call.id, branch, faults)) > limit {
+    if step.ending != :failed and min(held, alone) > limit {
       expect next == step.call.id
       continue
     }

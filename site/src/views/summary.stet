@@ -2,7 +2,7 @@
 import icons { Icon }
 import ../rules/attempts { count_attempts }
 import ../rules/calls { Call }
-import ../rules/verdict { Outcome, trail }
+import ../rules/verdict { Outcome, Step, trail }
 import ../workspace
 import ./words { ending_words, ms, outcome_words }
 
@@ -43,17 +43,26 @@ view Trail() {
   } else {
     <ol class="trail" aria-label="The way down to the trouble">
       for step in steps key step.call.id {
-        <li>
-          <b>{step.call.name}</b>
-          if step.ending == :answered {
-            " took {ms(step.attempt_wait)}"
-          } else {
-            " {ending_words(step.ending)}"
-          }
-        </li>
+        <li><b>{step.call.name}</b>" {step_words(step)}"</li>
       }
     </ol>
   }
+}
+
+fn step_words(step: Step) -> Text {
+  took = "took {ms(step.attempt_wait)}"
+  as_it_went = if step.ending == :answered { took } else { Text(ending_words(step.ending)) }
+  time = step.late_anyway else return as_it_went
+  if step.ending == :answered and time == step.attempt_wait { return took }
+  if step.has_children {
+    return "would take {ms(time)} even with all mended beneath it"
+  }
+
+  // There's nothing beneath it to mend, so its time only matters if an attempt outlasts the
+  // shopper.
+  if step.attempt_wait <= workspace.plan.deadline { return as_it_went }
+
+  "{as_it_went}, and would take {ms(time)}"
 }
 
 fn loss_words(call: Call) -> Text {

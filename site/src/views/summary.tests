@@ -1,5 +1,6 @@
 import test_tabs { css, open_tab }
 import ../rules/calls { Timeout }
+import ../rules/health { Health }
 import ../rules/plan { Plan }
 import ../rules/samples { node, only }
 import ./reading { attempts, enter, headline, open_plan, show_plan }
@@ -146,4 +147,26 @@ test "a call beneath the top ends the trail in the same way" {
   plan = slow_page(500)
   tab = open_plan(Plan { ..plan, tree: node("Top", 20, timeout: 5000, children: [plan.tree]) })
   expect tab.texts(css(".trail li")) == ["Top failed", page_is_late]
+}
+
+test "a call that was answered gives its mended time, and not the longer one that it took" {
+  tab = open_tab("/")
+  tab.type("Slowdown of Fraud", "5")
+  enter(tab, "Deadline (ms)", "300")
+  expect tab.texts(css(".trail li")) == [checkout_is_late]
+}
+
+test "a call with none beneath it gives its time if an attempt outlasts the shopper" {
+  tab = open_tab("/")
+  for (health, timeout, words) in [
+    (Health.slow(10), 1000, "Page took 1,000 ms"),
+    (:slow(10), 501, "Page timed out, and would take 1,000 ms"),
+    (:slow(10), 500, "Page timed out"),
+    (:hung, 1000, "Page timed out"),
+  ] {
+    tree = node("Page", 100, timeout: timeout, retries: 1)
+    show_plan(tab, Plan { deadline: 500, faults: only("Page", health), tree })
+    expect headline(tab) == "The shopper leaves with nothing after 500 ms"
+    expect tab.texts(css(".trail li")) == [words]
+  }
 }
