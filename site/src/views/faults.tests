@@ -1,5 +1,5 @@
 // What becomes of a fault when its service is renamed, or is left with no calls.
-import test_tabs { css, open_tab, role }
+import test_tabs { css, open_tab, role, wait }
 import ../rules/examples
 import ../rules/plan { Plan }
 import ../rules/plan_text { write_plan }
@@ -120,4 +120,29 @@ test "a saved plan with a fault that nothing calls still opens, and says what it
   enter(tab, "Deadline (ms)", "900")
   expect tab.count(css(".alert")) == 0 and messages(tab).is_empty()
   expect saved_plan(tab).faults == examples.checkout().faults
+}
+
+fn shop_file(marks: Str) -> Text {
+  `{"deadline": 1000, "faults": {`
+    + marks
+    + `},`
+    + ` "tree": {"call": {"name": "Page", "service": "Shop"}}}`
+}
+
+test "a file that marks a service twice is refused, even if the marks agree" {
+  tab = open_tab("/")
+  for marks in [
+    `"Shop": "down", "shop": {"slow": 2}`,
+    `"shop": {"slow": 2}, "Shop": "down"`,
+    `"Shop": "down", "shop": "healthy"`,
+    `"Shop": "down", "shop": "down"`,
+  ] {
+    choose_file(tab, shop_file(marks).bytes)
+    expect messages(tab) == ["That file couldn't be opened. It marks “Shop” more than once."]
+    expect saved_plan(tab) == examples.checkout() and tab.is_disabled("Undo")
+    wait(1m)
+  }
+
+  choose_file(tab, shop_file(`"shop": "down"`).bytes)
+  expect headline(tab) == "The shopper gets an error after 1 ms"
 }
