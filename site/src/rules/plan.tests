@@ -2,9 +2,10 @@
 import unicode
 import ./calls { CallTree }
 import ./editing { service_spelling }
+import ./health { health_of }
 import ./load { loads }
 import ./plan_text { Unreadable, read_plan, write_plan }
-import ./samples { Service, World }
+import ./samples { Service, World, node }
 
 type Slip = no_slip | capitals | outer_spaces | two_spaces | no_break_space | split_accent | unseen
 
@@ -79,4 +80,25 @@ test "a file opens with all of its faults, or is refused for each that nothing c
   }
 
   expect uncalled.is_empty() and opened.faults == kept
+}
+
+test "however a file spells its marks, each is kept, or it's refused for a service with two" (
+  marks: List<(Service, Slip, Health)>,
+) {
+  tree = node("Page", 1, children: Service.all.map(it => node(spelled(it.name, :no_slip), 1)))
+  var faults = Faults(), written = List<(Text, Health)>()
+  for (service, slip, health) in marks[..min(marks.size, 4)] {
+    if faults.has(spelled(service.name, slip)) { continue }
+    faults[spelled(service.name, slip)] = health
+    written.push((spelled(service.name, :no_slip), health))
+  }
+
+  doubled = tree.services().filter(service => written.count(mark => mark.0 == service) > 1)
+  opened = read_plan(write_plan(Plan { deadline: 100, faults, tree })) catch Unreadable(problem) {
+    expect doubled.any(service => problem.reason.contains("“{service}”"))
+    return
+  }
+
+  for (service, health) in written { expect health_of(opened.faults, service) == health }
+  expect doubled.is_empty()
 }
