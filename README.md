@@ -85,8 +85,9 @@ that this tab opened or downloaded since it loaded. Only that one file counts, n
 - A file with a fault on a service that nothing calls is refused, naming the service. A plan that's
   saved in the browser opens without such a fault, and says so until it's next changed.
 
-A file is also refused for an unknown field, a blank name or a number out of range. The reason is a
-whole sentence, which names the field where there is one. Service names that differ only in case,
+A file that marks one service more than once is refused, naming the service, even if the marks
+agree. It's also refused for an unknown field, a blank name or a number out of range. The reason is
+a whole sentence, which names the field where there is one. Service names that differ only in case,
 spacing, invisible characters or how an accent was typed are one service.
 
 ## The rules
@@ -158,11 +159,11 @@ above, but that they're given the right mark is only tested. So are the order of
   the new one gets that when no other call has either name. Otherwise no fault moves.
 - When unused faults are cleared away, just those whose service has no call go, and each is listed
   for a message. A file that opens has no such fault.
+- The check for a service that's marked twice finds one just when two marks count as one service.
 
 That the page follows those rules at every edit, and shows the message or refuses the file, is only
-tested, on random edits and files. So is keeping a fault when spellings are matched, and that has a
-known bug: a file that marks one service under two spellings keeps only the last mark, without
-saying so (see REVIEWS.md).
+tested, on random edits and files. So is that a file that opens keeps every mark, however it's
+spelled.
 
 **The limits** of 200 calls and 10 levels are checked whenever a call is added or moved, or a plan is
 read. It's proved that none of those gets past the check, and that an addition or a move that's

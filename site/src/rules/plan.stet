@@ -69,6 +69,30 @@ pub fn Plan.update_call(edit self, call: Call) {
   if is_renamed and @faults.swap_remove(before) is some(health) { @faults[call.service] = health }
 }
 
+// The first service that's marked under two spellings. It's spelled as its first call does, if any.
+pub fn Plan.service_marked_twice(self) -> Text? {
+  claim (result is none) == every one, _ in @faults {
+    every other, _ in @faults { one == other or service_key(one) != service_key(other) }
+  }
+
+  var seen = Map<Text, Text>()
+  for marked, _ in @faults {
+    invariant every done, _ in @faults { _rest.has(done) or seen.get(service_key(done)) == done }
+    invariant every name_key, done in seen {
+      @faults.has(done) and not _rest.has(done) and service_key(done) == name_key
+    }
+
+    key = service_key(marked)
+    if seen.has(key) {
+      return @tree.services().first_where(service => service_key(service) == key) else marked
+    }
+
+    seen[key] = marked
+  }
+
+  none
+}
+
 // The rules compare services by their exact names, so this spells each as its first call does.
 pub fn Plan.match_services(edit self) {
   var spellings = Map<Text, Text>()

@@ -11,7 +11,8 @@ pub fn write_plan(plan: Plan) -> Text {
   json.encode_deep(plan) catch _ { panic("a plan's depth is limited") }
 }
 
-// Reads a file. A fault on a service that nothing calls is probably misspelled, so it's refused.
+// Reads a file. A fault on a service that nothing calls is probably misspelled, so it's refused. So
+// is a second mark on one service, since only one could be kept.
 pub fn read_plan(text: Str) -> Plan {
   claim if succeeds {
     is_within_limits(result.tree) and result.tree.call.need == :required
@@ -21,7 +22,12 @@ pub fn read_plan(text: Str) -> Plan {
     every service, _ in result.faults { is_called(result.tree, service) }
   }
 
-  plan = decode_plan(text)
+  written = decode_plan(text)
+  if written.service_marked_twice() is some(service) {
+    fail Unreadable { reason: "It marks “{service}” more than once." }
+  }
+
+  plan = tidied(written)
   lost = prune_faults(plan).lost
   if lost.is_empty() { return plan }
 
@@ -29,18 +35,20 @@ pub fn read_plan(text: Str) -> Plan {
   fail Unreadable { reason: "It has {faults} on {quoted_names(lost)}, which nothing calls." }
 }
 
-// Reads the browser's save. That can't be mended as a file can, so such a fault is let through.
+// Reads the browser's save. That can't be mended as a file can, so those are let through.
 pub fn read_saved_plan(text: Str) -> Plan? {
-  decode_plan(text) catch Unreadable(_) { return none }
+  tidied(decode_plan(text)) catch Unreadable(_) { return none }
 }
 
 fn decode_plan(text: Str) -> Plan {
+  json.decode_strict<Plan>(text) catch error {
+    fail Unreadable { reason: json_sentence(error, text) }
+  }
+}
+
+fn tidied(take plan: Plan) -> Plan {
   claim if succeeds {
     is_within_limits(result.tree) and result.tree.call.need == :required
-  }
-
-  var plan = json.decode_strict<Plan>(text) catch error {
-    fail Unreadable { reason: json_sentence(error, text) }
   }
 
   plan.match_services()

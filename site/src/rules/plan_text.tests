@@ -82,6 +82,20 @@ test "a file is refused for every fault that nothing calls, but “healthy” is
     == read_plan(by_hand)
 }
 
+test "a file is refused for a second mark in any spelling, but a save with one still opens" {
+  for (marks, reason) in [
+    (`"t": "down", "S": "hung", " t": "down"`, "It marks “T” more than once."),
+    (`"W": "healthy", "w": "healthy"`, "It marks “w” more than once."),
+    (`"T": "down", "T": "down"`, "The field “faults.T” appears twice."),
+  ] {
+    expect complaint(by_hand.replace(`"deadline"`, `"faults": {` + marks + `}, "deadline"`))
+      == reason
+  }
+
+  save = by_hand.replace(`"deadline"`, `"faults": {"T": "down", "t": "down"}, "deadline"`)
+  expect read_saved_plan(save)?.faults == only("T", :down)
+}
+
 test "a file's services are matched as typed ones are" {
   tree = node("A", 1, children: [node("Catalog", 1), node("catalog ", 1)])
   plan = read_plan(write_plan(Plan { deadline: 1, faults: only("CATALOG", :down), tree }))
