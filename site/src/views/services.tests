@@ -1,7 +1,8 @@
 // On a phone, the services are in a dock that scrolls.
-import test_tabs { BrowserTab, css, open_blank_tab }
+import random
+import test_tabs { BrowserTab, css, open_blank_tab, wait }
 import ../rules/examples
-import ./reading { saved_plan }
+import ./reading { saved_plan, select }
 
 with test_tabs
 
@@ -43,4 +44,34 @@ test "a swipe that begins on a slider's track only scrolls, and its handle can b
   expect saved_plan(tab).faults.get("Fraud") == :slow(100) and tab.value(slider) == "100"
   tab.click("Undo")
   expect tab.value(slider) == "20" and tab.is_disabled("Undo")
+}
+
+// The edit that's undone would be lost to Redo by any change, even one that's taken back.
+test "a swipe up or down changes nothing, wherever it begins and however it slants" {
+  set_time_limit(5m)
+  tab = open_phone()
+  tab.click("Heal all")
+  tab.click("Undo")
+  if each(false, true) { select(tab, "Score risk") }
+
+  var rng = random.new(1)
+  for round in 0..36 {
+    down = (40.0 + 100.0 * rng.float()) * [1.0, -1.0][rng.below(2)]
+    right = down * (1.6 * rng.float() - 0.8)
+    tab.hover(slider)
+    if round % 2 == 0 {
+      // The handle is about a fifth of the way along.
+      swipe(tab, if round % 3 == 0 { 0.17 + 0.06 * rng.float() } else { rng.float() }, right, down)
+    } else {
+      page = tab.bounding_box(css(".app"))
+      (x, y) = (10.0 + 370.0 * rng.float(), 150.0 + 640.0 * rng.float() - page.y)
+      tab.finger_down(css(".app"), x, y)
+      tab.finger_move(css(".app"), x + right, y + down)
+      tab.finger_up()
+    }
+
+    wait(1s)
+    expect saved_plan(tab) == examples.checkout() and tab.value(slider) == "20"
+    expect tab.is_disabled("Undo") and tab.is_enabled("Redo")
+  }
 }
