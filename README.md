@@ -68,7 +68,8 @@ most. A number that's too large to read at all, at about 19 digits, gets the bro
 
 The plan is kept in the browser, and can be downloaded and opened as JSON. Undo goes back 200
 changes, until the page is reloaded or another tab changes the plan. Slides of one slider, with no
-other change between them, are undone together.
+other change between them, are undone together. A finger only changes a slider once it has moved
+sideways, so a swipe that scrolls changes nothing.
 
 **New and Open never replace work that you have no copy of unless you agree.** You can download the
 plan and replace it, just replace it, or cancel, and Undo brings a replaced plan back. They don't
@@ -191,6 +192,7 @@ end at the values that the rules hand to the page.
   top call's when there isn't.
 - **Pressing a way out** is tested in Chromium, for each kind, by mouse and by finger, once and
   twice, and with 24 drawn entries still being typed. The plan is compared with the button's words.
+- **A swipe that scrolls** is tested in Chromium, from 72 drawn places on a phone's screen.
 - **Otherwise only tested:** the lanes and the axis, the extra time for a call beside a longer one,
   a conflict's breakdown and ways out, that a valid edit or file is accepted and does what it
   should, when New and Open ask, the wording of a refusal, the marks for a rise and a fall, undo,

@@ -1,6 +1,6 @@
 // The list of services, where each can be marked as slow, down or hung.
 import ../rules/examples { Incident }
-import ../rules/health { Faults, Health, health_of }
+import ../rules/health { Faults, Health, Slowdown, health_of }
 import ../workspace
 import ./words { health_words }
 
@@ -73,17 +73,58 @@ pub view HealthPicker(service: Str) {
       </button>
     }
   </div>
-  if health is :slow(times) {
-    <label class="slowdown">
-      <input
-        type="range"
-        min="2"
-        max="100"
-        aria-label="Slowdown of {service}"
-        value={times}
-        on.input={workspace.slide(service, value)}
-      />
-      <span>"{times}×"</span>
-    </label>
+  if health is :slow(times) { <Slider service={service} times={times}/> }
+}
+
+// In pixels. A browser has chosen whether to scroll by the time that a finger has gone this far.
+const sure_slide = 20.0
+
+// A finger that's lifted after less than this has only tapped.
+const least_slide = 4.0
+
+// A browser moves the handle as soon as a finger lands, though that may be the start of a scroll.
+// So a finger's value is held back until it has gone sideways.
+view Slider(service: Str, times: Slowdown) {
+  var landed_at: (F64, F64)? = none
+  var held_back: Slowdown? = none
+
+  // A new key puts the handle back.
+  var resets = 0
+
+  fn slide_if_sideways(pointer: PointerEvent, least: F64) {
+    (x, y) = @landed_at else return
+    if (pointer.client_x - x).abs() <= max(least, (pointer.client_y - y).abs()) { return }
+
+    @landed_at = none
+    if @held_back.take() is some(slowdown) { workspace.slide(service, slowdown) }
   }
+
+  fn let_go() {
+    @landed_at = none
+    if @held_back.take() is not none { @resets += 1 }
+  }
+
+  <label
+    class="slowdown"
+    on.pointermove={slide_if_sideways(event, sure_slide)}
+    on.pointerup={
+      slide_if_sideways(event, least_slide)
+      let_go()
+    }
+    on.pointercancel={let_go()}
+  >
+    <input
+      key={@resets}
+      type="range"
+      min="2"
+      max="100"
+      aria-label="Slowdown of {service}"
+      value={times}
+      on.pointerdown={if event.touch or event.pen { @landed_at = (event.client_x, event.client_y) }}
+      on.input={
+        if @landed_at is none { workspace.slide(service, value) } else { @held_back = value }
+      }
+    />
+    <span>"{times}×"</span>
+  </label>
 }

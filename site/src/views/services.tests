@@ -46,6 +46,11 @@ test "a swipe that begins on a slider's track only scrolls, and its handle can b
   expect tab.value(slider) == "20" and tab.is_disabled("Undo")
 }
 
+// Where a move ends. It's turned round if it would leave the screen.
+fn end_within(size: F64, start: F64, move: F64) -> F64 {
+  if 0.0 < start + move < size { start + move } else { start - move }
+}
+
 // The edit that's undone would be lost to Redo by any change, even one that's taken back.
 test "a swipe up or down changes nothing, wherever it begins and however it slants" {
   set_time_limit(5m)
@@ -59,19 +64,65 @@ test "a swipe up or down changes nothing, wherever it begins and however it slan
     down = (40.0 + 100.0 * rng.float()) * [1.0, -1.0][rng.below(2)]
     right = down * (1.6 * rng.float() - 0.8)
     tab.hover(slider)
-    if round % 2 == 0 {
-      // The handle is about a fifth of the way along.
-      swipe(tab, if round % 3 == 0 { 0.17 + 0.06 * rng.float() } else { rng.float() }, right, down)
-    } else {
-      page = tab.bounding_box(css(".app"))
-      (x, y) = (10.0 + 370.0 * rng.float(), 150.0 + 640.0 * rng.float() - page.y)
-      tab.finger_down(css(".app"), x, y)
-      tab.finger_move(css(".app"), x + right, y + down)
-      tab.finger_up()
+    (box, page) = (tab.bounding_box(slider), tab.bounding_box(css(".app")))
+
+    // The handle is about a fifth of the way along the slider.
+    (x, y) = match round % 4 {
+      0 => (box.x + box.width * (0.17 + 0.06 * rng.float()), box.y + box.height / 2.0)
+      1 => (box.x + box.width * rng.float(), box.y + box.height * rng.float())
+      else => (2.0 + 386.0 * rng.float(), 2.0 + 796.0 * rng.float())
     }
 
+    tab.finger_down(css(".app"), x, y - page.y)
+    tab.finger_move(css(".app"), end_within(390.0, x, right), end_within(800.0, y, down) - page.y)
+    tab.finger_up()
     wait(1s)
     expect saved_plan(tab) == examples.checkout() and tab.value(slider) == "20"
     expect tab.is_disabled("Undo") and tab.is_enabled("Redo")
   }
+}
+
+fn slowdown(tab: BrowserTab) -> Int {
+  health = saved_plan(tab).faults.get("Fraud")
+  some(:slow(times)) = health else panic("Fraud is slow")
+  expect tab.value(slider) == "{times}" and tab.texts(css(".slowdown span")) == ["{times}×"]
+  times
+}
+
+test "the page follows a finger that's still sliding, and a short slide counts too" {
+  set_time_limit(120s)
+  tab = open_phone()
+  box = tab.bounding_box(slider)
+  (x, y) = (box.width * 0.2, box.height / 2.0)
+  tab.finger_down(slider, x, y)
+  tab.finger_move(slider, x + 100.0, y + 10.0)
+  expect 45 <= slowdown(tab) <= 55
+  tab.finger_up()
+
+  tab.click("Undo")
+  swipe(tab, 0.2, 18.0, 0.0)
+  expect 23 <= slowdown(tab) <= 28
+}
+
+test "after a tap on the track, the handle is where the plan has it" {
+  set_time_limit(120s)
+  tab = open_phone()
+  tab.tap(slider)
+  expect slowdown(tab) is 20 | 51
+}
+
+test "the mouse and the keys work a slider, even after a swipe" {
+  set_time_limit(120s)
+  tab = open_phone()
+  swipe(tab, 0.75, 0.0, -40.0)
+  tab.press_in(slider, "right")
+  expect slowdown(tab) == 21
+
+  box = tab.bounding_box(slider)
+  tab.point_at(slider, box.width / 2.0, box.height / 2.0)
+  tab.pointer_down()
+  expect slowdown(tab) == 51
+  tab.point_at(slider, box.width, box.height / 2.0)
+  tab.pointer_up()
+  expect slowdown(tab) == 100
 }
