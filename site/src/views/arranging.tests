@@ -1,5 +1,8 @@
-import test_tabs { css, open_tab }
-import ./reading { attempts, enter, headline, select }
+import test_tabs { BrowserTab, css, open_tab }
+import ../rules/editing
+import ../rules/plan { Plan }
+import ../rules/samples { node }
+import ./reading { attempts, enter, headline, messages, open_plan, saved_plan, select }
 
 with test_tabs
 
@@ -70,4 +73,45 @@ test "an eleventh level is refused, with the reason" {
 
   expect tab.has_text(css(".toast"), "Calls can be nested at most 10 levels deep.")
   expect tab.count(css("[data-call]")) == 24 + 6
+}
+
+// A chain from L1 down, with enough other calls in L1 to make up the count.
+fn chain(levels: Int, count: Int) -> Plan {
+  var tree = node("L{levels}", 1)
+  for level in reverse 1..levels { tree = node("L{level}", 1, children: [tree]) }
+  for index in levels..count { tree.children.push(node("Other {index}", 1)) }
+
+  tree.number_calls()
+  Plan { deadline: 1000, tree }
+}
+
+// Types on, wherever the cursor is.
+fn type_new(tab: BrowserTab) {
+  for letter in ["N", "e", "w"] { tab.press(letter) }
+}
+
+test "typing after a refused addition renames no call" {
+  set_time_limit(120s)
+  (plan, button, reason) = each(
+    (chain(10, 10), "Add call inside", "Calls can be nested at most 10 levels deep."),
+    (chain(9, 200), "Add call inside", "An outline can have at most 200 calls."),
+    (chain(9, 200), "Add call after", "An outline can have at most 200 calls."),
+  )
+
+  tab = open_plan(plan)
+  select(tab, "L{plan.tree.levels()}")
+  tab.click(button)
+  type_new(tab)
+  tab.press("tab")
+  expect messages(tab) == [reason] and saved_plan(tab) == plan
+}
+
+test "typing after an addition at the tenth level names the new call" {
+  tab = open_plan(chain(10, 10))
+  select(tab, "L9")
+  tab.click("Add call inside")
+  type_new(tab)
+  tab.press("enter")
+  ninth = editing.find(saved_plan(tab).tree, 8) else panic("L9 is still there")
+  expect ninth.calls().map(call => call.name) == ["L9", "L10", "New"]
 }
