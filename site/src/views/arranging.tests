@@ -2,7 +2,7 @@ import test_tabs { BrowserTab, css, open_tab }
 import ../rules/editing
 import ../rules/plan { Plan }
 import ../rules/samples { node }
-import ./reading { attempts, enter, headline, messages, open_plan, saved_plan, select }
+import ./reading { attempts, enter, headline, messages, open_plan, saved_plan, select, show_plan }
 
 with test_tabs
 
@@ -114,4 +114,27 @@ test "typing after an addition at the tenth level names the new call" {
   tab.press("enter")
   ninth = editing.find(saved_plan(tab).tree, 8) else panic("L9 is still there")
   expect ninth.calls().map(call => call.name) == ["L9", "L10", "New"]
+}
+
+test "the cursor goes into a field just when a call is added, and then it's that call's name" {
+  set_time_limit(5m)
+  (levels, count) = each((9, 9), (10, 10), (10, 199), (10, 200))
+  plan = chain(levels, count)
+  tab = open_tab("/")
+  for (button, level) in [("Add call inside", levels + 1), ("Add call after", levels)] {
+    for is_by_key in [false, true] {
+      show_plan(tab, plan)
+      select(tab, "L{levels}")
+      tab.focus("Retries")
+      if is_by_key { tab.press_in(button, "enter") } else { tab.click(button) }
+
+      is_added = level <= 10 and count < 200
+      expect saved_plan(tab).tree.calls().size == count + if is_added { 1 } else { 0 }
+      if is_added {
+        expect tab.is_focused("Call") and tab.texts(css(".inspector h2")) == ["New call"]
+      } else {
+        expect tab.count(css(":is(input, select):focus")) == 0
+      }
+    }
+  }
 }
