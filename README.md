@@ -18,7 +18,8 @@ It opens on a checkout of 24 calls, where a slow fraud check is attempted 24 tim
 - **Edit.** Click a call to set its work, slowest normal work, timeout, lock, retries, pauses and
   fallback, or to add calls. Drag it, or use the arrow buttons, to nest it somewhere else. Below its
   fields is a list of the attempts that its row draws, in the order sent, with their exact times.
-  Tab reaches the list, and the arrow keys scroll it.
+  Tab reaches the list, and the arrow keys scroll it. Adding a call puts the cursor in its name, and
+  an addition that's refused puts it in no field.
 - **Timeouts** marks those that are too short, and proposes ones that fit the deadline. If none can,
   it shows the conflict, the calls that take the time, and ways out.
 - **Load** has each service's attempts, rate, concurrency and waste, now and with the proposal. A

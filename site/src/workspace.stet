@@ -84,21 +84,23 @@ pub live finer_step: Step? = if @advice is :conflict(_, _) {
   none
 }
 
-// Makes a change, or says why it was refused.
-fn change(make_change: fn(edit Plan) fails Refusal) {
+// Makes a change, or says why it was refused. Returns whether the plan changed.
+fn change(make_change: fn(edit Plan) fails Refusal) -> ignorable Bool {
   var changed = copy @plan
   {
     make_change(edit changed)
     changed.match_services()
     check_plan(changed)
   } catch Refusal(refusal) {
-    return explain(refusal)
+    explain(refusal)
+    return false
   }
 
-  if changed == @plan { return }
+  if changed == @plan { return false }
 
   @history.record(@this_step)
   advance(prune_faults(changed))
+  true
 }
 
 fn advance(next: Pruned) {
@@ -187,7 +189,8 @@ pub fn change_call(id: Int, make_change: fn(edit Call)) {
   change(it => it.update_call(call))
 }
 
-pub fn add_call(place: Place) {
+// Selects the new call. Returns false if it was refused.
+pub fn add_call(place: Place) -> Bool {
   change(it => @selected_id = editing.add(edit it.tree, place))
 }
 

@@ -27,8 +27,7 @@ pub view ArrangeButtons(id: Int) {
   next_place = place_after(workspace.plan.tree, id)
 
   fn add(place: Place) {
-    workspace.add_call(place)
-    Window.focus("call-name")
+    if workspace.add_call(place) { Window.focus("call-name") }
   }
 
   <div class="arrange">
