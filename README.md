@@ -72,6 +72,11 @@ changes, until the page is reloaded or another tab changes the plan. Slides of o
 other change between them, are undone together. A finger only changes a slider once it has moved
 sideways, so a swipe that scrolls changes nothing.
 
+Three limits to know of:
+- A browser that's killed can lose the latest edits.
+- The page can't tell whether a download arrived, so a blocked one still counts as a copy.
+- "Shoppers a second" is at most 1,000,000.
+
 **New and Open never replace work that you have no copy of unless you agree.** You can download the
 plan and replace it, just replace it, or cancel, and Undo brings a replaced plan back. They don't
 ask if the plan is one of New's two starts, is the same as the incoming one, or is the last file
