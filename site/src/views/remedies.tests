@@ -180,6 +180,22 @@ test "whatever is being typed, it's kept, and a way out does what it said or not
   expect taken >= 3
 }
 
+test "a way out doesn't overwrite an entry in the very field that it would change" {
+  set_time_limit(120s)
+  pointer = each(Pointer.mouse, :finger)
+  tab = open_timeouts(pointer)
+  for (field, value, place) in [(Field.retries, 3, 2), (:pause, 59, 3), (:deadline, 521, 6)] {
+    show_plan(tab, crowded_plan())
+    wait(1s)
+    tab.click(css(".budget .link", text: "B"))
+    words = tab.texts(way(place))
+    tab.type(field.label, "{value}")
+    press(tab, way(place), pointer)
+    expect saved_plan(tab) == field.entered(crowded_plan(), 0, value)
+    expect tab.texts(way(place)) == words
+  }
+}
+
 test "a double tap doesn't take the way out that an entry has just put in its place" {
   set_time_limit(120s)
   tab = open_timeouts(:finger)
