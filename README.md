@@ -167,6 +167,7 @@ above, but that they're given the right mark is only tested. So are the order of
 - When unused faults are cleared away, just those whose service has no call go, and each is listed
   for a message. A file that opens has no such fault.
 - The check for a service that's marked twice finds one just when two marks count as one service.
+  Which spellings count as one is only tested.
 
 That the page follows those rules at every edit, and shows the message or refuses the file, is only
 tested, on random edits and files. So is that a file that opens keeps every mark, however it's
@@ -222,9 +223,9 @@ end at the values that the rules hand to the page.
   *Mended* is healthy, with no timeout cutting anything short, and the time is for one attempt. A
   hung service has no time to give. A call with none beneath it, whose timeout is within the
   deadline, just says that it timed out.
-- Any trail also stops at a call that timed out, or was answered after the deadline, and would be
-  even with all mended beneath it. Otherwise it follows a required call that failed, or else the
-  trouble that adds the most time.
+- Any trail also stops at a call that timed out, or was answered too late for the deadline, if
+  mending all beneath it wouldn't change that. Otherwise it follows a required call that failed, or
+  else the trouble that adds the most time.
 - A proposal gives each service the same multiple of its usual time, as large as fits, up to 5×,
   and more to a call that runs beside a longer one. It ignores the faults that are marked. A tight
   one can add load, or turn a whole page into an error, and the reports show that.
