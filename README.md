@@ -62,7 +62,8 @@ all that the proposal says go by those timeouts. Your own can still be any whole
 
 **A way out, or to more headroom, changes only what it named when you pressed it.** An entry that
 you're still typing is stored first, and kept. If that moves the way out, or changes what it would
-replace or set, the press does nothing. A double click or a double tap is one press.
+replace or set, the press does nothing. A double click or a double tap is one press. "Use these
+timeouts" also stores such an entry first, and then uses the proposal that follows from it.
 
 A typed time above 60,000 ms is refused, with a message that names the field and gives that as the
 most. A number that's too large to read at all, at about 19 digits, gets the browser's words for it.
@@ -95,7 +96,8 @@ that this tab opened or downloaded since it loaded. Only that one file counts, n
 A file that marks one service more than once is refused, naming the service, even if the marks
 agree. It's also refused for an unknown field, a blank name or a number out of range. The reason is
 a whole sentence, which names the field where there is one. Service names that differ only in case,
-spacing, invisible characters or how an accent was typed are one service.
+spacing, invisible characters or how an accent was typed are one service. A plan that's saved in the
+browser with two marks on one service opens with the last.
 
 ## The rules
 
