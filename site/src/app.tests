@@ -3,7 +3,7 @@ import ./rules/calls { Call, CallTree, Millis }
 import ./rules/plan { Plan }
 import ./rules/plan_text { write_plan }
 import ./rules/samples { node }
-import ./views/reading { attempts, cells, enter, select, show_report }
+import ./views/reading { attempts, cells, choose_file, enter, headline, select, show_report }
 
 with test_tabs
 
@@ -211,4 +211,22 @@ test "the rows' timelines line up with the axis, however deep they are" {
 test "random clicks and keys don't break the page" {
   set_time_limit(120s)
   open_tab("/").run_random_steps(80)
+}
+
+// This is the example in README.md.
+const stock_file = `{"deadline": 1000, "faults": {"Stock": {"slow": 5}}, "tree": {`
+  + `"call": {"name": "Page", "service": "Shop", "work": 10, "timeout": 250, "retries": 1}, `
+  + `"children": [{"call": `
+  + `{"name": "Check stock", "service": "Stock", "work": 40, "timeout": 100, "retries": 2}}]}}`
+
+test "the README's example gives the figures that it shows" {
+  tab = open_tab("/")
+  choose_file(tab, stock_file.bytes)
+  expect headline(tab) == "The shopper gets an error after 500 ms"
+  expect (attempts(tab, 0), attempts(tab, 1)) == ("2", "6")
+
+  show_report(tab, "Timeouts")
+  expect tab.texts(css(".offer b")) == ["3.82×"]
+  expect cells(tab, 0)[..3] == ["Page", "60 short 250 ms", "498 ms"]
+  expect cells(tab, 1)[..3] == ["Check stock", "100 ms", "153 ms"]
 }

@@ -1,3 +1,4 @@
+import ./health { Faults }
 import ./rounding { Step }
 import ./samples { World, node, only }
 
@@ -186,4 +187,15 @@ test "each kind of mistake in the JSON has its own sentence" {
   level = `{"call": {"name": "A", "service": "S"}, "children": [`
   expect complaint(`{"deadline": 1, "tree": ` + level.repeat(1000) + "]}".repeat(1000) + "}")
     == "Calls can be nested at most 10 levels deep."
+}
+
+test "a save with two marks on one service opens with the last" {
+  for (marks, faults) in [
+    (`"T": "down", "t": "hung"`, only("T", :hung)),
+    (`"t": "hung", "T": "down"`, only("T", :down)),
+    (`"T": "down", "t": "healthy"`, Faults()),
+  ] {
+    save = by_hand.replace(`"deadline"`, `"faults": {` + marks + `}, "deadline"`)
+    expect read_saved_plan(save)?.faults == faults
+  }
 }

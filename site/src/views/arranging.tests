@@ -138,3 +138,19 @@ test "the cursor goes into a field just when a call is added, and then it's that
     }
   }
 }
+
+test "a call that's moved down lets the next be made, and the keys undo and redo that" {
+  tab = open_tab("/")
+  select(tab, "Score risk")
+  tab.click("Move down")
+  moved = saved_plan(tab)
+  expect tab.texts(css(".timeline .name"))[16..18] == ["Authorize card", "Score risk"]
+  expect (attempts(tab, 17), attempts(tab, 16)) == ("8", "24")
+  expect tab.texts(css(".costs dd"))[0] == "74"
+
+  tab.press("ctrl+z")
+  expect tab.texts(css(".timeline .name"))[16..18] == ["Score risk", "Authorize card"]
+  expect attempts(tab, 17) == "0"
+  tab.press("ctrl+shift+z")
+  expect saved_plan(tab) == moved and attempts(tab, 17) == "8"
+}

@@ -1,6 +1,6 @@
 import test_tabs { css, open_tab }
 import ../rules/examples
-import ./reading { attempts, open_plan, select }
+import ./reading { attempts, open_plan, saved_plan, select }
 
 with test_tabs
 
@@ -53,4 +53,20 @@ test "a change that changes nothing leaves nothing to undo" {
   tab.click("New")
   tab.click("Start with the example checkout")
   expect tab.is_disabled("Undo") and tab.count(css(".toast")) == 0
+}
+
+test "a slide of another slider is another step, and so is going back to the first" {
+  set_time_limit(120s)
+  tab = open_tab("/")
+  tab.click("Catalog: Slow")
+  for (service, presses) in [("Fraud", 3), ("Catalog", 2), ("Fraud", 2)] {
+    for _ in 0..presses { tab.press_in("Slowdown of {service}", "right") }
+  }
+
+  for slowdowns in [("25", "12"), ("23", "12"), ("23", "10"), ("20", "10")] {
+    expect (tab.value("Slowdown of Fraud"), tab.value("Slowdown of Catalog")) == slowdowns
+    tab.click("Undo")
+  }
+
+  expect saved_plan(tab) == examples.checkout() and tab.is_disabled("Undo")
 }

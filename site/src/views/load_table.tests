@@ -2,7 +2,7 @@ import test_tabs { BrowserTab, css, open_tab }
 import ../rules/examples
 import ../rules/plan { Plan }
 import ../rules/samples { only, seeded_world }
-import ./reading { cells, enter, share, show_plan, show_report }
+import ./reading { cells, enter, saved_plan, share, show_plan, show_report }
 
 with test_tabs
 
@@ -124,4 +124,25 @@ test "in random plans, each figure's mark agrees with its numbers, and any hang 
 
   // Each of the four figures both rose and fell.
   expect seen.size == 8
+}
+
+test "a second click on “Wasted” puts the most wasteful service first" {
+  tab = open_tab("/")
+  show_report(tab, "Load")
+  for _ in 0..2 { tab.click(css("th button", text: "Wasted")) }
+
+  expect [0, 1, 2, 3].map(row => (cells(tab, row)[0], Text(cells(tab, row)[5].cut(' ').0)))
+    == [("Fraud 20× slow", "91%"), ("Payments", "66%"), ("Orders", "39%"), ("Storefront", "16%")]
+}
+
+test "there can be from 1 to 1,000,000 shoppers a second" {
+  tab = open_tab("/")
+  show_report(tab, "Load")
+  for text in ["1000001", "0"] {
+    enter(tab, "Shoppers a second", text)
+    expect saved_plan(tab) == examples.checkout() and cells(tab, 0)[3] == "4,800"
+  }
+
+  enter(tab, "Shoppers a second", "1000000")
+  expect cells(tab, 0)[..5] == ["Fraud 20× slow", "1", "24", "24,000,000", "14,400,000"]
 }

@@ -170,3 +170,16 @@ test "a call with none beneath it gives its time if an attempt outlasts the shop
     expect tab.texts(css(".trail li")) == [words]
   }
 }
+
+test "a call with none beneath it gives its time in the same way beneath the top" {
+  tab = open_tab("/")
+  for (timeout, words) in [
+    (600, "Ads timed out, and would take 1,000 ms"),
+    (500, "Ads timed out"),
+  ] {
+    tree = node("Top", 20, timeout: 5000, children: [node("Ads", 100, timeout: timeout)])
+    show_plan(tab, Plan { deadline: 500, faults: only("Ads", :slow(10)), tree })
+    expect headline(tab) == "The shopper leaves with nothing after 500 ms"
+    expect tab.texts(css(".trail li")) == ["Top failed", words]
+  }
+}

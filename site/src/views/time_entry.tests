@@ -49,3 +49,23 @@ test "a time that's too large to read, or too short, gets the browser's words fo
 
   expect saved_plan(tab) == examples.checkout()
 }
+
+test "a blank or a fraction leaves a time as it was, with nothing to undo" {
+  set_time_limit(120s)
+  tab = open_tab("/")
+  select(tab, "Points earned")
+  for (field, before) in [
+    ("Deadline (ms)", "4000"),
+    ("Own work (ms)", "18"),
+    ("Timeout (ms)", "120"),
+    ("Pause (ms)", "0"),
+    ("Fallback takes (ms)", "2"),
+  ] {
+    for text in ["", "1.5"] {
+      tab.type(field, text)
+      tab.focus("Retries")
+      expect tab.value(field) == before
+      expect saved_plan(tab) == examples.checkout() and tab.is_disabled("Undo")
+    }
+  }
+}

@@ -1,7 +1,7 @@
 import test_tabs { css, open_tab }
 import ../rules/plan { Plan }
 import ../rules/samples { node }
-import ./reading { cells, enter, headline, open_plan, share, show_plan, show_report }
+import ./reading { cells, enter, headline, open_plan, saved_plan, share, show_plan, show_report }
 
 with test_tabs
 
@@ -138,4 +138,17 @@ test "the proposal says how many services would tolerate less, if any" {
     show_plan(tab, Plan { deadline: 900, tree: node("A", 10, timeout: timeout) })
     expect tab.count(css(".weakened")) == warnings
   }
+}
+
+test "“Use these timeouts” goes by an entry that's still being typed" {
+  tab = open_tab("/")
+  show_report(tab, "Timeouts")
+  tab.type("Deadline (ms)", "5298")
+  tab.click("Use these timeouts")
+  expect saved_plan(tab).deadline == 5298
+  expect [0, 15, 16].map(row => (cells(tab, row)[0], cells(tab, row)[1])) == [
+    ("Checkout page", "2,599 ms"),
+    ("Take payment", "420 ms"),
+    ("Score risk", "60 ms"),
+  ]
 }
