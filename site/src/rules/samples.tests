@@ -36,6 +36,12 @@ pub fn node(
   CallTree { call, children }
 }
 
+// B and C are optional, and it takes 50 ms in all.
+pub fn page_with_extras() -> CallTree {
+  extras = node("B", 10, need: :optional, children: [node("C", 10, need: :optional), node("D", 10)])
+  node("A", 10, children: [extras, node("E", 10)])
+}
+
 pub fn only(service: Str, health: Health) -> Faults {
   var faults = Faults()
   faults[service] = health

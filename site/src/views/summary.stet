@@ -2,7 +2,8 @@
 import icons { Icon }
 import ../rules/attempts { count_attempts }
 import ../rules/calls { Call }
-import ../rules/verdict { Outcome, Step, trail }
+import ../rules/trail { Link, trail }
+import ../rules/verdict { Outcome }
 import ../workspace
 import ./words { ending_words, ms, outcome_words }
 
@@ -34,35 +35,34 @@ view OutcomeIcon(outcome: Outcome) {
 }
 
 view Trail() {
-  steps = trail(workspace.plan.tree, workspace.request, workspace.plan.deadline)
+  links = trail(workspace.plan.tree, workspace.request, workspace.plan.deadline)
 
-  if steps.is_empty() and workspace.shopper.outcome == :gave_up {
+  if links.is_empty() and workspace.shopper.outcome == :gave_up {
     <p class="trail">"Nothing fails, but the page takes {ms(workspace.request.waited())}."</p>
-  } else if steps.is_empty() {
+  } else if links.is_empty() {
     <p class="trail">"Every call is answered at its first attempt."</p>
   } else {
     <ol class="trail" aria-label="The way down to the trouble">
-      for step in steps key step.call.id {
-        <li><b>{step.call.name}</b>" {step_words(step)}"</li>
+      for link in links key link.call.id {
+        <li><b>{link.call.name}</b>" {link_words(link)}"</li>
       }
     </ol>
   }
 }
 
-fn step_words(step: Step) -> Text {
-  took = "took {ms(step.attempt_wait)}"
-  as_it_went = if step.ending == :answered { took } else { Text(ending_words(step.ending)) }
-  time = step.late_anyway else return as_it_went
-  if step.ending == :answered and time == step.attempt_wait { return took }
-  if step.has_children {
-    return "would take {ms(time)} even with all mended beneath it"
+fn link_words(link: Link) -> Text {
+  ending = if link.ending == :answered {
+    "took {ms(link.attempt_wait)}"
+  } else {
+    Text(ending_words(link.ending))
   }
 
-  // There's nothing beneath it to mend, so its time only matters if an attempt outlasts the
-  // shopper.
-  if step.attempt_wait <= workspace.plan.deadline { return as_it_went }
-
-  "{as_it_went}, and would take {ms(time)}"
+  :misses_deadline(time, mention) = link.blame else return ending
+  match mention {
+    :left_out => ending
+    :in_place_of_ending => "would take {ms(time)} even with all mended beneath it"
+    :beside_ending => "{ending}, and would take {ms(time)}"
+  }
 }
 
 fn loss_words(call: Call) -> Text {
