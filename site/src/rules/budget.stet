@@ -2,7 +2,7 @@
 import fields
 import ./audit { time_needed }
 import ./calls { CallTree }
-import ./proposal { lock_headroom, no_headroom, timeout_with }
+import ./proposal { lock_headroom, no_headroom, timeout_at_headroom }
 import ./rounding { Step }
 
 pub data BudgetLine {
@@ -38,7 +38,7 @@ pub fn budget_lines(
   timeout = if proposed is some(it) {
     Int(it.call.timeout)
   } else {
-    timeout_with(tree, no_headroom, step)
+    timeout_at_headroom(tree, no_headroom, step)
   }
 
   var lines: List<BudgetLine> = [

@@ -5,7 +5,7 @@ import ./fitting {
   fits, fits_deadline, is_in_steps, longest_wait, most_normal_work, same_but_for_unlocked_timeouts,
 }
 import ./health { Faults, health_of }
-import ./proposal { allowance, allowance_beneath, locks_suffice, no_headroom, propose }
+import ./proposal { timeout_spec, waits_beneath_spec, locks_suffice, no_headroom, propose }
 import ./remedies { finer_step }
 import ./rounding { Step }
 import ./run { Run, is_run_of, simulate }
@@ -93,7 +93,7 @@ pub proof fn whole_page_lacks_nothing(tree: CallTree, deadline: Int, faults: Fau
 pub proof fn conflict_is_real(tree: CallTree, retimed: CallTree, deadline: Int, step: Step) {
   require same_but_for_unlocked_timeouts(tree, retimed) and fits_deadline(retimed, deadline)
   require is_in_steps(retimed, step)
-  claim longest_wait(tree.call, allowance(tree, no_headroom, step)) <= deadline
+  claim longest_wait(tree.call, timeout_spec(tree, no_headroom, step)) <= deadline
   claim if Timeout.of(deadline) is some(limit) {
     if propose(tree, limit, step) returns proposal { proposal is :timeouts(_, _) }
   }

@@ -30,7 +30,7 @@ pub fn propose(tree: CallTree, deadline: Timeout, step: Step) -> Proposal {
     :timeouts(proposed, _) =>
       fits_deadline(proposed, deadline) and same_but_for_unlocked_timeouts(tree, proposed)
     :conflict(least, locks) => (least > deadline or not locks_suffice(tree, step))
-      and least == longest_wait(tree.call, allowance(tree, no_headroom, step))
+      and least == longest_wait(tree.call, timeout_spec(tree, no_headroom, step))
       and locks == short_locks(tree, step)
   }
 
@@ -44,7 +44,7 @@ pub fn propose(tree: CallTree, deadline: Timeout, step: Step) -> Proposal {
   // Inside each lock, the calls have any headroom that would fit there.
   claim if result is :timeouts(proposed, _) { gives_locks_their_headroom(tree, proposed, step) }
 
-  least = wait_with(tree, no_headroom, step)
+  least = wait_at_headroom(tree, no_headroom, step)
   locks = short_locks(tree, step)
   if least > deadline or not locks.is_empty() { return :conflict(least, locks) }
 
@@ -55,11 +55,11 @@ pub fn propose(tree: CallTree, deadline: Timeout, step: Step) -> Proposal {
 // The locks that can't cover their service and the calls beneath it, in the order of the outline.
 pub fn short_locks(tree: CallTree, step: Step) -> List<Misfit> {
   claim result.is_empty() == locks_suffice(tree, step)
-  claim result.map(lock => (lock.call, lock.needed)) == unmet_needs(tree, step)
+  claim result.map(lock => (lock.call, lock.needed)) == short_locks_spec(tree, step)
 
   var found = List<Misfit>()
   if tree.call.is_locked {
-    needed = need_with(tree, no_headroom, step)
+    needed = attempt_time_at_headroom(tree, no_headroom, step)
     if needed > tree.call.timeout { found.push(Misfit { call: tree.call, needed }) }
   }
 
@@ -68,9 +68,9 @@ pub fn short_locks(tree: CallTree, step: Step) -> List<Misfit> {
   found
 }
 
-spec fn unmet_needs(tree: CallTree, step: Step) -> [(Call, Int)] {
-  least = need(tree, no_headroom, step)
-  beneath = tree.children.flat_map(child => unmet_needs(child, step))
+spec fn short_locks_spec(tree: CallTree, step: Step) -> [(Call, Int)] {
+  least = attempt_time_spec(tree, no_headroom, step)
+  beneath = tree.children.flat_map(child => short_locks_spec(child, step))
   if tree.call.is_locked and least > tree.call.timeout {
     [(tree.call, least)] + beneath
   } else {
@@ -79,7 +79,7 @@ spec fn unmet_needs(tree: CallTree, step: Step) -> [(Call, Int)] {
 }
 
 pub spec fn locks_suffice(tree: CallTree, step: Step) -> Bool {
-  (not tree.call.is_locked or need(tree, no_headroom, step) <= tree.call.timeout)
+  (not tree.call.is_locked or attempt_time_spec(tree, no_headroom, step) <= tree.call.timeout)
     and every child in tree.children { locks_suffice(child, step) }
 }
 
@@ -99,7 +99,7 @@ pub spec fn gives_locks_their_headroom(tree: CallTree, proposed: CallTree, step:
 
 pub spec fn fills_lock(tree: CallTree, proposed: CallTree, step: Step) -> Bool {
   every percent: Headroom {
-    need(tree, percent, step) > tree.call.timeout or gives_headroom(proposed, percent)
+    attempt_time_spec(tree, percent, step) > tree.call.timeout or gives_headroom(proposed, percent)
   }
 }
 
@@ -107,9 +107,9 @@ pub spec fn fills_lock(tree: CallTree, proposed: CallTree, step: Step) -> Bool {
 pub spec fn is_most_headroom(tree: CallTree, room: Int, headroom: Headroom, step: Step) -> Bool {
   headroom == max_headroom
     or if tree.call.is_locked {
-      need(tree, headroom + 1, step) > tree.call.timeout
+      attempt_time_spec(tree, headroom + 1, step) > tree.call.timeout
     } else {
-      longest_wait(tree.call, rounded_up(need(tree, headroom + 1, step), step)) > room
+      longest_wait(tree.call, rounded_up(attempt_time_spec(tree, headroom + 1, step), step)) > room
     }
 }
 
@@ -124,22 +124,22 @@ proof fn gives_less_headroom_too(tree: CallTree, more: Headroom, less: Headroom)
 
 proof fn most_headroom_fills_lock(tree: CallTree, fitted: CallTree, most: Headroom, step: Step) {
   require gives_headroom(fitted, most)
-  require most == max_headroom or need(tree, most + 1, step) > tree.call.timeout
+  require most == max_headroom or attempt_time_spec(tree, most + 1, step) > tree.call.timeout
   claim fills_lock(tree, fitted, step)
 
   prove every percent: Headroom {
-    need(tree, percent, step) > tree.call.timeout or gives_headroom(fitted, percent)
+    attempt_time_spec(tree, percent, step) > tree.call.timeout or gives_headroom(fitted, percent)
   } by {
     if percent <= most {
       // Any headroom up to the most is given, and any beyond it wouldn't fit.
       gives_less_headroom_too(fitted, most, percent)
     } else {
-      more_headroom_needs_more(tree, tree.children.size, most + 1, percent, step)
+      more_headroom_takes_longer(tree, tree.children.size, most + 1, percent, step)
     }
   }
 }
 
-proof fn more_headroom_needs_more(
+proof fn more_headroom_takes_longer(
   tree: CallTree,
   count: Int,
   less: Headroom,
@@ -147,37 +147,37 @@ proof fn more_headroom_needs_more(
   step: Step,
 ) {
   require 0 <= count <= tree.children.size and less <= more
-  claim allowance_beneath(tree, count, less, step) <= allowance_beneath(tree, count, more, step)
+  claim waits_beneath_spec(tree, count, less, step) <= waits_beneath_spec(tree, count, more, step)
   claim padded_work(tree.call, less) <= padded_work(tree.call, more)
 
   if count > 0 {
     child = tree.children[count - 1]
-    more_headroom_needs_more(tree, count - 1, less, more, step)
-    more_headroom_needs_more(child, child.children.size, less, more, step)
+    more_headroom_takes_longer(tree, count - 1, less, more, step)
+    more_headroom_takes_longer(child, child.children.size, less, more, step)
   }
 }
 
 // Sets the timeouts of a tree that's known to fit in `room` with the headroom `assured`.
 fn fit(tree: CallTree, room: Timeout, assured: Headroom, step: Step) -> CallTree {
   proved require locks_suffice(tree, step)
-    and longest_wait(tree.call, allowance(tree, assured, step)) <= room
+    and longest_wait(tree.call, timeout_spec(tree, assured, step)) <= room
   claim fits_deadline(result, room) and same_but_for_unlocked_timeouts(tree, result)
   claim is_in_steps(result, step)
   claim tree.call.is_locked or gives_headroom(result, assured)
   claim gives_locks_their_headroom(tree, result, step)
 
   headroom = headroom_in(tree, room, assured, step)
-  needed = need_with(tree, headroom, step)
+  needed = attempt_time_at_headroom(tree, headroom, step)
   var children = List<CallTree>()
   for at, child in tree.children {
     invariant if tree.call.order == :sequential {
       children.sum(done => longest_wait(done.call, done.call.timeout))
-        <= allowance_beneath(tree, at, headroom, step)
+        <= waits_beneath_spec(tree, at, headroom, step)
     }
 
     // A call that runs beside a longer one can have more headroom for free.
     share = match tree.call.order {
-      :sequential => wait_with(child, headroom, step)
+      :sequential => wait_at_headroom(child, headroom, step)
       :parallel => needed - padded_work(tree.call, headroom)
     }
 
@@ -198,7 +198,7 @@ fn fit(tree: CallTree, room: Timeout, assured: Headroom, step: Step) -> CallTree
 // The headroom outside a lock has no say in the headroom inside it.
 fn headroom_in(tree: CallTree, room: Timeout, assured: Headroom, step: Step) -> Headroom {
   proved require locks_suffice(tree, step)
-    and longest_wait(tree.call, allowance(tree, assured, step)) <= room
+    and longest_wait(tree.call, timeout_spec(tree, assured, step)) <= room
 
   if tree.call.is_locked {
     lock_headroom(tree, step)
@@ -209,40 +209,41 @@ fn headroom_in(tree: CallTree, room: Timeout, assured: Headroom, step: Step) -> 
 
 // The largest headroom that fits inside a lock that's long enough.
 pub fn lock_headroom(tree: CallTree, step: Step) -> Headroom {
-  require tree.call.is_locked and need_with(tree, no_headroom, step) <= tree.call.timeout
-  claim need(tree, result, step) <= tree.call.timeout
-  claim result == max_headroom or need(tree, result + 1, step) > tree.call.timeout
+  require tree.call.is_locked
+    and attempt_time_at_headroom(tree, no_headroom, step) <= tree.call.timeout
+  claim attempt_time_spec(tree, result, step) <= tree.call.timeout
+  claim result == max_headroom or attempt_time_spec(tree, result + 1, step) > tree.call.timeout
 
   most_headroom(tree, tree.call.timeout, no_headroom, step)
 }
 
 fn most_headroom(tree: CallTree, room: Timeout, assured: Headroom, step: Step) -> Headroom {
-  proved require room_needed(tree, assured, step) <= room
-  claim result >= assured and room_needed(tree, result, step) <= room
-  claim result == max_headroom or room_needed(tree, result + 1, step) > room
+  proved require room_spec(tree, assured, step) <= room
+  claim result >= assured and room_spec(tree, result, step) <= room
+  claim result == max_headroom or room_spec(tree, result + 1, step) > room
 
   var enough = assured, too_much = max_headroom + 1
   while too_much - enough > 1 {
     middle = (enough + too_much) / 2
-    if room_taken(tree, middle, step) <= room { enough = middle } else { too_much = middle }
+    if room_at_headroom(tree, middle, step) <= room { enough = middle } else { too_much = middle }
   }
 
   enough
 }
 
 // What grows with the headroom: one attempt inside a lock, or else the caller's whole wait.
-pub fn room_taken(tree: CallTree, headroom: Headroom, step: Step) -> Int {
-  claim result == room_needed(tree, headroom, step)
+pub fn room_at_headroom(tree: CallTree, headroom: Headroom, step: Step) -> Int {
+  claim result == room_spec(tree, headroom, step)
 
   if tree.call.is_locked {
-    need_with(tree, headroom, step)
+    attempt_time_at_headroom(tree, headroom, step)
   } else {
-    wait_with(tree, headroom, step)
+    wait_at_headroom(tree, headroom, step)
   }
 }
 
-pub spec fn room_needed(tree: CallTree, headroom: Headroom, step: Step) -> Int {
-  attempt = need(tree, headroom, step)
+pub spec fn room_spec(tree: CallTree, headroom: Headroom, step: Step) -> Int {
+  attempt = attempt_time_spec(tree, headroom, step)
   if tree.call.is_locked { attempt } else { longest_wait(tree.call, rounded_up(attempt, step)) }
 }
 
@@ -255,63 +256,67 @@ fn padded_work(call: Call, headroom: Headroom) -> Int {
 
 // The worst wait for a call, if it and every call beneath it had this headroom. A locked call
 // counts whole.
-pub fn wait_with(tree: CallTree, headroom: Headroom, step: Step) -> Int {
-  claim result == longest_wait(tree.call, allowance(tree, headroom, step))
+pub fn wait_at_headroom(tree: CallTree, headroom: Headroom, step: Step) -> Int {
+  claim result == longest_wait(tree.call, timeout_spec(tree, headroom, step))
 
-  tree.call.worst_wait_with(timeout_with(tree, headroom, step))
+  tree.call.worst_wait_with(timeout_at_headroom(tree, headroom, step))
 }
 
-pub fn timeout_with(tree: CallTree, headroom: Headroom, step: Step) -> Int {
-  claim result == allowance(tree, headroom, step)
+pub fn timeout_at_headroom(tree: CallTree, headroom: Headroom, step: Step) -> Int {
+  claim result == timeout_spec(tree, headroom, step)
 
   if tree.call.is_locked {
     tree.call.timeout
   } else {
-    round_up(need_with(tree, headroom, step), step)
+    round_up(attempt_time_at_headroom(tree, headroom, step), step)
   }
 }
 
 // The least timeout that would give a call this headroom, whether or not it's locked. The timeouts
 // beneath it are rounded, but this one isn't yet.
-fn need_with(tree: CallTree, headroom: Headroom, step: Step) -> Int {
-  claim result == need(tree, headroom, step)
+fn attempt_time_at_headroom(tree: CallTree, headroom: Headroom, step: Step) -> Int {
+  claim result == attempt_time_spec(tree, headroom, step)
 
   var beneath = 0
   for child in tree.children {
-    wait = wait_with(child, headroom, step)
+    wait = wait_at_headroom(child, headroom, step)
     beneath = if tree.call.order == :sequential { beneath + wait } else { max(beneath, wait) }
   }
 
   max(1, padded_work(tree.call, headroom) + beneath)
 }
 
-pub spec fn allowance(tree: CallTree, headroom: Headroom, step: Step) -> Int {
+pub spec fn timeout_spec(tree: CallTree, headroom: Headroom, step: Step) -> Int {
   claim result >= 1
 
-  if tree.call.is_locked { tree.call.timeout } else { rounded_up(need(tree, headroom, step), step) }
+  if tree.call.is_locked {
+    tree.call.timeout
+  } else {
+    rounded_up(attempt_time_spec(tree, headroom, step), step)
+  }
 }
 
-pub spec fn need(tree: CallTree, headroom: Headroom, step: Step) -> Int {
+pub spec fn attempt_time_spec(tree: CallTree, headroom: Headroom, step: Step) -> Int {
   claim result >= 1
 
   max(
     1,
-    padded_work(tree.call, headroom) + allowance_beneath(tree, tree.children.size, headroom, step),
+    padded_work(tree.call, headroom) + waits_beneath_spec(tree, tree.children.size, headroom, step),
   )
 }
 
 // The time that's set aside for the first `count` of a call's children.
-pub spec fn allowance_beneath(tree: CallTree, count: Int, headroom: Headroom, step: Step) -> Int {
+pub spec fn waits_beneath_spec(tree: CallTree, count: Int, headroom: Headroom, step: Step) -> Int {
   require 0 <= count <= tree.children.size
   claim result >= 0
   claim every i in 0..count {
-    longest_wait(tree.children[i].call, allowance(tree.children[i], headroom, step)) <= result
+    longest_wait(tree.children[i].call, timeout_spec(tree.children[i], headroom, step)) <= result
   }
 
   if count == 0 { return 0 }
 
-  earlier = allowance_beneath(tree, count - 1, headroom, step)
+  earlier = waits_beneath_spec(tree, count - 1, headroom, step)
   child = tree.children[count - 1]
-  wait = longest_wait(child.call, allowance(child, headroom, step))
+  wait = longest_wait(child.call, timeout_spec(child, headroom, step))
   if tree.call.order == :sequential { earlier + wait } else { max(earlier, wait) }
 }

@@ -72,7 +72,7 @@ test "no more headroom would have fitted" (world: World, deadline: u8) {
   :timeouts(_, headroom) = propose(world.tree(), Int(deadline) + 1, step) else return
   tree = world.tree()
   room = if tree.call.is_locked { Int(tree.call.timeout) } else { Int(deadline) + 1 }
-  expect headroom == max_headroom or room_taken(tree, headroom + 1, step) > room
+  expect headroom == max_headroom or room_at_headroom(tree, headroom + 1, step) > room
 }
 
 fn has_headroom(tree: CallTree, headroom: Int, step: Step) -> Bool {

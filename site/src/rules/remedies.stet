@@ -3,7 +3,8 @@ import ./calls { Call, CallTree, Timeout }
 import ./editing
 import ./fitting { longest_wait }
 import ./proposal {
-  Proposal, allowance, locks_suffice, no_headroom, propose, room_taken, short_locks, wait_with,
+  Proposal, timeout_spec, locks_suffice, no_headroom, propose, room_at_headroom, short_locks,
+  wait_at_headroom,
 }
 import ./rounding { Step, steps }
 
@@ -34,27 +35,28 @@ pub fn finer_step(tree: CallTree, deadline: Timeout, step: Step) -> Step? {
 
   steps.last_where(finer => {
     finer < step
-      and wait_with(tree, no_headroom, finer) <= deadline
+      and wait_at_headroom(tree, no_headroom, finer) <= deadline
       and short_locks(tree, finer).is_empty()
   })
 }
 
 // At 1.00×, the deadline and every lock are long enough.
 spec fn has_room(tree: CallTree, deadline: Int, step: Step) -> Bool {
-  longest_wait(tree.call, allowance(tree, no_headroom, step)) <= deadline
+  longest_wait(tree.call, timeout_spec(tree, no_headroom, step)) <= deadline
     and locks_suffice(tree, step)
 }
 
 // A cut has to shrink the conflict, or if there's none, make room for the main headroom.
 fn best_savings(tree: CallTree, deadline: Int, step: Step) -> List<(Cut, Call)> {
   var cuts = List<((Int, Int), Cut, Call)>()
-  (over_now, taken_now) = (overrun(tree, deadline, step), room_taken(tree, no_headroom, step))
+  (over_now, taken_now) = (overrun(tree, deadline, step), room_at_headroom(tree, no_headroom, step))
   for call in tree.calls() {
     if call.retries == 0 { continue }
     for cut in [Cut.one_retry, :pauses] {
       lighter = cut.apply(call)
       changed = with_call(tree, lighter)
-      (over, taken) = (overrun(changed, deadline, step), room_taken(changed, no_headroom, step))
+      (over, taken) =
+        (overrun(changed, deadline, step), room_at_headroom(changed, no_headroom, step))
       helps = if over_now > 0 { over < over_now } else { taken < taken_now }
       if helps { cuts.push(((over, taken), cut, lighter)) }
     }
@@ -75,7 +77,7 @@ fn unlockings(tree: CallTree, deadline: Int, step: Step) -> List<(Cut, Call)> {
 // The time that the deadline and the locks are short by, all together. It's 0 if there's no
 // conflict.
 fn overrun(tree: CallTree, deadline: Int, step: Step) -> Int {
-  max(0, wait_with(tree, no_headroom, step) - deadline)
+  max(0, wait_at_headroom(tree, no_headroom, step) - deadline)
     + short_locks(tree, step).sum(lock => lock.needed - lock.call.timeout)
 }
 

@@ -1,6 +1,6 @@
 // Explains a conflict, by dividing the least deadline that would do among the calls that need it.
 import ./calls { Call, CallTree }
-import ./proposal { no_headroom, wait_with }
+import ./proposal { no_headroom, wait_at_headroom }
 import ./rounding { Step }
 
 // `time` is the call's own work, rounding, pauses and fallbacks, over all of its attempts in the
@@ -13,7 +13,7 @@ pub fn where_time_goes(tree: CallTree, step: Step) -> List<Spending> {
 }
 
 fn spending(tree: CallTree, times_made: Int, step: Step) -> List<Spending> {
-  waits = tree.children.map(child => wait_with(child, no_headroom, step))
+  waits = tree.children.map(child => wait_at_headroom(child, no_headroom, step))
   longest = waits.find(waits.max() else 0)
   attempts = times_made * (tree.call.retries + 1)
   var items = List<Spending>()
@@ -22,7 +22,7 @@ fn spending(tree: CallTree, times_made: Int, step: Step) -> List<Spending> {
     if takes_time and not tree.call.is_locked { items += spending(child, attempts, step) }
   }
 
-  time = times_made * wait_with(tree, no_headroom, step) - items.sum(item => item.time)
+  time = times_made * wait_at_headroom(tree, no_headroom, step) - items.sum(item => item.time)
   items.push(Spending { call: tree.call, attempts, time })
   items
 }

@@ -83,7 +83,7 @@ proof fn children_need_their_least(tree: CallTree, retimed: CallTree, count: Int
     and fits(retimed)
     and is_in_steps(retimed, step)
     and 0 <= count <= tree.children.size
-  claim allowance_beneath(tree, count, no_headroom, step) <= match tree.call.order {
+  claim waits_beneath_spec(tree, count, no_headroom, step) <= match tree.call.order {
     :sequential =>
       retimed.children[..count].sum(child => longest_wait(child.call, child.call.timeout))
     :parallel => retimed.call.timeout - most_normal_work(tree.call)
