@@ -3,6 +3,9 @@
 // headroom is as large as the deadline allows. A locked timeout is kept, and is like a deadline of
 // its own for the calls inside it. Any other is rounded up to a step before its caller budgets for
 // it, since rounding afterward could take it past that caller's timeout, a lock or the deadline.
+//
+// This file has the code that runs. The words that its claims use are defined in specs/proposal,
+// and its lemmas are in proofs/proposal.
 import ./audit { Misfit }
 import ./calls { Call, CallTree, Timeout }
 import ./fitting {
@@ -10,6 +13,8 @@ import ./fitting {
   same_but_for_unlocked_timeouts,
 }
 import ./rounding { Step, round_up, rounded_up }
+
+part specs/proposal, proofs/proposal
 
 pub const no_headroom = 100
 
@@ -66,95 +71,6 @@ pub fn short_locks(tree: CallTree, step: Step) -> List<Misfit> {
   for child in tree.children { found.append(short_locks(child, step)) }
 
   found
-}
-
-spec fn short_locks_spec(tree: CallTree, step: Step) -> [(Call, Int)] {
-  least = attempt_time_spec(tree, no_headroom, step)
-  beneath = tree.children.flat_map(child => short_locks_spec(child, step))
-  if tree.call.is_locked and least > tree.call.timeout {
-    [(tree.call, least)] + beneath
-  } else {
-    beneath
-  }
-}
-
-pub spec fn locks_suffice(tree: CallTree, step: Step) -> Bool {
-  (not tree.call.is_locked or attempt_time_spec(tree, no_headroom, step) <= tree.call.timeout)
-    and every child in tree.children { locks_suffice(child, step) }
-}
-
-// The top call has this headroom, and so does each call beneath it, down to the next lock.
-pub spec fn gives_headroom(tree: CallTree, percent: Int) -> Bool {
-  has_time_for(tree, (tree.call.work * percent).ceil_div(100))
-    and every child in tree.children { child.call.is_locked or gives_headroom(child, percent) }
-}
-
-pub spec fn gives_locks_their_headroom(tree: CallTree, proposed: CallTree, step: Step) -> Bool {
-  (not tree.call.is_locked or fills_lock(tree, proposed, step))
-    and tree.children.size == proposed.children.size
-    and every i in 0..tree.children.size {
-      gives_locks_their_headroom(tree.children[i], proposed.children[i], step)
-    }
-}
-
-pub spec fn fills_lock(tree: CallTree, proposed: CallTree, step: Step) -> Bool {
-  every percent: Headroom {
-    attempt_time_spec(tree, percent, step) > tree.call.timeout or gives_headroom(proposed, percent)
-  }
-}
-
-// A locked call's headroom is held down by its lock, and any other's by the room that it's given.
-pub spec fn is_most_headroom(tree: CallTree, room: Int, headroom: Headroom, step: Step) -> Bool {
-  headroom == max_headroom
-    or if tree.call.is_locked {
-      attempt_time_spec(tree, headroom + 1, step) > tree.call.timeout
-    } else {
-      longest_wait(tree.call, rounded_up(attempt_time_spec(tree, headroom + 1, step), step)) > room
-    }
-}
-
-proof fn gives_less_headroom_too(tree: CallTree, more: Headroom, less: Headroom) {
-  require gives_headroom(tree, more) and less <= more
-  claim gives_headroom(tree, less)
-
-  prove every child in tree.children { child.call.is_locked or gives_headroom(child, less) } by {
-    if not child.call.is_locked { gives_less_headroom_too(child, more, less) }
-  }
-}
-
-proof fn most_headroom_fills_lock(tree: CallTree, fitted: CallTree, most: Headroom, step: Step) {
-  require gives_headroom(fitted, most)
-  require most == max_headroom or attempt_time_spec(tree, most + 1, step) > tree.call.timeout
-  claim fills_lock(tree, fitted, step)
-
-  prove every percent: Headroom {
-    attempt_time_spec(tree, percent, step) > tree.call.timeout or gives_headroom(fitted, percent)
-  } by {
-    if percent <= most {
-      // Any headroom up to the most is given, and any beyond it wouldn't fit.
-      gives_less_headroom_too(fitted, most, percent)
-    } else {
-      more_headroom_takes_longer(tree, tree.children.size, most + 1, percent, step)
-    }
-  }
-}
-
-proof fn more_headroom_takes_longer(
-  tree: CallTree,
-  count: Int,
-  less: Headroom,
-  more: Headroom,
-  step: Step,
-) {
-  require 0 <= count <= tree.children.size and less <= more
-  claim waits_beneath_spec(tree, count, less, step) <= waits_beneath_spec(tree, count, more, step)
-  claim padded_work(tree.call, less) <= padded_work(tree.call, more)
-
-  if count > 0 {
-    child = tree.children[count - 1]
-    more_headroom_takes_longer(tree, count - 1, less, more, step)
-    more_headroom_takes_longer(child, child.children.size, less, more, step)
-  }
 }
 
 // Sets the timeouts of a tree that's known to fit in `room` with the headroom `assured`.
@@ -217,6 +133,7 @@ pub fn lock_headroom(tree: CallTree, step: Step) -> Headroom {
   most_headroom(tree, tree.call.timeout, no_headroom, step)
 }
 
+// Searches by halves, upward from a headroom that's known to fit.
 fn most_headroom(tree: CallTree, room: Timeout, assured: Headroom, step: Step) -> Headroom {
   proved require room_spec(tree, assured, step) <= room
   claim result >= assured and room_spec(tree, result, step) <= room
@@ -240,18 +157,6 @@ pub fn room_at_headroom(tree: CallTree, headroom: Headroom, step: Step) -> Int {
   } else {
     wait_at_headroom(tree, headroom, step)
   }
-}
-
-pub spec fn room_spec(tree: CallTree, headroom: Headroom, step: Step) -> Int {
-  attempt = attempt_time_spec(tree, headroom, step)
-  if tree.call.is_locked { attempt } else { longest_wait(tree.call, rounded_up(attempt, step)) }
-}
-
-fn padded_work(call: Call, headroom: Headroom) -> Int {
-  claim result * 100 >= call.work * headroom and result >= most_normal_work(call)
-  claim (result - 1) * 100 < call.work * headroom or call.slowest_work == result
-
-  max((call.work * headroom).ceil_div(100), call.work_to_cover())
 }
 
 // The worst wait for a call, if it and every call beneath it had this headroom. A locked call
@@ -286,37 +191,10 @@ fn attempt_time_at_headroom(tree: CallTree, headroom: Headroom, step: Step) -> I
   max(1, padded_work(tree.call, headroom) + beneath)
 }
 
-pub spec fn timeout_spec(tree: CallTree, headroom: Headroom, step: Step) -> Int {
-  claim result >= 1
+// The time that a service gets for its own work. The specs use this too, so its claims pin it down.
+fn padded_work(call: Call, headroom: Headroom) -> Int {
+  claim result * 100 >= call.work * headroom and result >= most_normal_work(call)
+  claim (result - 1) * 100 < call.work * headroom or call.slowest_work == result
 
-  if tree.call.is_locked {
-    tree.call.timeout
-  } else {
-    rounded_up(attempt_time_spec(tree, headroom, step), step)
-  }
-}
-
-pub spec fn attempt_time_spec(tree: CallTree, headroom: Headroom, step: Step) -> Int {
-  claim result >= 1
-
-  max(
-    1,
-    padded_work(tree.call, headroom) + waits_beneath_spec(tree, tree.children.size, headroom, step),
-  )
-}
-
-// The time that's set aside for the first `count` of a call's children.
-pub spec fn waits_beneath_spec(tree: CallTree, count: Int, headroom: Headroom, step: Step) -> Int {
-  require 0 <= count <= tree.children.size
-  claim result >= 0
-  claim every i in 0..count {
-    longest_wait(tree.children[i].call, timeout_spec(tree.children[i], headroom, step)) <= result
-  }
-
-  if count == 0 { return 0 }
-
-  earlier = waits_beneath_spec(tree, count - 1, headroom, step)
-  child = tree.children[count - 1]
-  wait = longest_wait(child.call, timeout_spec(child, headroom, step))
-  if tree.call.order == :sequential { earlier + wait } else { max(earlier, wait) }
+  max((call.work * headroom).ceil_div(100), call.work_to_cover())
 }
