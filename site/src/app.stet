@@ -3,14 +3,13 @@ import widgets/shortcuts
 import widgets/tabs
 import widgets/toasts
 import widgets/tooltips
-import ./rules/calls { max_millis }
 import ./views/commands { CommandButtons, Help }
 import ./views/inspector { Inspector }
 import ./views/load_table { LoadTable }
 import ./views/plan_menu { PlanMenu, ReplaceQuestion }
 import ./views/services { Services }
 import ./views/summary { Summary }
-import ./views/time_entry { TypedTimeout, check_time }
+import ./views/time_fields { TimeoutField }
 import ./views/timeline { Timeline }
 import ./views/timeouts { Timeouts }
 import ./views/weak_spots_table { WeakSpotsTable }
@@ -72,16 +71,12 @@ view Reports() {
         if report == :timeouts { <TimeoutsTag/> }
       }
     </tabs.Tabs>
-    <label class="inline">
-      "Deadline (ms)"
-      <input
-        type="number"
-        min="1"
-        max={max_millis}
-        value={TypedTimeout(workspace.plan.deadline)}
-        on.change={if check_time("Deadline (ms)", value) { workspace.set_deadline(value) }}
-      />
-    </label>
+    <TimeoutField
+      label="Deadline (ms)"
+      is_inline
+      time={workspace.plan.deadline}
+      on.change={workspace.set_deadline(value)}
+    />
   </div>
   <tabs.Panel id="reports">
     match @shown {

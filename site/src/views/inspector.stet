@@ -4,13 +4,13 @@ import text_search
 import unicode
 import widgets/combobox
 import ../rules/audit { time_needed }
-import ../rules/calls { Call, CallTree, Millis, max_millis }
+import ../rules/calls { Call, CallTree }
 import ../rules/editing { new_name, service_spelling }
 import ../workspace { change_call }
 import ./arranging { ArrangeButtons }
 import ./attempt_list { AttemptList }
 import ./services { HealthPicker }
-import ./time_entry { TypedMillis, TypedTimeout, check_time }
+import ./time_fields { MillisField, OptionalMillisField, TimeoutField }
 import ./words { ms }
 
 pub view Inspector(tree: CallTree) {
@@ -89,33 +89,17 @@ view WorkFields(tree: CallTree) {
 
   <div class="fields work">
     <h3>"The service"</h3>
-    <label>
-      "Own work (ms)"
-      <input
-        type="number"
-        min="0"
-        max={max_millis}
-        value={TypedMillis(call.work)}
-        on.change={
-          if check_time("Own work (ms)", value) { change_call(call.id, it => it.work = value) }
-        }
-      />
-    </label>
-    <label>
-      "Slowest normal work (ms)"
-      <input
-        type="number"
-        min="0"
-        placeholder="such as its p99"
-        max={max_millis}
-        value={call.slowest_work.map(it => TypedMillis(it))}
-        on.change={
-          if check_time("Slowest normal work (ms)", value else 0) {
-            change_call(call.id, it => it.slowest_work = value.map(time => Millis(time)))
-          }
-        }
-      />
-    </label>
+    <MillisField
+      label="Own work (ms)"
+      time={call.work}
+      on.change={change_call(call.id, it => it.work = value)}
+    />
+    <OptionalMillisField
+      label="Slowest normal work (ms)"
+      placeholder="such as its p99"
+      time={call.slowest_work}
+      on.change={change_call(call.id, it => it.slowest_work = value)}
+    />
     if not tree.children.is_empty() {
       <label>
         "Then calls"
@@ -131,18 +115,11 @@ view WorkFields(tree: CallTree) {
 view RetryFields(call: Call) {
   <div class="fields">
     <h3>"Its caller"</h3>
-    <label>
-      "Timeout (ms)"
-      <input
-        type="number"
-        min="1"
-        max={max_millis}
-        value={TypedTimeout(call.timeout)}
-        on.change={
-          if check_time("Timeout (ms)", value) { change_call(call.id, it => it.timeout = value) }
-        }
-      />
-    </label>
+    <TimeoutField
+      label="Timeout (ms)"
+      time={call.timeout}
+      on.change={change_call(call.id, it => it.timeout = value)}
+    />
     <label>
       "Retries"
       <input
@@ -153,18 +130,11 @@ view RetryFields(call: Call) {
         on.change={change_call(call.id, it => it.retries = value)}
       />
     </label>
-    <label>
-      "Pause (ms)"
-      <input
-        type="number"
-        min="0"
-        max={max_millis}
-        value={TypedMillis(call.pause)}
-        on.change={
-          if check_time("Pause (ms)", value) { change_call(call.id, it => it.pause = value) }
-        }
-      />
-    </label>
+    <MillisField
+      label="Pause (ms)"
+      time={call.pause}
+      on.change={change_call(call.id, it => it.pause = value)}
+    />
     <label>
       "Later pauses"
       <select value={call.backoff} on.change={change_call(call.id, it => it.backoff = value)}>
@@ -214,20 +184,11 @@ view FailureFields(call: Call) {
           on.change={change_call(call.id, it => it.fallback_name = unicode.trim(value))}
         />
       </label>
-      <label>
-        "Fallback takes (ms)"
-        <input
-          type="number"
-          min="0"
-          max={max_millis}
-          value={TypedMillis(call.fallback_work)}
-          on.change={
-            if check_time("Fallback takes (ms)", value) {
-              change_call(call.id, it => it.fallback_work = value)
-            }
-          }
-        />
-      </label>
+      <MillisField
+        label="Fallback takes (ms)"
+        time={call.fallback_work}
+        on.change={change_call(call.id, it => it.fallback_work = value)}
+      />
     }
   </div>
 }
