@@ -14,6 +14,8 @@ import ./views/timeline { Timeline }
 import ./views/timeouts { Timeouts }
 import ./views/weak_spots_table { WeakSpotsTable }
 import ./workspace
+import ./workspace/figures
+import ./workspace/selection
 
 table Report | label: Str {
   timeline   | "Timeline"
@@ -43,7 +45,7 @@ view Page() {
       <Summary/>
       <Reports/>
     </main>
-    if workspace.selected is some(tree) {
+    if selection.tree is some(tree) {
       <Inspector key={tree.call.id} tree={tree}/>
     } else {
       <Services/>
@@ -89,9 +91,9 @@ view Reports() {
 }
 
 view TimeoutsTag() {
-  if workspace.advice is :conflict(_, _) {
+  if figures.advice is :conflict(_, _) {
     <span class="tag fault">"conflict"</span>
-  } else if workspace.problem_count > 0 {
-    <span class="tag short">{workspace.problem_count.with_noun("problem", "problems")}</span>
+  } else if figures.problem_count > 0 {
+    <span class="tag short">{figures.problem_count.with_noun("problem", "problems")}</span>
   }
 }

@@ -5,6 +5,7 @@ import extra/viewers/trees
 import ../rules/calls { CallTree }
 import ../rules/editing { Place, place_after }
 import ../workspace
+import ../workspace/selection
 
 pub live outline = trees.from_items([outline_item(workspace.plan.tree)])
 
@@ -27,7 +28,9 @@ pub view ArrangeButtons(id: Int) {
   next_place = place_after(workspace.plan.tree, id)
 
   fn add(place: Place) {
-    if workspace.add_call(place) { Window.focus("call-name") }
+    new_id = workspace.add_call(place) else return
+    selection.select(new_id)
+    Window.focus("call-name")
   }
 
   <div class="arrange">

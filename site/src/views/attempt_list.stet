@@ -2,15 +2,15 @@
 import ../rules/attempts { count_attempts }
 import ../rules/bars { max_bars }
 import ../rules/calls { Call }
-import ../workspace
+import ../workspace/figures
 import ./words { attempt_words }
 
 pub view AttemptList(call: Call) {
   <h3 class="attempts-title" id="attempts-title">
-    {title_words(count_attempts(workspace.request, :call(call.id)))}
+    {title_words(count_attempts(figures.request, :call(call.id)))}
   </h3>
   <div class="attempts" role="group" aria-labelledby="attempts-title" tabindex="0">
-    if workspace.tracks.get(call.id) is some(track) {
+    if figures.tracks.get(call.id) is some(track) {
       <ol>
         for index, bar in track.bars key index { <li>{attempt_words(bar, track.run)}</li> }
       </ol>

@@ -3,16 +3,18 @@ import extra/data_table { Query, column }
 import ../rules/budget { BudgetLine, budget_lines }
 import ../rules/calls { max_calls }
 import ../workspace
+import ../workspace/figures
+import ../workspace/selection
 import ./gauge { Gauge }
 import ./lock_mark { LockMark }
 import ./words { headroom_words, ms }
 
 pub view BudgetTable() {
-  live is_conflict = workspace.proposed_tree is none
+  live is_conflict = figures.proposed_tree is none
   live lines = budget_lines(
-    workspace.plan.tree, workspace.proposed_tree, workspace.plan.deadline, workspace.plan.round_to,
+    workspace.plan.tree, figures.proposed_tree, workspace.plan.deadline, workspace.plan.round_to,
   )
-  live short_locks = Map.of(workspace.short_locks, lock => (lock.call.id, lock.needed))
+  live short_locks = Map.of(figures.short_locks, lock => (lock.call.id, lock.needed))
   live columns = [
     column("name", "Call", sortable: false),
     column("timeout", "Timeout now", sortable: false, numeric: true),
@@ -38,7 +40,7 @@ pub view BudgetTable() {
         "name" => <button
           class="link"
           style.margin-left="{line.depth * 14}px"
-          on.click={workspace.select(line.id)}
+          on.click={selection.select(line.id)}
         >
           {line.name}
         </button>

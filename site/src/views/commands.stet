@@ -3,6 +3,7 @@ import icons { Icon }
 import widgets/dialog
 import widgets/shortcuts
 import ../workspace
+import ../workspace/selection
 
 pub type Command = undo | redo | deselect | help
 
@@ -19,7 +20,7 @@ pub fn run(command: Command) {
   match command {
     :undo => workspace.step_back()
     :redo => workspace.step_forward()
-    :deselect => workspace.select(none)
+    :deselect => selection.select(none)
     :help => @shows_help = true
   }
 }

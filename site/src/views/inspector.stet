@@ -7,6 +7,7 @@ import ../rules/audit { time_needed }
 import ../rules/calls { Call, CallTree }
 import ../rules/editing { new_name, service_spelling }
 import ../workspace { change_call }
+import ../workspace/selection
 import ./arranging { ArrangeButtons }
 import ./attempt_list { AttemptList }
 import ./services { HealthPicker }
@@ -22,7 +23,7 @@ pub view Inspector(tree: CallTree) {
       <button
         class="ghost icon small"
         aria-label="Close the call"
-        on.click={workspace.select(none)}
+        on.click={selection.select(none)}
       >
         <Icon name={icons.x}/>
       </button>

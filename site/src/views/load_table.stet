@@ -8,6 +8,7 @@ import ../rules/health { health_of }
 import ../rules/load { Load, loads }
 import ../rules/plan { Plan }
 import ../workspace
+import ../workspace/figures
 import ./gauge { Gauge }
 import ./words { average_words, health_words }
 
@@ -15,11 +16,10 @@ data LoadRow { service: Text, usual: Int, now: Load, proposed: Load }
 pub LoadRow is fields.Fields
 
 fn load_rows() -> List<LoadRow> {
-  proposed =
-    loads(Plan { ..workspace.plan, tree: workspace.proposed_tree else workspace.plan.tree })
+  proposed = loads(Plan { ..workspace.plan, tree: figures.proposed_tree else workspace.plan.tree })
   loads(workspace.plan).map((service, now) => LoadRow {
     service,
-    usual: count_attempts(workspace.healthy_request, :service(service)),
+    usual: count_attempts(figures.healthy_request, :service(service)),
     now,
     proposed: proposed.get(service) else panic("a proposal has the same services"),
   })
@@ -49,7 +49,7 @@ pub view LoadTable() {
   <div class="load-intro">
     <p>
       "Attempts are for one shopper. “In flight” is how many a service holds at once, on average, and “wasted” is the part of that time for which nobody is waiting. "
-      if workspace.proposed_tree is none {
+      if figures.proposed_tree is none {
         "There's a conflict, so there are no proposed timeouts to compare with."
       } else {
         "An arrow → shows each figure that the proposed timeouts would change, as "

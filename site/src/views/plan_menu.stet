@@ -8,7 +8,7 @@ import widgets/toasts
 import ../rules/examples
 import ../rules/plan { Plan }
 import ../rules/plan_text { Unreadable, read_plan }
-import ../workspace { Incoming }
+import ../workspace/opening { Incoming }
 
 pub view PlanMenu() {
   <menus.Menu class="ghost" aria-label="New">
@@ -29,27 +29,27 @@ pub view PlanMenu() {
   >
     <Icon name={icons.folder_open}/><span class="wide-only">"Open"</span>
   </uploads.FileButton>
-  <button class="ghost" aria-label="Download" on.click={workspace.download()}>
+  <button class="ghost" aria-label="Download" on.click={opening.download()}>
     <Icon name={icons.download}/><span class="wide-only">"Download"</span>
   </button>
 }
 
 pub view ReplaceQuestion() {
-  if workspace.waiting is none { return }
+  if opening.waiting is none { return }
 
   <dialog.AlertDialog
     class="replace"
     aria-labelledby="replace-title"
     aria-describedby="replace-detail"
-    on.close={workspace.cancel_opening()}
+    on.close={opening.cancel()}
   >
     <h2 id="replace-title">"Replace this plan?"</h2>
     <p id="replace-detail">
       "You may have no other copy of it. Undo can bring it back, but not after a reload."
     </p>
     <footer>
-      <button on.click={workspace.cancel_opening()}>"Cancel"</button>
-      <button on.click={workspace.finish_opening()}>"Replace without downloading"</button>
+      <button on.click={opening.cancel()}>"Cancel"</button>
+      <button on.click={opening.finish()}>"Replace without downloading"</button>
       <button class="primary" autofocus on.click={download_and_replace()}>
         "Download and replace"
       </button>
@@ -58,18 +58,18 @@ pub view ReplaceQuestion() {
 }
 
 fn download_and_replace() {
-  workspace.download()
-  workspace.finish_opening()
+  opening.download()
+  opening.finish()
 }
 
-fn start(plan: Plan) { workspace.open(Incoming { plan, is_file: false }) }
+fn start(plan: Plan) { opening.start(Incoming { plan, is_file: false }) }
 
 action open_file(file: File) {
   queue if running
 
   text = await Files.read_text(file) else return refuse("It isn't text.")
   plan = read_plan(text) catch Unreadable(problem) { return refuse(problem.reason) }
-  workspace.open(Incoming { plan, is_file: true })
+  opening.start(Incoming { plan, is_file: true })
 }
 
 fn refuse(reason: Str) {

@@ -5,29 +5,30 @@ import ../rules/editing
 import ../rules/proposal { Proposal, no_headroom, propose }
 import ../rules/remedies { Remedy, best_remedies }
 import ../workspace
+import ../workspace/figures
 import ./words { headroom_words, ms, scope_words }
 
 pub view Remedies() {
   live offered = best_remedies(
     workspace.plan.tree, workspace.plan.deadline, workspace.plan.round_to,
-  ).filter(remedy => result_words(remedy.proposal) != result_words(workspace.advice))
+  ).filter(remedy => result_words(remedy.proposal) != result_words(figures.advice))
 
   // No deadline would mend a lock that's too short.
-  live longer_deadline = if workspace.advice is :conflict(least, []) {
+  live longer_deadline = if figures.advice is :conflict(least, []) {
     Timeout.of(least)
   } else {
     none
   }
 
-  if @offered.is_empty() and @longer_deadline is none and workspace.finer_step is none { return }
+  if @offered.is_empty() and @longer_deadline is none and figures.finer_step is none { return }
 
   // A press first stores what's being typed, which can change the ways out before the click lands.
   // So each is keyed by what it would replace and how, and a press on one that has changed is lost.
   <section class="remedies" tabindex="-1">
     <h3>
-      if workspace.advice is :conflict(_, _) { "Ways out" } else { "For more headroom" }
+      if figures.advice is :conflict(_, _) { "Ways out" } else { "For more headroom" }
     </h3>
-    if workspace.finer_step is some(step) {
+    if figures.finer_step is some(step) {
       <WayOut
         key={(workspace.plan.round_to, step)}
         words="Round to {ms(step)} instead"

@@ -2,6 +2,7 @@
 import ../rules/bars { Bar, Track, ticks }
 import ../rules/run { Run }
 import ../workspace
+import ../workspace/figures
 import ./words { attempt_words, ms }
 
 pub fn percent(time: Int, span: Int) -> F64 { F64(time * 100) / F64(span) }
@@ -12,7 +13,7 @@ pub view Strip(span: Int, children: view()) {
     for time in ticks(span) {
       <span class="gridline" style.left="{percent(time, span)}%"></span>
     }
-    <span class="afterward" style.left="{percent(workspace.shopper.waited, span)}%"></span>
+    <span class="afterward" style.left="{percent(figures.shopper.waited, span)}%"></span>
     <span class="deadline" style.left="{percent(workspace.plan.deadline, span)}%"></span>
     children()
   </span>

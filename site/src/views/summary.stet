@@ -5,10 +5,11 @@ import ../rules/calls { Call }
 import ../rules/trail { Link, trail }
 import ../rules/verdict { Outcome }
 import ../workspace
+import ../workspace/figures
 import ./words { ending_words, ms, outcome_words }
 
 pub view Summary() {
-  shopper = workspace.shopper
+  shopper = figures.shopper
 
   <section class="summary outcome-{shopper.outcome.name}" aria-label="What the shopper gets">
     <div class="verdict">
@@ -35,10 +36,10 @@ view OutcomeIcon(outcome: Outcome) {
 }
 
 view Trail() {
-  links = trail(workspace.plan.tree, workspace.request, workspace.plan.deadline)
+  links = trail(workspace.plan.tree, figures.request, workspace.plan.deadline)
 
-  if links.is_empty() and workspace.shopper.outcome == :gave_up {
-    <p class="trail">"Nothing fails, but the page takes {ms(workspace.request.waited())}."</p>
+  if links.is_empty() and figures.shopper.outcome == :gave_up {
+    <p class="trail">"Nothing fails, but the page takes {ms(figures.request.waited())}."</p>
   } else if links.is_empty() {
     <p class="trail">"Every call is answered at its first attempt."</p>
   } else {
@@ -73,11 +74,11 @@ fn loss_words(call: Call) -> Text {
 }
 
 view Costs() {
-  attempts = count_attempts(workspace.request, :everything)
-  usual = count_attempts(workspace.healthy_request, :everything)
-  tallies = workspace.tallies.values()
+  attempts = count_attempts(figures.request, :everything)
+  usual = count_attempts(figures.healthy_request, :everything)
+  tallies = figures.tallies.values()
   abandoned = tallies.sum(tally => tally.abandoned)
-  overrun = workspace.work_ends_at - workspace.shopper.waited
+  overrun = figures.work_ends_at - figures.shopper.waited
 
   <dl class="costs">
     <div>
@@ -92,7 +93,7 @@ view Costs() {
     </div>
     <div>
       <dt>"Work ends at"</dt>
-      <dd>{ms(workspace.work_ends_at)}</dd>
+      <dd>{ms(figures.work_ends_at)}</dd>
       <dd>
         if overrun > 0 { "{ms(overrun)} after the shopper" } else { "with the shopper's wait" }
       </dd>

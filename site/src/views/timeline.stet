@@ -7,6 +7,8 @@ import ../rules/bars { Track, max_bars, ticks }
 import ../rules/calls { Call }
 import ../rules/health { health_of }
 import ../workspace
+import ../workspace/figures
+import ../workspace/selection
 import ./arranging { apply_move }
 import ./lock_mark { LockMark }
 import ./strip { Attempts, Piece, Strip, percent }
@@ -20,19 +22,19 @@ table Zoom | label: Str {
 
 // These are outside the view, so that the zoom and the folds outlast a look at another report.
 var zoom = Zoom.work
-live selected = workspace.selected.map(it => "{it.call.id}")
+live selected = selection.tree.map(it => "{it.call.id}")
 
 live tree = tree_view.tree(
   arranging.outline,
   selected: @selected,
   selects_branches: true,
-  on.select: workspace.select(value.to_int()),
+  on.select: selection.select(value.to_int()),
 )
 
 fn span_of(choice: Zoom) -> Int {
   end = match choice {
-    :work => workspace.work_ends_at
-    :wait => workspace.shopper.waited
+    :work => figures.work_ends_at
+    :wait => figures.shopper.waited
     :deadline => Int(workspace.plan.deadline)
   }
 
@@ -61,7 +63,7 @@ pub view Timeline() {
         <CallRow
           call={call}
           has_children={row.is_open is not none}
-          track={workspace.tracks.get(call.id)}
+          track={figures.tracks.get(call.id)}
           span={@span}
         />
       }
@@ -71,7 +73,7 @@ pub view Timeline() {
 }
 
 view Heading(span: Int) {
-  shopper = workspace.shopper
+  shopper = figures.shopper
   story = "The shopper {outcome_words(shopper.outcome)} at {ms(shopper.waited)}."
 
   <div class="heading">
@@ -104,7 +106,7 @@ view Heading(span: Int) {
 }
 
 view CallRow(call: Call, has_children: Bool, track: Track?, span: Int) {
-  attempts = count_attempts(workspace.request, :call(call.id))
+  attempts = count_attempts(figures.request, :call(call.id))
   health = health_of(workspace.plan.faults, call.service)
 
   <span class="line" data-call={call.id}>
@@ -116,7 +118,7 @@ view CallRow(call: Call, has_children: Bool, track: Track?, span: Int) {
       if call.need != :required { <span class="tag need">{call.need.name}</span> }
     </span>
     <span class="limit">
-      if workspace.too_short.first_where(misfit => misfit.call.id == call.id) is some(misfit) {
+      if figures.too_short.first_where(misfit => misfit.call.id == call.id) is some(misfit) {
         <span
           class="too-short"
           role="img"

@@ -9,6 +9,7 @@ import ../rules/verdict { judge }
 import ../rules/waste { tally_calls }
 import ../rules/weak_spots { count_weakened }
 import ../workspace
+import ../workspace/figures
 import ./budget_table { BudgetTable }
 import ./gauge { Gauge }
 import ./lock_mark { LockMark }
@@ -26,7 +27,7 @@ pub view Timeouts() {
     </label>
   </div>
   <div class="advice">
-    match workspace.advice {
+    match figures.advice {
       :timeouts(tree, headroom) => <Offer tree={tree} headroom={headroom}/>
       :conflict(least, locks) => <Conflict least={least} locks={locks}/>
     }
@@ -36,13 +37,13 @@ pub view Timeouts() {
 }
 
 view Findings() {
-  short = workspace.too_short.size
+  short = figures.too_short.size
   worst = workspace.plan.tree.call.worst_wait()
   over = worst - workspace.plan.deadline
 
   <section class="findings">
     <h3>
-      if workspace.problem_count == 0 { "Your timeouts fit" } else { "Your timeouts don't fit" }
+      if figures.problem_count == 0 { "Your timeouts fit" } else { "Your timeouts don't fit" }
     </h3>
     <p>
       if short == 0 {
@@ -86,7 +87,7 @@ view Offer(tree: CallTree, headroom: Int) {
       "That takes {count_attempts(request, :everything).with_noun("attempt", "attempts")}, with {abandoned.with_commas()} left running."
     </p>
     <div class="decision">
-      <button class="primary" disabled={is_in_use} on.click={workspace.use_proposal()}>
+      <button class="primary" disabled={is_in_use} on.click={use_proposal()}>
         if is_in_use { "These are in use" } else { "Use these timeouts" }
       </button>
       if @weakened > 0 {
@@ -97,6 +98,10 @@ view Offer(tree: CallTree, headroom: Int) {
     </div>
   </section>
 }
+
+// A press first stores what's being typed, so this reads the proposal afresh, and doesn't take the
+// one that was drawn.
+fn use_proposal() { workspace.set_tree(figures.proposed_tree else return) }
 
 view Conflict(least: Int, locks: [Misfit]) {
   deadline = workspace.plan.deadline
@@ -109,7 +114,7 @@ view Conflict(least: Int, locks: [Misfit]) {
       <h3>"Conflict: {locks.size.with_noun("lock is", "locks are")} too short"</h3>
     }
     if not locks.is_empty() { <ShortLocks locks={locks}/> }
-    if workspace.finer_step is not none {
+    if figures.finer_step is not none {
       <p class="by-rounding">"It's only the rounding that doesn't fit. A finer step would."</p>
     }
   </section>

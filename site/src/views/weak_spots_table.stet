@@ -4,6 +4,7 @@ import ../rules/calls { max_calls }
 import ../rules/verdict { Outcome }
 import ../rules/weak_spots { Trial, WeakSpot, weak_spots }
 import ../workspace
+import ../workspace/figures
 
 // Of two entries in a column, the one with the higher rank is better.
 data Entry { words: Text, rank: Int }
@@ -27,7 +28,7 @@ fn entry_for(trial: Trial, field: Str) -> Entry {
 }
 
 pub view WeakSpotsTable() {
-  live spots = weak_spots(workspace.plan.tree, workspace.proposed_tree, workspace.plan.deadline)
+  live spots = weak_spots(workspace.plan.tree, figures.proposed_tree, workspace.plan.deadline)
   live columns = [
     column("service", "Service", sortable: false),
     column("now.tolerates", "Tolerates", sortable: false),
@@ -39,7 +40,7 @@ pub view WeakSpotsTable() {
 
   <p class="weak-intro">
     "Each service is tried alone, whatever you've marked. It tolerates the largest slowdown, up to 100×, at which the shopper still gets the whole page. "
-    if workspace.proposed_tree is none {
+    if figures.proposed_tree is none {
       "There's a conflict, so there are no proposed timeouts to compare with."
     } else {
       "An arrow → shows what the proposed timeouts would change."
