@@ -3,6 +3,7 @@ import widgets/shortcuts
 import widgets/tabs
 import widgets/toasts
 import widgets/tooltips
+import ./rules/wording { lost_fault_words }
 import ./views/commands { CommandButtons, Help }
 import ./views/inspector { Inspector }
 import ./views/load_table { LoadTable }
@@ -41,7 +42,9 @@ view Page() {
       if workspace.is_save_unreadable {
         <p class="alert warning">"Your saved plan couldn't be read, so this is the example."</p>
       }
-      if workspace.save_loss is some(words) { <p class="alert warning">{words}</p> }
+      if lost_fault_words(workspace.faults_lost_from_save) is some(words) {
+        <p class="alert warning">{words}</p>
+      }
       <Summary/>
       <Reports/>
     </main>

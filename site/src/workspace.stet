@@ -1,40 +1,30 @@
 // The plan that's open, and every change to it. It's saved in the browser as it changes.
 import storage
-import extra/undo { History }
 import widgets/toasts
 import ./rules/calls { Call, CallTree, Timeout }
 import ./rules/editing { Place, Refusal }
 import ./rules/examples
 import ./rules/health { Faults, Health, Slowdown }
-import ./rules/plan { Plan, Pruned, Traffic, check_plan, prune_faults, quoted_names }
+import ./rules/plan { Plan, Traffic, check_plan, prune_faults }
 import ./rules/plan_text { read_saved_plan, write_plan }
 import ./rules/rounding { Step }
+import ./rules/wording { lost_fault_words }
+import ./workspace/history
 
 live saved = storage.slot(
   "plan",
   examples.checkout(),
   from_text: read_saved_plan,
   to_text: write_plan,
-  on.outside_change: forget_history(),
+  // After another tab's change, an undo here would erase its work.
+  on.outside_change: history.forget(),
 )
 
 live pruned_save = prune_faults(@saved.value)
 
 pub live plan = @pruned_save.plan
-pub live save_loss = loss_words(@pruned_save.lost)
+pub live faults_lost_from_save = @pruned_save.lost
 pub live is_save_unreadable = @saved.is_unreadable
-
-var history = History<Pruned>.new(max_steps: 200)
-
-// Each step keeps the faults that its edit lost, so that Redo can name them again.
-var last_lost = List<Text>()
-live this_step = Pruned { plan: @plan, lost: @last_lost }
-
-// The service whose slider made the latest change, so that a whole slide is undone at once.
-var sliding: Text? = none
-
-pub live can_undo = @history.can_undo()
-pub live can_redo = @history.can_redo()
 
 // Makes a change, or says why it was refused. Returns whether the plan changed.
 fn change(make_change: fn(edit Plan) fails Refusal) -> ignorable Bool {
@@ -50,43 +40,31 @@ fn change(make_change: fn(edit Plan) fails Refusal) -> ignorable Bool {
 
   if changed == @plan { return false }
 
-  @history.record(@this_step)
-  advance(prune_faults(changed))
+  commit(changed, slider: none)
   true
 }
 
-fn advance(next: Pruned) {
-  store(next)
-  if loss_words(next.lost) is some(words) { toasts.show(words, kind: :warning, duration: 12s) }
+// Saves a changed plan, as something that can be undone.
+fn commit(changed: Plan, slider: Text?) {
+  pruned = prune_faults(changed)
+  history.record(@plan, pruned.lost, slider)
+  @saved.set(pruned.plan)
+  warn_of_lost_faults(pruned.lost)
 }
 
-fn store(next: Pruned) {
-  @sliding = none
-  @last_lost = next.lost
-  @saved.set(next.plan)
+pub fn undo() {
+  earlier = history.step_back(@plan) else return
+  @saved.set(earlier.plan)
 }
 
-fn loss_words(lost: [Text]) -> Text? {
-  if lost.is_empty() { return none }
-
-  faults = if lost.size == 1 { "its fault is" } else { "their faults are" }
-  "Nothing calls {quoted_names(lost)} now, so {faults} gone."
+pub fn redo() {
+  later = history.step_forward(@plan) else return
+  @saved.set(later.plan)
+  warn_of_lost_faults(later.lost_faults)
 }
 
-// Another tab has changed the plan, and an undo here would erase its work.
-fn forget_history() {
-  @history.clear()
-  @sliding = none
-}
-
-pub fn step_back() {
-  var earlier = copy @this_step
-  if @history.undo(edit earlier) { store(earlier) }
-}
-
-pub fn step_forward() {
-  var later = copy @this_step
-  if @history.redo(edit later) { advance(later) }
+fn warn_of_lost_faults(services: [Text]) {
+  if lost_fault_words(services) is some(words) { toasts.show(words, kind: :warning, duration: 12s) }
 }
 
 pub fn explain(refusal: Refusal) { toasts.show(refusal.reason, kind: :warning) }
@@ -99,12 +77,12 @@ pub fn set_deadline(deadline: Timeout) { change(it => it.deadline = deadline) }
 pub fn set_round_to(step: Step) { change(it => it.round_to = step) }
 pub fn set_traffic(traffic: Traffic) { change(it => it.traffic = traffic) }
 
+// A slowdown changes no call and no name, so `change` would find nothing to respell or refuse. A
+// slider sends many of these, so they skip those passes over the whole outline.
 pub fn slide(service: Str, times: Slowdown) {
   var changed = copy @plan
   changed.set_health(service, :slow(times))
-  if @sliding != service { @history.record(@this_step) }
-  advance(prune_faults(changed))
-  @sliding = service
+  commit(changed, slider: Text(service))
 }
 
 pub fn change_call(id: Int, make_change: fn(edit Call)) {

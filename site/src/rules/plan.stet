@@ -138,11 +138,3 @@ pub fn prune_faults(plan: Plan) -> Pruned {
     lost: plan.faults.keys().filter(service => not services.has(service)),
   }
 }
-
-// As in “A”, “B” and “C”.
-pub fn quoted_names(names: [Text]) -> Text {
-  quoted = names.map(name => "“{name}”")
-  if quoted.size < 2 { return quoted.join("") }
-
-  "{quoted[..quoted.size - 1].join(", ")} and {quoted[quoted.size - 1]}"
-}

@@ -2,7 +2,8 @@
 import json
 import scan
 import ./editing { Refusal, is_within_limits }
-import ./plan { Plan, check_plan, is_called, prune_faults, quoted_names }
+import ./plan { Plan, check_plan, is_called, prune_faults }
+import ./wording { quoted_names }
 
 // The reason is a whole sentence.
 pub data Unreadable { reason: Text }

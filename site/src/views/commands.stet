@@ -3,6 +3,7 @@ import icons { Icon }
 import widgets/dialog
 import widgets/shortcuts
 import ../workspace
+import ../workspace/history
 import ../workspace/selection
 
 pub type Command = undo | redo | deselect | help
@@ -18,8 +19,8 @@ pub live all = [
 
 pub fn run(command: Command) {
   match command {
-    :undo => workspace.step_back()
-    :redo => workspace.step_forward()
+    :undo => workspace.undo()
+    :redo => workspace.redo()
     :deselect => selection.select(none)
     :help => @shows_help = true
   }
@@ -30,7 +31,7 @@ pub view CommandButtons() {
     class="ghost icon"
     aria-label="Undo"
     data-tip="Undo"
-    disabled={not workspace.can_undo}
+    disabled={not history.can_undo}
     on.click={run(:undo)}
   >
     <Icon name={icons.undo_2}/>
@@ -39,7 +40,7 @@ pub view CommandButtons() {
     class="ghost icon"
     aria-label="Redo"
     data-tip="Redo"
-    disabled={not workspace.can_redo}
+    disabled={not history.can_redo}
     on.click={run(:redo)}
   >
     <Icon name={icons.redo_2}/>
