@@ -8,6 +8,7 @@ import ./rules/health { Faults, Health, Slowdown }
 import ./rules/plan { Plan, Traffic, check_plan, prune_faults }
 import ./rules/plan_text { read_saved_plan, write_plan }
 import ./rules/rounding { Step }
+import ./rules/spelling { match_services }
 import ./rules/wording { lost_fault_words }
 import ./workspace/history
 
@@ -31,7 +32,7 @@ fn change(make_change: fn(edit Plan) fails Refusal) -> ignorable Bool {
   var changed = copy @plan
   {
     make_change(edit changed)
-    changed.match_services()
+    match_services(edit changed.tree, edit changed.faults)
     check_plan(changed)
   } catch Refusal(refusal) {
     explain(refusal)

@@ -1,7 +1,7 @@
 // Changes to the outline. Each one either leaves a tree within the limits, or fails and changes
 // nothing.
-import unicode
 import ./calls { Call, CallTree, is_no_deeper, max_calls, max_levels }
+import ./spelling { service_key }
 
 pub const new_name = "New call"
 
@@ -109,24 +109,4 @@ fn with_branch(take tree: CallTree, branch: CallTree, place: Place) -> CallTree 
 fn change_at(edit tree: CallTree, id: Int, change: fn(edit CallTree)) {
   if tree.call.id == id { return change(edit tree) }
   for edit child in tree.children { change_at(edit child, id, change) }
-}
-
-// Names with the same key are one service. It ignores case, spacing, invisible characters, and how
-// an accent was typed.
-pub fn service_key(name: Str) -> Text {
-  visible = unicode.split_where(name, unicode.is_default_ignorable).join("")
-  unicode.name_key(unicode.words(visible).join(" "))
-}
-
-// Spells a call's service as the other calls do, so that "catalog" doesn't respell Catalog.
-pub fn service_spelling(tree: CallTree, id: Int, typed: Str) -> Text {
-  wanted = service_key(typed)
-  same = tree.calls().first_where(call => call.id != id and service_key(call.service) == wanted)
-  same?.service else unicode.trim(typed)
-}
-
-// Whether no call but this one has the service, however it's spelled.
-pub fn is_alone_on(tree: CallTree, id: Int, service: Str) -> Bool {
-  wanted = service_key(service)
-  tree.calls().all(call => call.id == id or service_key(call.service) != wanted)
 }

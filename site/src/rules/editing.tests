@@ -54,11 +54,6 @@ test "a new call has a service of its own, whatever the others are named" (numbe
   expect tree.calls().count(call => service_key(call.service) == service_key(service)) == 1
 }
 
-test "a service is spelled as other calls spell it, but its only call can respell it" {
-  expect service_spelling(outline(), 'B', " d ") == "D"
-  expect service_spelling(outline(), 'D', " d ") == "d"
-}
-
 test "a move is refused if the deepest call that it carries would pass 10 levels" {
   var tree = outline(), deepest = Int('D')
   for _ in 3..=9 { deepest = add(edit tree, Place { parent: deepest }) }

@@ -16,3 +16,7 @@ pub fn health_of(faults: Faults, service: Str) -> Health {
 
   faults.get(service) else :healthy
 }
+
+pub fn mark(edit faults: Faults, service: Str, health: Health) {
+  if health == :healthy { _ = faults.swap_remove(service) } else { faults[service] = health }
+}

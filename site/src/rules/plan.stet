@@ -1,9 +1,10 @@
 // Everything that the engineer enters.
 import json { Json }
 import ./calls { Call, CallTree, Timeout, outline }
-import ./editing { Refusal, check_limits, is_within_limits, service_key }
-import ./health { Faults, Health }
+import ./editing { Refusal, check_limits, is_within_limits }
+import ./health { Faults, Health, mark }
 import ./rounding { Step }
+import ./spelling { is_alone_on, service_key }
 
 pub type Traffic = Int where 1 <= it <= 1_000_000, "must be from 1 to 1,000,000"
 
@@ -35,7 +36,7 @@ pub fn check_plan(plan: Plan) {
 }
 
 pub fn Plan.set_health(edit self, service: Str, health: Health) {
-  if health == :healthy { _ = @faults.swap_remove(service) } else { @faults[service] = health }
+  mark(edit @faults, service, health)
 }
 
 // Replaces the call that has this one's id. If that's its service's only call, and no other call
@@ -62,49 +63,11 @@ pub fn Plan.update_call(edit self, call: Call) {
 
   before = copy (editing.find(@tree, call.id)?.call.service else return)
   is_renamed = call.service != before
-    and editing.is_alone_on(@tree, call.id, before)
-    and editing.is_alone_on(@tree, call.id, call.service)
+    and is_alone_on(@tree, call.id, before)
+    and is_alone_on(@tree, call.id, call.service)
 
   editing.update(edit @tree, call)
   if is_renamed and @faults.swap_remove(before) is some(health) { @faults[call.service] = health }
-}
-
-// The first service that's marked under two spellings. It's spelled as its first call does, if any.
-pub fn Plan.service_marked_twice(self) -> Text? {
-  claim (result is none) == every one, _ in @faults {
-    every other, _ in @faults { one == other or service_key(one) != service_key(other) }
-  }
-
-  var seen = Map<Text, Text>()
-  for marked, _ in @faults {
-    invariant every done, _ in @faults { _rest.has(done) or seen.get(service_key(done)) == done }
-    invariant every name_key, done in seen {
-      @faults.has(done) and not _rest.has(done) and service_key(done) == name_key
-    }
-
-    key = service_key(marked)
-    if seen.has(key) {
-      return @tree.services().first_where(service => service_key(service) == key) else marked
-    }
-
-    seen[key] = marked
-  }
-
-  none
-}
-
-// The rules compare services by their exact names, so this spells each as its first call does.
-pub fn Plan.match_services(edit self) {
-  var spellings = Map<Text, Text>()
-  respell(edit @tree, edit spellings)
-  for service, health in replace(edit @faults, Faults()) {
-    @set_health(spellings.get(service_key(service)) else service, health)
-  }
-}
-
-fn respell(edit tree: CallTree, edit spellings: Map<Text, Text>) {
-  tree.call.service = spellings.get_or_insert(service_key(tree.call.service), tree.call.service)
-  for edit child in tree.children { respell(edit child, edit spellings) }
 }
 
 pub spec fn is_called(tree: CallTree, service: Str) -> Bool {

@@ -3,6 +3,7 @@ import json
 import scan
 import ./editing { Refusal, is_within_limits }
 import ./plan { Plan, check_plan, is_called, prune_faults }
+import ./spelling { match_services, service_marked_twice }
 import ./wording { quoted_names }
 
 // The reason is a whole sentence.
@@ -24,11 +25,11 @@ pub fn read_plan(text: Str) -> Plan {
   }
 
   written = decode_plan(text)
-  if written.service_marked_twice() is some(service) {
+  if service_marked_twice(written.tree, written.faults) is some(service) {
     fail Unreadable { reason: "It marks “{service}” more than once." }
   }
 
-  plan = tidied(written)
+  plan = tidy_or_refuse(written)
   lost = prune_faults(plan).lost
   if lost.is_empty() { return plan }
 
@@ -36,9 +37,11 @@ pub fn read_plan(text: Str) -> Plan {
   fail Unreadable { reason: "It has {faults} on {quoted_names(lost)}, which nothing calls." }
 }
 
-// Reads the browser's save. That can't be mended as a file can, so those are let through.
+// Reads the browser's save, which can't be mended by hand as a file can. So it isn't refused for a
+// fault that nothing calls, which the workspace drops with a warning, or for two marks on one
+// service, of which the last is kept.
 pub fn read_saved_plan(text: Str) -> Plan? {
-  tidied(decode_plan(text)) catch Unreadable(_) { return none }
+  tidy_or_refuse(decode_plan(text)) catch Unreadable(_) { return none }
 }
 
 fn decode_plan(text: Str) -> Plan {
@@ -47,12 +50,14 @@ fn decode_plan(text: Str) -> Plan {
   }
 }
 
-fn tidied(take plan: Plan) -> Plan {
+// Matches the spellings of a plan's services and makes its ids distinct, or refuses the plan if it
+// breaks a rule of `check_plan`.
+fn tidy_or_refuse(take plan: Plan) -> Plan {
   claim if succeeds {
     is_within_limits(result.tree) and result.tree.call.need == :required
   }
 
-  plan.match_services()
+  match_services(edit plan.tree, edit plan.faults)
   check_plan(plan) catch Refusal(refusal) { fail Unreadable { reason: refusal.reason } }
 
   // A file that was written by hand may leave out its ids, or repeat them.

@@ -3,6 +3,7 @@ import random
 import ./calls { Backoff, Call, CallTree, Millis, Need, Order, Timeout }
 import ./health { Faults, Health }
 import ./plan { Plan, prune_faults }
+import ./spelling { match_services }
 
 // A call to the service of the same name.
 pub fn node(
@@ -116,7 +117,7 @@ pub fn World.faults(self) -> Faults {
 pub fn World.plan(self, deadline: Timeout) -> Plan {
   var plan = Plan { deadline, traffic: 700, faults: @faults(), tree: @tree() }
   plan.tree.call.need = :required
-  plan.match_services()
+  match_services(edit plan.tree, edit plan.faults)
   prune_faults(plan).plan
 }
 

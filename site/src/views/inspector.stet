@@ -5,7 +5,8 @@ import unicode
 import widgets/combobox
 import ../rules/audit { time_needed }
 import ../rules/calls { Call, CallTree }
-import ../rules/editing { new_name, service_spelling }
+import ../rules/editing { new_name }
+import ../rules/spelling { service_spelling }
 import ../workspace { change_call }
 import ../workspace/selection
 import ./arranging { ArrangeButtons }

@@ -1,9 +1,8 @@
 // A service is the same one however its name is written, by whichever way it gets into a plan.
 import unicode
-import ./calls { CallTree }
-import ./editing { service_spelling }
-import ./health { health_of }
+import ./health { Health, health_of }
 import ./load { loads }
+import ./plan { Plan }
 import ./plan_text { Unreadable, read_plan, write_plan }
 import ./samples { Service, World, node }
 
@@ -42,6 +41,12 @@ test "a file's slips of spelling change no service's load" (
 
   opened = read_plan(write_plan(Plan { ..plan, faults, tree: with_slips(plan.tree, slips) }))
   expect loads(opened).values() == loads(plan).values()
+}
+
+test "a service is spelled as other calls spell it, but its only call can respell it" {
+  tree = node("A", 1, children: [node("B", 1, children: [node("C", 1)]), node("D", 1)])
+  expect service_spelling(tree, 'B', " d ") == "D"
+  expect service_spelling(tree, 'D', " d ") == "d"
 }
 
 test "a name that's typed with a slip goes to the service that's meant" (world: World, slip: Slip) {
