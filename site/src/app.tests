@@ -3,7 +3,8 @@ import ./rules/calls { Call, CallTree, Millis }
 import ./rules/plan { Plan }
 import ./rules/plan_text { write_plan }
 import ./rules/samples { node }
-import ./views/reading { attempts, cells, choose_file, enter, headline, select, show_report }
+import ./views/driving { choose_file, enter, select, show_report }
+import ./views/reading { attempts, cells, headline }
 
 with test_tabs
 

@@ -2,7 +2,8 @@ import test_tabs { BrowserTab, css, open_tab }
 import ../rules/editing
 import ../rules/plan { Plan }
 import ../rules/samples { node }
-import ./reading { attempts, enter, headline, messages, open_plan, saved_plan, select, show_plan }
+import ./driving { enter, open_plan, select, show_plan }
+import ./reading { attempts, headline, messages, saved_plan }
 
 with test_tabs
 

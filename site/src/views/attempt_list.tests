@@ -3,7 +3,7 @@ import ../rules/bars { max_bars }
 import ../rules/model { play }
 import ../rules/plan { Plan }
 import ../rules/samples { node, only, seeded_world }
-import ./reading { enter, open_plan, select, show_plan, show_report }
+import ./driving { enter, open_plan, select, show_plan, show_report }
 
 with test_tabs
 

@@ -1,6 +1,7 @@
 import test_tabs { css, open_tab }
 import ../rules/examples
-import ./reading { attempts, open_plan, saved_plan, select }
+import ./driving { open_plan, select }
+import ./reading { attempts, saved_plan }
 
 with test_tabs
 

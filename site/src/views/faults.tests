@@ -4,9 +4,8 @@ import ../rules/examples
 import ../rules/plan { Plan }
 import ../rules/plan_text { write_plan }
 import ../rules/samples { node }
-import ./reading {
-  attempts, choose_file, choose_new, enter, headline, messages, open_plan, saved_plan, select,
-}
+import ./driving { choose_file, choose_new, enter, open_plan, select }
+import ./reading { attempts, headline, messages, saved_plan }
 
 with test_tabs
 

@@ -2,7 +2,8 @@ import test_tabs { css, open_tab, role }
 import ../rules/plan { Plan }
 import ../rules/plan_text { read_plan, write_plan }
 import ../rules/samples { node }
-import ./reading { attempts, enter, headline, open_plan, select, show_report }
+import ./driving { enter, open_plan, select, show_report }
+import ./reading { attempts, headline }
 
 with test_tabs
 

@@ -2,7 +2,8 @@ import test_tabs { BrowserTab, css, open_tab }
 import ../rules/examples
 import ../rules/plan { Plan }
 import ../rules/samples { only, seeded_world }
-import ./reading { cells, enter, saved_plan, share, show_plan, show_report }
+import ./driving { enter, show_plan, show_report }
+import ./reading { cells, saved_plan, share }
 
 with test_tabs
 

@@ -2,9 +2,8 @@ import test_tabs { css, open_tab }
 import ../rules/examples
 import ../rules/plan { Plan }
 import ../rules/plan_text { read_plan, write_plan }
-import ./reading {
-  attempts, choose_file, choose_new, enter, headline, messages, saved_plan, select,
-}
+import ./driving { choose_file, choose_new, enter, select }
+import ./reading { attempts, headline, messages, saved_plan }
 
 with test_tabs
 

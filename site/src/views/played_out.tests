@@ -7,7 +7,8 @@ import ../rules/health { Health }
 import ../rules/model { Entry, Played, play }
 import ../rules/plan { Plan }
 import ../rules/samples { node, only, seeded_world }
-import ./reading { attempts, drawn_times, headline, open_plan, show_plan }
+import ./driving { open_plan, show_plan }
+import ./reading { attempts, drawn_times, headline }
 
 with test_tabs
 

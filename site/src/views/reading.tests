@@ -1,30 +1,12 @@
-// Ways for page tests to work the page, and to read it back.
-import test_tabs { BrowserTab, css, open_tab }
+// Ways for page tests to read the page back. None of them changes it.
+import test_tabs { BrowserTab, css }
 import ../rules/examples
 import ../rules/plan { Plan }
-import ../rules/plan_text { read_plan, write_plan }
-
-pub fn open_plan(plan: Plan) -> BrowserTab {
-  tab = open_tab("/")
-  show_plan(tab, plan)
-  tab
-}
-
-pub fn show_plan(tab: BrowserTab, plan: Plan) { tab.store(:local, "plan", write_plan(plan)) }
+import ../rules/plan_text { read_plan }
 
 // The plan that a reload would show.
 pub fn saved_plan(tab: BrowserTab) -> Plan {
   read_plan(tab.stored(:local, "plan") else return examples.checkout())
-}
-
-pub fn choose_new(tab: BrowserTab, start: Str) {
-  tab.click("New")
-  tab.click(start)
-}
-
-pub fn choose_file(tab: BrowserTab, body: [u8]) {
-  tab.add_file("plan.json", "application/json", body)
-  tab.type(css("input[type=file]"), "plan.json")
 }
 
 pub fn attempts(tab: BrowserTab, call_id: Int) -> Text {
@@ -51,15 +33,6 @@ pub fn headline(tab: BrowserTab) -> Text { tab.texts(css(".verdict h2")).join(""
 pub fn messages(tab: BrowserTab) -> List<Text> {
   tab.texts(css(".toast")).map(text => text.replace(" ×", ""))
 }
-
-pub fn select(tab: BrowserTab, name: Str) { tab.click(css(".timeline .name", text: name)) }
-
-pub fn enter(tab: BrowserTab, field: Str, text: Str) {
-  tab.type(field, text)
-  tab.press("enter")
-}
-
-pub fn show_report(tab: BrowserTab, name: Str) { tab.click(css("[role=tab] span", text: name)) }
 
 // The cells of a table's row. The first row is number 0.
 pub fn cells(tab: BrowserTab, row: Int) -> List<Text> {

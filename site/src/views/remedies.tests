@@ -4,7 +4,8 @@ import test_tabs { BrowserTab, css, open_blank_tab, wait }
 import ../rules/examples
 import ../rules/plan { Plan }
 import ../rules/samples { node }
-import ./reading { enter, saved_plan, show_plan, show_report }
+import ./driving { enter, show_plan, show_report }
+import ./reading { saved_plan }
 
 with test_tabs
 

@@ -3,10 +3,8 @@ import ../rules/examples
 import ../rules/plan { Plan }
 import ../rules/plan_text { write_plan }
 import ../rules/samples { node }
-import ./reading {
-  cells, choose_file, choose_new, enter, headline, messages, open_plan, saved_plan, select,
-  show_report,
-}
+import ./driving { choose_file, choose_new, enter, open_plan, select, show_report }
+import ./reading { cells, headline, messages, saved_plan }
 
 with test_tabs
 

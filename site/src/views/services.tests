@@ -2,7 +2,8 @@
 import random
 import test_tabs { BrowserTab, css, open_blank_tab, wait }
 import ../rules/examples
-import ./reading { saved_plan, select }
+import ./driving { select }
+import ./reading { saved_plan }
 
 with test_tabs
 

@@ -7,7 +7,8 @@ import ../rules/health { Health }
 import ../rules/plan { Plan }
 import ../rules/plan_text { read_plan, write_plan }
 import ../rules/samples { seeded_world }
-import ./reading { choose_file, choose_new, enter, messages, saved_plan, select, show_plan }
+import ./driving { choose_file, choose_new, enter, select, show_plan }
+import ./reading { messages, saved_plan }
 
 with test_tabs
 

@@ -2,9 +2,8 @@ import test_tabs { BrowserTab, css, open_tab }
 import ../rules/examples
 import ../rules/plan { Plan }
 import ../rules/samples { node }
-import ./reading {
-  cells, choose_file, choose_new, enter, headline, open_plan, saved_plan, select, show_report,
-}
+import ./driving { choose_file, choose_new, enter, open_plan, select, show_report }
+import ./reading { cells, headline, saved_plan }
 
 with test_tabs
 

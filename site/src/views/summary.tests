@@ -3,7 +3,8 @@ import ../rules/calls { Timeout }
 import ../rules/health { Health }
 import ../rules/plan { Plan }
 import ../rules/samples { node, only }
-import ./reading { attempts, enter, headline, open_plan, show_plan }
+import ./driving { enter, open_plan, show_plan }
+import ./reading { attempts, headline }
 
 with test_tabs
 

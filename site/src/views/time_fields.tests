@@ -1,6 +1,7 @@
 import test_tabs { css, open_tab }
 import ../rules/examples
-import ./reading { enter, messages, saved_plan, select }
+import ./driving { enter, select }
+import ./reading { messages, saved_plan }
 
 with test_tabs
 

@@ -1,7 +1,8 @@
 import test_tabs { css, open_tab }
 import ../rules/plan { Plan }
 import ../rules/samples { node, only }
-import ./reading { attempts, drawn_times, enter, open_plan, select, share, show_report }
+import ./driving { enter, open_plan, select, show_report }
+import ./reading { attempts, drawn_times, share }
 
 with test_tabs
 

@@ -1,7 +1,8 @@
 import test_tabs { css, open_tab }
 import ../rules/plan { Plan }
 import ../rules/samples { node }
-import ./reading { cells, enter, headline, open_plan, saved_plan, share, show_plan, show_report }
+import ./driving { enter, open_plan, show_plan, show_report }
+import ./reading { cells, headline, saved_plan, share }
 
 with test_tabs
 

@@ -1,7 +1,8 @@
 import test_tabs { BrowserTab, css, open_tab }
 import ../rules/plan { Plan }
 import ../rules/samples { node }
-import ./reading { cells, enter, headline, open_plan, select, show_plan, show_report }
+import ./driving { enter, open_plan, select, show_plan, show_report }
+import ./reading { cells, headline }
 
 with test_tabs
 
