@@ -1,9 +1,8 @@
 import test_tabs { css, open_tab }
 import ./rules/calls { Call, CallTree, Millis }
 import ./rules/plan { Plan }
-import ./rules/plan_text { write_plan }
-import ./rules/samples { node }
-import ./views/driving { choose_file, enter, select, show_report }
+import ./rules/samples { chain, node }
+import ./views/driving { choose_file, enter, open_plan, select, show_plan, show_report }
 import ./views/reading { attempts, cells, headline }
 
 with test_tabs
@@ -58,9 +57,7 @@ fn largest_plan() -> Plan {
   }
 
   leaves = List.filled(191, CallTree { call: Call { ..call, service: "Store" } })
-  var tree = CallTree { call, children: leaves }
-  for _ in 2..10 { tree = CallTree { call, children: [tree] } }
-
+  var tree = chain(10, _ => call, leaves)
   tree.call.need = :required
   var plan = Plan { deadline: 60_000, traffic: 1_000_000, tree }
   plan.set_health("Store", :slow(100))
@@ -69,8 +66,7 @@ fn largest_plan() -> Plan {
 
 test "the largest plan is counted exactly in every report" {
   set_time_limit(120s)
-  tab = open_tab("/")
-  tab.store(:local, "plan", write_plan(largest_plan()))
+  tab = open_plan(largest_plan())
   expect attempts(tab, 3) == "10,000"
   expect tab.texts(css(".costs dd"))[0] == "1,911,111,111,110"
   tab.click(css("[data-call='9'] .name"))
@@ -92,9 +88,7 @@ fn heaviest_plan() -> Plan {
     fallback_work: 60_000,
   }
 
-  var tree = CallTree { call, children: List.filled(191, CallTree { call }) }
-  for _ in 2..10 { tree = CallTree { call, children: [tree] } }
-
+  var tree = chain(10, _ => call, List.filled(191, CallTree { call }))
   tree.call.need = :required
   var plan = Plan { deadline: 60_000, traffic: 1_000_000, tree }
   plan.set_health("Relay", :slow(100))
@@ -106,8 +100,7 @@ fn heaviest_plan() -> Plan {
 // 100 + 191 × 522, and the 1,910 billion on the last for 100. That's 290,871,111,110,420 minutes.
 test "the heaviest plan's figures are exact in every report, even beyond 64 bits" {
   set_time_limit(120s)
-  tab = open_tab("/")
-  tab.store(:local, "plan", write_plan(heaviest_plan()))
+  tab = open_plan(heaviest_plan())
 
   // A call's last attempt is sent after 520 minutes, and only the very first is sent in time.
   last_minute = 10 * (520 + 100) + 190 * 522
@@ -148,7 +141,7 @@ test "the heaviest plan's figures are exact in every report, even beyond 64 bits
 
 // It has 200 services on 10 levels. The last 191 are locked, and each has a slowest normal work.
 fn widest_plan(slowest_work: Millis) -> Plan {
-  var tree = node("Relay 9", 1, timeout: 60_000, children: List.filled_by(191, index => {
+  stores = List.filled_by(191, index => {
     node(
       "Store {index}",
       2,
@@ -157,12 +150,9 @@ fn widest_plan(slowest_work: Millis) -> Plan {
       slowest_work: slowest_work,
       is_locked: true,
     )
-  }))
+  })
 
-  for level in reverse 1..9 {
-    tree = node("Relay {level}", 1, timeout: 60_000, children: [tree])
-  }
-
+  tree = chain(10, level => node("Relay {level}", 1, timeout: 60_000).call, stores)
   Plan { deadline: 60_000, tree }
 }
 
@@ -170,7 +160,7 @@ test "200 services are each tried, and 191 locks are each kept or named" {
   set_time_limit(120s)
   tab = open_tab("/")
   show_report(tab, "Weak spots")
-  tab.store(:local, "plan", write_plan(widest_plan(10)))
+  show_plan(tab, widest_plan(10))
   expect tab.count(css("tbody tr")) == 200
 
   // Timeouts of 11 and 10 ms both tolerate 5×, so the one that's called first is first.
@@ -186,7 +176,7 @@ test "200 services are each tried, and 191 locks are each kept or named" {
   tab.type("Round to", "100 ms")
   expect (cells(tab, 0)[2], cells(tab, 199)[2]) == ("41,000 ms", "5.00× inside 10 ms")
 
-  tab.store(:local, "plan", write_plan(widest_plan(60_000)))
+  show_plan(tab, widest_plan(60_000))
   expect tab.count(css(".short-locks li")) == 191
 }
 

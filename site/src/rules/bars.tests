@@ -2,7 +2,7 @@ import ./calls { CallTree }
 import ./health { Faults }
 import ./model { play }
 import ./run { simulate }
-import ./samples { Patience, World, node, only }
+import ./samples { Patience, World, chain, node, only }
 
 test "retries that overlap get lanes of their own, and a lane is used again once it's free" {
   run = simulate(node("A", 100, timeout: 40, retries: 2, pause: 10, need: :fallback), Faults())
@@ -14,9 +14,7 @@ test "retries that overlap get lanes of their own, and a lane is used again once
 }
 
 test "a row with ten billion attempts draws only the first few" {
-  var tree = node("Z", 1, retries: 9)
-  for _ in 1..10 { tree = node("A", 1, retries: 9, children: [tree]) }
-
+  tree = chain(10, _ => node("A", 1, retries: 9).call, [node("Z", 1, retries: 9)])
   expect lay_out(simulate(tree, only("Z", :down)), 1000).get('Z')?.bars.size == max_bars
 }
 

@@ -1,6 +1,6 @@
 import ./health { Faults }
 import ./rounding { Step }
-import ./samples { World, node, only }
+import ./samples { World, chain, node, only }
 
 test "a plan reads back as it was written" (world: World, step: Step) {
   plan = Plan { ..world.plan(900), round_to: step }
@@ -45,8 +45,7 @@ test "a file or a save that breaks a rule is refused" {
     expect read_saved_plan(text) is none
   }
 
-  var tree = node("A", 1)
-  for _ in 0..10 { tree = node("A", 1, children: [tree]) }
+  tree = chain(11, _ => node("A", 1).call, [node("A", 1)])
   expect read_plan(write_plan(Plan { deadline: 1, tree })) fails Unreadable {
     reason: "Calls can be nested at most 10 levels deep.",
   }

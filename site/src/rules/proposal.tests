@@ -2,7 +2,7 @@ import ./audit { misfits, time_needed }
 import ./health { Faults }
 import ./model { play }
 import ./rounding { steps }
-import ./samples { World, node, seeded_world }
+import ./samples { World, chain, node, seeded_world }
 
 fn timeouts(tree: CallTree, deadline: Timeout, step: Step = 1) -> List<Int> {
   :timeouts(proposed, _) = propose(tree, deadline, step) else return []
@@ -60,8 +60,7 @@ test "the largest tree's conflict is worked out exactly" {
     fallback_work: 60_000,
   }
 
-  var tree = CallTree { call, children: List.filled(191, CallTree { call }) }
-  for _ in 2..10 { tree = CallTree { call, children: [tree] } }
+  tree = chain(10, _ => call, List.filled(191, CallTree { call }))
 
   // Each time that a call is made, it costs 10 + 511 + 1 minutes of its own.
   expect propose(tree, 60_000, 1) == :conflict(522 * 60_000 * 191_111_111_111, [])

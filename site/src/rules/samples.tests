@@ -37,6 +37,17 @@ pub fn node(
   CallTree { call, children }
 }
 
+// A tree that's this many levels deep, with `leaves` on the last. `caller` gives the one call on
+// each level above them, where the top is level 1.
+pub fn chain(levels: Int, caller: fn(Int) -> Call, leaves: [CallTree]) -> CallTree {
+  var tree = CallTree { call: caller(levels - 1), children: leaves }
+  for level in reverse 1..levels - 1 { tree = CallTree { call: caller(level), children: [tree] } }
+
+  tree
+}
+
+expect chain(10, level => node("L{level}", 1).call, [node("Leaf", 1)]).levels() == 10
+
 // B and C are optional, and it takes 50 ms in all.
 pub fn page_with_extras() -> CallTree {
   extras = node("B", 10, need: :optional, children: [node("C", 10, need: :optional), node("D", 10)])

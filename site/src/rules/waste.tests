@@ -2,7 +2,7 @@ import ./attempts { count_attempts }
 import ./health { Faults }
 import ./model { play }
 import ./run { simulate }
-import ./samples { Patience, World, node, only }
+import ./samples { Patience, World, chain, node, only }
 
 test "a service goes on retrying after its own caller has left" {
   // B is sent at 10, 70 and 130, and each takes 100. A's caller leaves at 100.
@@ -20,11 +20,8 @@ test "work that's in time is still wasted once the shopper has left" {
 }
 
 test "ten billion attempts are tallied without being listed" {
-  var tree = node("Z", 60_000, timeout: 1, retries: 9)
-  for _ in 1..10 {
-    tree = node("A", 0, timeout: 1, retries: 9, children: [tree])
-  }
-
+  leaf = node("Z", 60_000, timeout: 1, retries: 9)
+  tree = chain(10, _ => node("A", 0, timeout: 1, retries: 9).call, [leaf])
   deepest = tally_calls(simulate(tree, only("Z", :slow(100))), 1000).get('Z')
   expect deepest?.abandoned == 10_000_000_000
   expect deepest?.held_time == 60_000_000_000_000_000

@@ -1,7 +1,7 @@
 import test_tabs { BrowserTab, css, open_tab }
 import ../rules/editing
 import ../rules/plan { Plan }
-import ../rules/samples { node }
+import ../rules/samples { chain, node }
 import ./driving { enter, open_plan, select, show_plan }
 import ./reading { attempts, headline, messages, saved_plan }
 
@@ -77,9 +77,8 @@ test "an eleventh level is refused, with the reason" {
 }
 
 // A chain from L1 down, with enough other calls in L1 to make up the count.
-fn chain(levels: Int, count: Int) -> Plan {
-  var tree = node("L{levels}", 1)
-  for level in reverse 1..levels { tree = node("L{level}", 1, children: [tree]) }
+fn deep_plan(levels: Int, count: Int) -> Plan {
+  var tree = chain(levels, level => node("L{level}", 1).call, [node("L{levels}", 1)])
   for index in levels..count { tree.children.push(node("Other {index}", 1)) }
 
   tree.number_calls()
@@ -94,9 +93,9 @@ fn type_new(tab: BrowserTab) {
 test "typing after a refused addition renames no call" {
   set_time_limit(120s)
   (plan, button, reason) = each(
-    (chain(10, 10), "Add call inside", "Calls can be nested at most 10 levels deep."),
-    (chain(9, 200), "Add call inside", "An outline can have at most 200 calls."),
-    (chain(9, 200), "Add call after", "An outline can have at most 200 calls."),
+    (deep_plan(10, 10), "Add call inside", "Calls can be nested at most 10 levels deep."),
+    (deep_plan(9, 200), "Add call inside", "An outline can have at most 200 calls."),
+    (deep_plan(9, 200), "Add call after", "An outline can have at most 200 calls."),
   )
 
   tab = open_plan(plan)
@@ -108,7 +107,7 @@ test "typing after a refused addition renames no call" {
 }
 
 test "typing after an addition at the tenth level names the new call" {
-  tab = open_plan(chain(10, 10))
+  tab = open_plan(deep_plan(10, 10))
   select(tab, "L9")
   tab.click("Add call inside")
   type_new(tab)
@@ -120,7 +119,7 @@ test "typing after an addition at the tenth level names the new call" {
 test "the cursor goes into a field just when a call is added, and then it's that call's name" {
   set_time_limit(5m)
   (levels, count) = each((9, 9), (10, 10), (10, 199), (10, 200))
-  plan = chain(levels, count)
+  plan = deep_plan(levels, count)
   tab = open_tab("/")
   for (button, level) in [("Add call inside", levels + 1), ("Add call after", levels)] {
     for is_by_key in [false, true] {

@@ -1,6 +1,6 @@
 import test_tabs { css, open_tab }
 import ../rules/examples
-import ./driving { open_plan, select }
+import ./driving { choose_new, open_plan, select }
 import ./reading { attempts, saved_plan }
 
 with test_tabs
@@ -51,8 +51,7 @@ test "undo goes back 200 changes, and no further" {
 test "a change that changes nothing leaves nothing to undo" {
   tab = open_tab("/")
   tab.click(css(".incidents button:first-child"))
-  tab.click("New")
-  tab.click("Start with the example checkout")
+  choose_new(tab, "Start with the example checkout")
   expect tab.is_disabled("Undo") and tab.count(css(".toast")) == 0
 }
 

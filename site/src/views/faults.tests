@@ -2,9 +2,8 @@
 import test_tabs { css, open_tab, role, wait }
 import ../rules/examples
 import ../rules/plan { Plan }
-import ../rules/plan_text { write_plan }
 import ../rules/samples { node }
-import ./driving { choose_file, choose_new, enter, open_plan, select }
+import ./driving { choose_file, choose_new, download, enter, open_plan, select }
 import ./reading { attempts, headline, messages, saved_plan }
 
 with test_tabs
@@ -93,8 +92,7 @@ test "a fault stays with the calls that still use its service" {
 
 test "a file with a fault on a misspelled service is refused" {
   tab = open_tab("/")
-  tab.click("Download")
-  text = tab.downloads()[0].body.utf8_lossy()
+  text = download(tab)
   tab.click("Heal all")
   healed = saved_plan(tab)
   choose_file(tab, text.replace(`"Fraud":`, `"Fruad":`).bytes)
@@ -110,8 +108,7 @@ test "a file with a fault on a misspelled service is refused" {
 test "a saved plan with a fault that nothing calls still opens, and says what it lost" {
   var plan = examples.checkout()
   plan.faults["Fruad"] = :down
-  tab = open_tab("/")
-  tab.store(:local, "plan", write_plan(plan))
+  tab = open_plan(plan)
   tab.reload()
   expect attempts(tab, 16) == "24"
   expect tab.texts(css(".alert")) == ["Nothing calls “Fruad” now, so its fault is gone."]

@@ -2,7 +2,9 @@ import test_tabs { BrowserTab, css, open_tab }
 import ../rules/examples
 import ../rules/plan { Plan }
 import ../rules/samples { node }
-import ./driving { choose_file, choose_new, enter, open_plan, select, show_report }
+import ./driving {
+  choose_file, choose_new, download, download_and_reopen, enter, open_plan, select, show_report,
+}
 import ./reading { cells, saved_plan }
 
 with test_tabs
@@ -52,10 +54,7 @@ test "a lock outlasts using the proposal, a reload, a download and a New" {
   tab.click("Use these timeouts")
   expect tab.is_disabled("These are in use") and tab.is_visible("Your timeouts fit")
   tab.reload()
-  tab.click("Download")
-  choose_new(tab, "Start with one call")
-  expect tab.count(css("[aria-label=Locked]")) == 0
-  choose_file(tab, tab.downloads()[0].body)
+  download_and_reopen(tab, meanwhile: () => { expect tab.count(css("[aria-label=Locked]")) == 0 })
   select(tab, "Take payment")
   expect tab.is_checked(lock) and tab.value("Timeout (ms)") == "300"
 }
@@ -69,9 +68,8 @@ test "a new call has no lock and no slowest normal work, even inside one that ha
 
 test "a checkout that was downloaded before there were locks opens as it did" {
   tab = open_tab("/")
-  tab.click("Download")
-  older =
-    tab.downloads()[0].body.utf8_lossy().lines().filter(line => not line.contains("is_locked"))
+  file = download(tab)
+  older = file.lines().filter(line => not line.contains("is_locked"))
   choose_new(tab, "Start with one call")
   choose_file(tab, older.join("\n").bytes)
   show_report(tab, "Timeouts")
@@ -141,9 +139,7 @@ test "a long lock makes a conflict, which unlocking it or dropping a retry ends"
   expect tab.texts(css(".offer b")) == ["3.30×"]
   expect [0, 15, 17].map(row => cells(tab, row)[2]) == ["3,987 ms", "640 ms", "3.12× inside 250 ms"]
   tab.click("Use these timeouts")
-  tab.click("Download")
-  choose_new(tab, "Start with one call")
-  choose_file(tab, tab.downloads()[0].body)
+  download_and_reopen(tab)
   tab.click(css(".budget .link", text: "Authorize card"))
   expect tab.is_checked(lock) and tab.value("Timeout (ms)") == "250"
 }

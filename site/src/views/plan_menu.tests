@@ -2,7 +2,7 @@ import test_tabs { css, open_tab }
 import ../rules/examples
 import ../rules/plan { Plan }
 import ../rules/plan_text { read_plan, write_plan }
-import ./driving { choose_file, choose_new, enter, select }
+import ./driving { choose_file, choose_new, download, enter, select }
 import ./reading { attempts, headline, messages, saved_plan }
 
 with test_tabs
@@ -11,8 +11,7 @@ const question = "Replace this plan?"
 
 test "a new plan has one call, and can be undone" {
   tab = open_tab("/")
-  tab.click("New")
-  tab.click("Start with one call")
+  choose_new(tab, "Start with one call")
   expect headline(tab) == "The shopper gets the whole page after 20 ms"
   tab.click("Undo")
   expect attempts(tab, 16) == "24"
@@ -22,15 +21,13 @@ test "a downloaded plan opens again, and a bad file changes nothing" {
   tab = open_tab("/")
   select(tab, "Score risk")
   enter(tab, "Retries", "3")
-  tab.click("Download")
+  file = download(tab)
   enter(tab, "Retries", "0")
 
-  tab.add_file("bad.json", "application/json", "[1, 2".bytes)
-  tab.type(css("input[type=file]"), "bad.json")
+  choose_file(tab, "[1, 2".bytes)
   expect tab.has_text(css(".toast"), "That file couldn't be opened.") and attempts(tab, 16) == "8"
 
-  tab.add_file("plan.json", "application/json", tab.downloads()[0].body)
-  tab.type(css("input[type=file]"), "plan.json")
+  choose_file(tab, file.bytes)
   tab.click("Replace without downloading")
   expect attempts(tab, 16) == "32"
 }
@@ -39,8 +36,7 @@ test "a file that isn't text, or is nested 100,000 deep, is refused" {
   level = `{"call": {"name": "A", "service": "S"}, "children": [`
   deep = `{"deadline": 1, "tree": ` + level.repeat(100_000) + "]}".repeat(100_000) + "}"
   tab = open_tab("/")
-  tab.add_file("odd.json", "application/json", each(deep.bytes, [u8(0xff), 0xfe, 0x00][..]))
-  tab.type(css("input[type=file]"), "odd.json")
+  choose_file(tab, each(deep.bytes, [u8(0xff), 0xfe, 0x00][..]))
   expect tab.has_text(css(".toast"), "That file couldn't be opened.") and attempts(tab, 16) == "24"
 }
 

@@ -1,10 +1,10 @@
 // A way out does what it said when it was pressed, or else nothing.
 import random
-import test_tabs { BrowserTab, css, open_blank_tab, wait }
+import test_tabs { BrowserTab, css, wait }
 import ../rules/examples
 import ../rules/plan { Plan }
 import ../rules/samples { node }
-import ./driving { enter, show_plan, show_report }
+import ./driving { enter, open_screen, show_plan, show_report }
 import ./reading { saved_plan }
 
 with test_tabs
@@ -12,10 +12,7 @@ with test_tabs
 type Pointer = mouse | finger
 
 fn open_timeouts(pointer: Pointer) -> BrowserTab {
-  tab = open_blank_tab()
-  if pointer == :finger { tab.add_touch_screen() }
-  tab.visit("/")
-  tab.resize(1300, 1000)
+  tab = open_screen(1300, 1000, has_touch: pointer == :finger)
   show_report(tab, "Timeouts")
   tab
 }

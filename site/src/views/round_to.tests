@@ -3,7 +3,9 @@ import ../rules/examples
 import ../rules/plan { Plan }
 import ../rules/plan_text { write_plan }
 import ../rules/samples { node }
-import ./driving { choose_file, choose_new, enter, open_plan, select, show_report }
+import ./driving {
+  choose_file, choose_new, download_and_reopen, enter, open_plan, select, show_report,
+}
 import ./reading { cells, headline, messages, saved_plan }
 
 with test_tabs
@@ -93,11 +95,10 @@ test "the step is saved, downloaded and opened, and a file with another is refus
   tab.reload()
   show_report(tab, "Timeouts")
   expect tab.value("Round to") == "25"
-  tab.click("Download")
-  choose_new(tab, "Start with the example checkout")
-  expect tab.value("Round to") == "1"
-  file = tab.downloads()[0].body.utf8_lossy()
-  choose_file(tab, file.bytes)
+  file = download_and_reopen(tab, start: "Start with the example checkout", meanwhile: () => {
+    expect tab.value("Round to") == "1"
+  })
+
   expect tab.value("Round to") == "25"
 
   before = saved_plan(tab)

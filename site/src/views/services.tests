@@ -1,21 +1,15 @@
 // On a phone, the services are in a dock that scrolls.
 import random
-import test_tabs { BrowserTab, css, open_blank_tab, wait }
+import test_tabs { BrowserTab, css, wait }
 import ../rules/examples
-import ./driving { select }
+import ./driving { open_screen, select }
 import ./reading { saved_plan }
 
 with test_tabs
 
 const slider = "Slowdown of Fraud"
 
-fn open_phone() -> BrowserTab {
-  tab = open_blank_tab()
-  tab.add_touch_screen()
-  tab.visit("/")
-  tab.resize(390, 800)
-  tab
-}
+fn open_phone() -> BrowserTab { open_screen(390, 800, has_touch: true) }
 
 // Puts a finger on the slider, at a share of its width, and moves it by that many pixels.
 fn swipe(tab: BrowserTab, along: F64, right: F64, down: F64) {

@@ -2,7 +2,7 @@ import test_tabs { BrowserTab, css, open_tab }
 import ../rules/examples
 import ../rules/plan { Plan }
 import ../rules/samples { node }
-import ./driving { choose_file, choose_new, enter, open_plan, select, show_report }
+import ./driving { download_and_reopen, enter, open_plan, select, show_report }
 import ./reading { cells, headline, saved_plan }
 
 with test_tabs
@@ -88,9 +88,7 @@ test "a slowest normal work is undone, saved, downloaded and opened" {
   expect tab.value(field) == ""
   tab.click("Redo")
   tab.reload()
-  tab.click("Download")
-  choose_new(tab, "Start with one call")
-  choose_file(tab, tab.downloads()[0].body)
+  download_and_reopen(tab)
   select(tab, "Check session")
   expect tab.value(field) == "40"
 }
