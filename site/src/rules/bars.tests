@@ -2,12 +2,12 @@ import ./calls { CallTree }
 import ./health { Faults }
 import ./model { play }
 import ./run { simulate }
-import ./samples { Patience, World, chain, node, only }
+import ./samples { Patience, World, chain, id_of, node, only }
 
 test "retries that overlap get lanes of their own, and a lane is used again once it's free" {
   run = simulate(node("A", 100, timeout: 40, retries: 2, pause: 10, need: :fallback), Faults())
   tracks = lay_out(run, 1000)
-  track = tracks.get('A') else panic("the call is made")
+  track = tracks.get(id_of("A")) else panic("the call is made")
   expect track.bars.map(bar => (bar.start, bar.left_at, bar.moved_on_at, bar.lane))
     == [(0, 40, 50, 0), (50, 90, 100, 1), (100, 140, 145, 0)]
   expect track.lanes == 2
@@ -15,7 +15,7 @@ test "retries that overlap get lanes of their own, and a lane is used again once
 
 test "a row with ten billion attempts draws only the first few" {
   tree = chain(10, _ => node("A", 1, retries: 9).call, [node("Z", 1, retries: 9)])
-  expect lay_out(simulate(tree, only("Z", :down)), 1000).get('Z')?.bars.size == max_bars
+  expect lay_out(simulate(tree, only("Z", :down)), 1000).get(id_of("Z"))?.bars.size == max_bars
 }
 
 fn compare_with_model(tree: CallTree, faults: Faults, deadline: Int) {

@@ -5,6 +5,17 @@ import ./health { Faults, Health }
 import ./plan { Plan, prune_faults }
 import ./spelling { match_services }
 
+// The id that `node` gives a call. It's made from the whole name, so that a test can find a call by
+// its name, and calls with different names have different ids.
+pub fn id_of(name: Str) -> Int {
+  var id = 0
+  for byte in name.bytes { id = (id * 257 + byte) % 1_000_000_007 }
+
+  id
+}
+
+expect Set.of(List.filled_by(200, index => id_of("Store {index}"))).size == 200
+
 // A call to the service of the same name.
 pub fn node(
   name: Str,
@@ -18,9 +29,8 @@ pub fn node(
   slowest_work: Millis? = none,
   is_locked: Bool = false,
 ) -> CallTree {
-  id = Int(name[0])
   call = Call {
-    id,
+    id: id_of(name),
     name,
     service: name,
     work,

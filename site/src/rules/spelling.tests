@@ -4,7 +4,7 @@ import ./health { Health, health_of }
 import ./load { loads }
 import ./plan { Plan }
 import ./plan_text { Unreadable, read_plan, write_plan }
-import ./samples { Service, World, node }
+import ./samples { Service, World, id_of, node }
 
 type Slip = no_slip | capitals | outer_spaces | two_spaces | no_break_space | split_accent | unseen
 
@@ -45,8 +45,8 @@ test "a file's slips of spelling change no service's load" (
 
 test "a service is spelled as other calls spell it, but its only call can respell it" {
   tree = node("A", 1, children: [node("B", 1, children: [node("C", 1)]), node("D", 1)])
-  expect service_spelling(tree, 'B', " d ") == "D"
-  expect service_spelling(tree, 'D', " d ") == "d"
+  expect service_spelling(tree, id_of("B"), " d ") == "D"
+  expect service_spelling(tree, id_of("D"), " d ") == "d"
 }
 
 test "a name that's typed with a slip goes to the service that's meant" (world: World, slip: Slip) {

@@ -6,7 +6,7 @@ import ../rules/examples
 import ../rules/health { Health }
 import ../rules/model { Entry, Played, play }
 import ../rules/plan { Plan }
-import ../rules/samples { node, only, seeded_world }
+import ../rules/samples { id_of, node, only, seeded_world }
 import ./driving { open_plan, show_plan }
 import ./reading { attempts, drawn_times, headline }
 
@@ -124,7 +124,7 @@ test "each piece's tip tells its own story" {
   tab = open_plan(refused_plan())
   tips = [(1, "refused"), (2, "refused"), (2, "pause"), (3, "abandoned"), (3, "fallback")].map(
     ((lane, kind)) => tab.attribute(
-      css("[data-call='{Int('C')}'] .lane:nth-child({lane}) .{kind}"),
+      css("[data-call='{id_of("C")}'] .lane:nth-child({lane}) .{kind}"),
       "data-tip",
     ) else ""
   )

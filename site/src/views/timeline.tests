@@ -1,6 +1,6 @@
 import test_tabs { css, open_tab }
 import ../rules/plan { Plan }
-import ../rules/samples { node, only }
+import ../rules/samples { id_of, node, only }
 import ./driving { enter, open_plan, select, show_report }
 import ./reading { attempts, drawn_times, share }
 
@@ -81,7 +81,7 @@ test "attempts that overlap are stacked, and a row says when it has left some ou
 test "a row of just 64 attempts has left none out" {
   chain = node("A", 1, retries: 7, children: [node("B", 1, retries: 7)])
   tab = open_plan(Plan { deadline: 1000, faults: only("B", :down), tree: chain })
-  expect attempts(tab, 'B') == "64" and tab.count(css(".capped")) == 0
+  expect attempts(tab, id_of("B")) == "64" and tab.count(css(".capped")) == 0
 }
 
 test "a row is tagged with its fault, order and need, and says why its timeout is too short" {
