@@ -3,7 +3,7 @@ import ./rules/calls { Call, CallTree, Millis }
 import ./rules/plan { Plan }
 import ./rules/samples { chain, node }
 import ./views/driving { choose_file, enter, open_plan, select, show_plan, show_report }
-import ./views/reading { attempts, cells, headline }
+import ./views/reading { attempts, call_cells, cells, headline, row_part }
 
 with test_tabs
 
@@ -12,7 +12,7 @@ test "the plan outlasts a reload" {
   select(tab, "Score risk")
   enter(tab, "Retries", "3")
   tab.reload()
-  expect attempts(tab, 16) == "32"
+  expect attempts(tab, "Score risk") == "32"
 }
 
 test "two tabs keep each other's changes, and neither can undo the other's" {
@@ -22,7 +22,7 @@ test "two tabs keep each other's changes, and neither can undo the other's" {
   second.type("Retries", "2")
   enter(first, "Retries", "3")
   second.press("enter")
-  expect (attempts(first, 16), attempts(second, 16)) == ("48", "48")
+  expect (attempts(first, "Score risk"), attempts(second, "Score risk")) == ("48", "48")
   expect first.is_disabled("Undo")
 
   second.click("Remove")
@@ -33,14 +33,14 @@ test "a saved plan that can't be read is reported" {
   tab = open_tab("/")
   tab.store(:local, "plan", "not a plan")
   tab.reload()
-  expect tab.has_text(css(".alert"), "couldn't be read") and attempts(tab, 16) == "24"
+  expect tab.has_text(css(".alert"), "couldn't be read") and attempts(tab, "Score risk") == "24"
 }
 
 test "the page still works when nothing can be saved" {
   tab = open_tab("/")
   tab.set_storage_full(true)
   tab.click("Heal all")
-  expect attempts(tab, 16) == "1"
+  expect attempts(tab, "Score risk") == "1"
 }
 
 // It has 200 calls on 10 levels, and each one times out 10 times.
@@ -57,7 +57,7 @@ fn largest_plan() -> Plan {
   }
 
   leaves = List.filled(191, CallTree { call: Call { ..call, service: "Store" } })
-  var tree = chain(10, _ => call, leaves)
+  var tree = chain(10, level => Call { ..call, name: "Level {level}" }, leaves)
   tree.call.need = :required
   var plan = Plan { deadline: 60_000, traffic: 1_000_000, tree }
   plan.set_health("Store", :slow(100))
@@ -67,9 +67,9 @@ fn largest_plan() -> Plan {
 test "the largest plan is counted exactly in every report" {
   set_time_limit(120s)
   tab = open_plan(largest_plan())
-  expect attempts(tab, 3) == "10,000"
+  expect attempts(tab, "Level 4") == "10,000"
   expect tab.texts(css(".costs dd"))[0] == "1,911,111,111,110"
-  tab.click(css("[data-call='9'] .name"))
+  tab.click(css(row_part(tab, "Ask", ".name")))
   expect tab.name_of(css(".attempts")) == "The first 64 of its 10,000,000,000 attempts"
   show_report(tab, "Load")
   expect cells(tab, 0)[2..4] == ["1,910,000,000,000", "1,910,000,000,000,000,000"]
@@ -169,12 +169,13 @@ test "200 services are each tried, and 191 locks are each kept or named" {
 
   // Each lock is tried twice, and each of the 9 relays has 5 ms of its own.
   show_report(tab, "Timeouts")
-  expect cells(tab, 0)[2] == "{(191 * (200 + 10) + 9 * 5).with_commas()} ms"
-  expect cells(tab, 199)[2] == "5.00× inside 10 ms"
+  expect call_cells(tab, "Relay 1")[2] == "{(191 * (200 + 10) + 9 * 5).with_commas()} ms"
+  expect call_cells(tab, "Store 190")[2] == "5.00× inside 10 ms"
 
   // The locks' 40,110 ms and the last relay round up to 40,200, and each other relay adds a step.
   tab.type("Round to", "100 ms")
-  expect (cells(tab, 0)[2], cells(tab, 199)[2]) == ("41,000 ms", "5.00× inside 10 ms")
+  expect (call_cells(tab, "Relay 1")[2], call_cells(tab, "Store 190")[2])
+    == ("41,000 ms", "5.00× inside 10 ms")
 
   show_plan(tab, widest_plan(60_000))
   expect tab.count(css(".short-locks li")) == 191
@@ -193,8 +194,8 @@ test "the rows' timelines line up with the axis, however deep they are" {
   tab = open_tab("/")
   for width in [1400, 390] {
     tab.resize(width, 1600)
-    (axis, row) =
-      (tab.bounding_box(css(".axis .strip")), tab.bounding_box(css("[data-call='10'] .strip")))
+    axis = tab.bounding_box(css(".axis .strip"))
+    row = tab.bounding_box(css(row_part(tab, "Find warehouses", ".strip")))
     expect (row.x, row.width) == (axis.x, axis.width)
   }
 }
@@ -214,7 +215,7 @@ test "the README's example gives the figures that it shows" {
   tab = open_tab("/")
   choose_file(tab, stock_file.bytes)
   expect headline(tab) == "The shopper gets an error after 500 ms"
-  expect (attempts(tab, 0), attempts(tab, 1)) == ("2", "6")
+  expect (attempts(tab, "Page"), attempts(tab, "Check stock")) == ("2", "6")
 
   show_report(tab, "Timeouts")
   expect tab.texts(css(".offer b")) == ["3.82×"]

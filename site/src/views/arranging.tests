@@ -3,7 +3,7 @@ import ../rules/editing
 import ../rules/plan { Plan }
 import ../rules/samples { chain, node }
 import ./driving { enter, open_plan, select, show_plan }
-import ./reading { attempts, headline, messages, saved_plan }
+import ./reading { attempts, headline, messages, row_part, saved_call, saved_plan }
 
 with test_tabs
 
@@ -33,17 +33,17 @@ test "a call that's moved out of a retrying caller is attempted less often" {
   tab = open_tab("/")
   select(tab, "Score risk")
   tab.click("Move out of its caller")
-  expect attempts(tab, 16) == "12"
+  expect attempts(tab, "Score risk") == "12"
   tab.click("Nest in the call above")
-  expect (attempts(tab, 16), attempts(tab, 17)) == ("24", "8")
+  expect (attempts(tab, "Score risk"), attempts(tab, "Authorize card")) == ("24", "8")
   tab.click("Move up")
-  expect attempts(tab, 17) == "0" and tab.is_disabled("Move up")
+  expect attempts(tab, "Authorize card") == "0" and tab.is_disabled("Move up")
 }
 
 test "a call is nested by dragging it onto another" {
   tab = open_tab("/")
   tab.click("Heal all")
-  tab.drag(css("[data-call='1'] .name"), css("[data-call='2'] .name"))
+  tab.drag(css(row_part(tab, "Check session", ".name")), css(row_part(tab, "Load basket", ".name")))
 
   // The session is now checked beside the basket's slower calls.
   expect headline(tab) == "The shopper gets the whole page after 336 ms"
@@ -112,7 +112,8 @@ test "typing after an addition at the tenth level names the new call" {
   tab.click("Add call inside")
   type_new(tab)
   tab.press("enter")
-  ninth = editing.find(saved_plan(tab).tree, 8) else panic("L9 is still there")
+  ninth =
+    editing.find(saved_plan(tab).tree, saved_call(tab, "L9").id) else panic("L9 is still there")
   expect ninth.calls().map(call => call.name) == ["L9", "L10", "New"]
 }
 
@@ -145,12 +146,12 @@ test "a call that's moved down lets the next be made, and the keys undo and redo
   tab.click("Move down")
   moved = saved_plan(tab)
   expect tab.texts(css(".timeline .name"))[16..18] == ["Authorize card", "Score risk"]
-  expect (attempts(tab, 17), attempts(tab, 16)) == ("8", "24")
+  expect (attempts(tab, "Authorize card"), attempts(tab, "Score risk")) == ("8", "24")
   expect tab.texts(css(".costs dd"))[0] == "74"
 
   tab.press("ctrl+z")
   expect tab.texts(css(".timeline .name"))[16..18] == ["Score risk", "Authorize card"]
-  expect attempts(tab, 17) == "0"
+  expect attempts(tab, "Authorize card") == "0"
   tab.press("ctrl+shift+z")
-  expect saved_plan(tab) == moved and attempts(tab, 17) == "8"
+  expect saved_plan(tab) == moved and attempts(tab, "Authorize card") == "8"
 }

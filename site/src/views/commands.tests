@@ -10,9 +10,9 @@ test "undoing a removal brings back the calls and their faults" {
   select(tab, "Place the order")
   tab.click("Remove")
   tab.press("ctrl+z")
-  expect attempts(tab, 16) == "24" and tab.is_disabled("Undo")
+  expect attempts(tab, "Score risk") == "24" and tab.is_disabled("Undo")
   tab.click("Redo")
-  expect attempts(tab, 16) == "" and tab.is_disabled("Redo")
+  expect attempts(tab, "Score risk") == "" and tab.is_disabled("Redo")
 }
 
 test "a whole slide is one step, and a slide after an undo is another" {

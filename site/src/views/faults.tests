@@ -4,7 +4,7 @@ import ../rules/examples
 import ../rules/plan { Plan }
 import ../rules/samples { node }
 import ./driving { choose_file, choose_new, download, enter, open_plan, select }
-import ./reading { attempts, headline, messages, saved_plan }
+import ./reading { attempts, headline, messages, row_texts, saved_plan }
 
 with test_tabs
 
@@ -14,12 +14,13 @@ test "a fault goes with its service's only call, and one Undo takes back both" {
   tab = open_tab("/")
   select(tab, "Score risk")
   enter(tab, "Service", "Fraud check")
-  expect tab.texts(css("[data-call='16'] :is(.service, .tag)")) == ["Fraud check", "20× slow"]
-  expect attempts(tab, 16) == "24" and headline(tab) == "The shopper gets an error after 2,100 ms"
+  expect row_texts(tab, "Score risk", ":is(.service, .tag)") == ["Fraud check", "20× slow"]
+  expect attempts(tab, "Score risk") == "24"
+    and headline(tab) == "The shopper gets an error after 2,100 ms"
   expect messages(tab).is_empty()
 
   tab.click("Undo")
-  expect tab.texts(css("[data-call='16'] :is(.service, .tag)")) == ["Fraud", "20× slow"]
+  expect row_texts(tab, "Score risk", ":is(.service, .tag)") == ["Fraud", "20× slow"]
   expect tab.is_disabled("Undo") and messages(tab).is_empty()
 }
 
@@ -44,7 +45,7 @@ test "a call that's picked into a marked service takes on that fault, and names 
   select(tab, "Score risk")
   tab.type("Service", "loy")
   tab.click(role(:option, "Loyalty"))
-  expect tab.texts(css("[data-call='16'] .tag")) == ["hung"] and messages(tab) == [fraud_is_gone]
+  expect row_texts(tab, "Score risk", ".tag") == ["hung"] and messages(tab) == [fraud_is_gone]
 }
 
 test "one message names every fault that a removal takes" {
@@ -102,7 +103,7 @@ test "a file with a fault on a misspelled service is refused" {
 
   choose_file(tab, text.replace(`"Fraud":`, `"fraud":`).bytes)
   tab.click("Replace without downloading")
-  expect attempts(tab, 16) == "24"
+  expect attempts(tab, "Score risk") == "24"
 }
 
 test "a saved plan with a fault that nothing calls still opens, and says what it lost" {
@@ -110,7 +111,7 @@ test "a saved plan with a fault that nothing calls still opens, and says what it
   plan.faults["Fruad"] = :down
   tab = open_plan(plan)
   tab.reload()
-  expect attempts(tab, 16) == "24"
+  expect attempts(tab, "Score risk") == "24"
   expect tab.texts(css(".alert")) == ["Nothing calls “Fruad” now, so its fault is gone."]
 
   enter(tab, "Deadline (ms)", "900")

@@ -3,7 +3,7 @@ import ../rules/plan { Plan }
 import ../rules/plan_text { read_plan, write_plan }
 import ../rules/samples { node }
 import ./driving { enter, open_plan, select, show_report }
-import ./reading { attempts, headline }
+import ./reading { attempts, headline, row_texts }
 
 with test_tabs
 
@@ -11,7 +11,7 @@ test "retries, pauses and timeouts change the counts and the worst wait" {
   tab = open_tab("/")
   select(tab, "Score risk")
   enter(tab, "Retries", "4")
-  expect attempts(tab, 16) == "40"
+  expect attempts(tab, "Score risk") == "40"
   enter(tab, "Pause (ms)", "10")
   expect tab.texts(css(".fit")) == [
     "One attempt may need 30 ms, so this timeout has 120 ms to spare. At worst, the caller waits 900 ms in all.",
@@ -54,7 +54,7 @@ test "a number out of range and a blank name are turned down" {
     enter(tab, field, text)
   }
 
-  expect tab.texts(css("[data-call='16'] :is(.name, .service, .limit)"))
+  expect row_texts(tab, "Score risk", ":is(.name, .service, .limit)")
     == ["Score risk", "Fraud", "3 × 150 ms"]
   expect (tab.value("Call"), tab.value("Service")) == ("Score risk", "Fraud")
   expect tab.has_text(css(".toast:last-child"), "Every call needs a name and a service.")
@@ -66,7 +66,7 @@ test "a name of only a zero-width space doesn't cost the saved plan" {
   enter(tab, "Retries", "3")
   enter(tab, each("Call", "Service"), "\u{200b}")
   tab.reload()
-  expect tab.texts(css("[data-call='16'] :is(.name, .service, .limit)"))
+  expect row_texts(tab, "Score risk", ":is(.name, .service, .limit)")
     == ["Score risk", "Fraud", "4 × 150 ms"]
 }
 
@@ -95,10 +95,11 @@ test "an entry that's left for another call goes to the call that it was typed f
   select(tab, "Score risk")
   tab.type("Retries", "0")
   select(tab, "Check session")
-  expect attempts(tab, 16) == "8" and tab.value("Retries") == "1"
+  expect attempts(tab, "Score risk") == "8" and tab.value("Retries") == "1"
   tab.type("Service", "Login")
   select(tab, "Score risk")
-  expect tab.texts(css("[data-call='1'] .service")) == ["Login"] and tab.value("Service") == "Fraud"
+  expect row_texts(tab, "Check session", ".service") == ["Login"]
+    and tab.value("Service") == "Fraud"
 }
 
 test "a call can move to another service, and a service with no calls loses its fault" {
@@ -108,7 +109,7 @@ test "a call can move to another service, and a service with no calls loses its 
   expect tab.value("Service") == "Catalog"
   tab.type("Service", "loy")
   tab.click(role(:option, "Loyalty"))
-  expect tab.texts(css("[data-call='16'] .service")) == ["Loyalty"]
+  expect row_texts(tab, "Score risk", ".service") == ["Loyalty"]
   tab.click("Close the call")
   expect tab.is_disabled("Heal all")
 }
@@ -119,14 +120,14 @@ test "a stray space doesn't make a second service that looks like the first" {
   tab.click("Card network: Down")
   select(tab, "Check session")
   enter(tab, "Service", "Card  network")
-  expect tab.texts(css("[data-call='1'] .tag")) == ["down"]
+  expect row_texts(tab, "Check session", ".tag") == ["down"]
 }
 
 test "a service that's respelled keeps its fault" {
   tab = open_tab("/")
   select(tab, "Score risk")
   enter(tab, "Service", "FRAUD")
-  expect tab.texts(css("[data-call='16'] :is(.service, .tag)")) == ["FRAUD", "20× slow"]
+  expect row_texts(tab, "Score risk", ":is(.service, .tag)") == ["FRAUD", "20× slow"]
 }
 
 test "the top call can't be made optional" {
@@ -144,8 +145,7 @@ test "the Service field follows an undo, after typing in it that changed nothing
   tab.press("x")
   tab.press("backspace")
   tab.click("Undo")
-  expect tab.texts(css("[data-call='16'] .service")) == ["Fraud"]
-    and tab.value("Service") == "Fraud"
+  expect row_texts(tab, "Score risk", ".service") == ["Fraud"] and tab.value("Service") == "Fraud"
 }
 
 test "every field shows the plan once it's left, whatever was typed and taken back" {
@@ -182,5 +182,5 @@ test "leaving the Service field stores what's typed, and closes its list" {
   expect tab.is_visible(role(:option, "Catalog"))
   tab.press("tab")
   expect not tab.is_visible(role(:option, "Catalog"))
-  expect tab.texts(css("[data-call='16'] .service")) == ["Ca"]
+  expect row_texts(tab, "Score risk", ".service") == ["Ca"]
 }

@@ -5,7 +5,7 @@ import ../rules/samples { node }
 import ./driving {
   choose_file, choose_new, download, download_and_reopen, enter, open_plan, select, show_report,
 }
-import ./reading { cells, saved_plan }
+import ./reading { call_cells, saved_plan }
 
 with test_tabs
 
@@ -35,7 +35,8 @@ test "a lock has its own multiple, and the main one is for the calls outside it"
     css(".offer"),
     "Every service outside the locks gets at least 1.53× its usual",
   )
-  expect [13, 14, 15, 16, 17].map(row => cells(tab, row)[2])
+  names = ["Place the order", "Reserve stock", "Take payment", "Score risk", "Authorize card"]
+  expect names.map(name => call_cells(tab, name)[2])
     == ["698 ms", "31 ms", "1.32× inside 300 ms", "40 ms", "106 ms"]
 }
 
@@ -45,7 +46,8 @@ test "a locked timeout can be edited by hand, and a locked top call's multiple i
   show_report(tab, "Timeouts")
   expect tab.is_checked(lock)
   expect tab.has_text(css(".offer"), "Every service inside the top call's lock gets at least 1.35×")
-  expect (cells(tab, 0)[2], cells(tab, 13)[2]) == ("1.35× inside 1,900 ms", "700 ms")
+  expect (call_cells(tab, "Checkout page")[2], call_cells(tab, "Place the order")[2])
+    == ("1.35× inside 1,900 ms", "700 ms")
 }
 
 test "a lock outlasts using the proposal, a reload, a download and a New" {
@@ -85,7 +87,8 @@ test "a lock that's too short is named, with the least timeout that would do" {
   expect tab.texts(css("[role=tab] .tag")) == ["conflict"]
   expect tab.texts(css(".conflict :is(h3, li)"))
     == ["Conflict: 1 lock is too short", "“Take payment” needs 410 ms, and is locked at 300 ms."]
-  expect (cells(tab, 15)[2], cells(tab, 17)[2]) == ("needs 410 ms 300 ms", "250 ms")
+  expect (call_cells(tab, "Take payment")[2], call_cells(tab, "Authorize card")[2])
+    == ("needs 410 ms 300 ms", "250 ms")
   tab.click("Undo")
   expect tab.texts(css(".offer b")) == ["1.53×"]
 }
@@ -137,7 +140,8 @@ test "a long lock makes a conflict, which unlocking it or dropping a retry ends"
 
   tab.click(css("span", text: "Drop a retry from “Checkout page”"))
   expect tab.texts(css(".offer b")) == ["3.30×"]
-  expect [0, 15, 17].map(row => cells(tab, row)[2]) == ["3,987 ms", "640 ms", "3.12× inside 250 ms"]
+  expect ["Checkout page", "Take payment", "Authorize card"].map(name => call_cells(tab, name)[2])
+    == ["3,987 ms", "640 ms", "3.12× inside 250 ms"]
   tab.click("Use these timeouts")
   download_and_reopen(tab)
   tab.click(css(".budget .link", text: "Authorize card"))

@@ -14,7 +14,7 @@ test "a new plan has one call, and can be undone" {
   choose_new(tab, "Start with one call")
   expect headline(tab) == "The shopper gets the whole page after 20 ms"
   tab.click("Undo")
-  expect attempts(tab, 16) == "24"
+  expect attempts(tab, "Score risk") == "24"
 }
 
 test "a downloaded plan opens again, and a bad file changes nothing" {
@@ -25,11 +25,12 @@ test "a downloaded plan opens again, and a bad file changes nothing" {
   enter(tab, "Retries", "0")
 
   choose_file(tab, "[1, 2".bytes)
-  expect tab.has_text(css(".toast"), "That file couldn't be opened.") and attempts(tab, 16) == "8"
+  expect tab.has_text(css(".toast"), "That file couldn't be opened.")
+    and attempts(tab, "Score risk") == "8"
 
   choose_file(tab, file.bytes)
   tab.click("Replace without downloading")
-  expect attempts(tab, 16) == "32"
+  expect attempts(tab, "Score risk") == "32"
 }
 
 test "a file that isn't text, or is nested 100,000 deep, is refused" {
@@ -37,7 +38,8 @@ test "a file that isn't text, or is nested 100,000 deep, is refused" {
   deep = `{"deadline": 1, "tree": ` + level.repeat(100_000) + "]}".repeat(100_000) + "}"
   tab = open_tab("/")
   choose_file(tab, each(deep.bytes, [u8(0xff), 0xfe, 0x00][..]))
-  expect tab.has_text(css(".toast"), "That file couldn't be opened.") and attempts(tab, 16) == "24"
+  expect tab.has_text(css(".toast"), "That file couldn't be opened.")
+    and attempts(tab, "Score risk") == "24"
 }
 
 test "an edited plan isn't lost to New and a reload" {
@@ -50,13 +52,13 @@ test "an edited plan isn't lost to New and a reload" {
   expect not tab.is_visible(question) and tab.value("Call") == "Score risk"
   expect tab.is_focused("New")
   tab.reload()
-  expect attempts(tab, 16) == "40"
+  expect attempts(tab, "Score risk") == "40"
 
   choose_new(tab, "Start with one call")
   tab.click("Download and replace")
   expect headline(tab) == "The shopper gets the whole page after 20 ms"
   choose_file(tab, tab.downloads()[0].body)
-  expect not tab.is_visible(question) and attempts(tab, 16) == "40"
+  expect not tab.is_visible(question) and attempts(tab, "Score risk") == "40"
 }
 
 test "a good file asks before it replaces an edited plan, and a refused one doesn't" {
@@ -77,7 +79,7 @@ test "a good file asks before it replaces an edited plan, and a refused one does
 
   choose_file(tab, write_plan(examples.checkout()).bytes)
   tab.click("Replace without downloading")
-  expect attempts(tab, 16) == "24"
+  expect attempts(tab, "Score risk") == "24"
   tab.click("Undo")
   expect tab.value("Deadline (ms)") == "900"
 }

@@ -6,9 +6,9 @@ import ../rules/examples
 import ../rules/health { Health }
 import ../rules/model { Entry, Played, play }
 import ../rules/plan { Plan }
-import ../rules/samples { id_of, node, only, seeded_world }
+import ../rules/samples { node, only, seeded_world }
 import ./driving { open_plan, show_plan }
-import ./reading { attempts, drawn_times, headline }
+import ./reading { attempts, drawn_times, headline, row_part }
 
 with test_tabs
 
@@ -79,7 +79,7 @@ fn compare_timeline(tab: BrowserTab, plan: Plan, played: Played) {
   for call in plan.tree.calls() {
     log = played.log.filter(entry => entry.id == call.id)
     lanes = "[data-call='{call.id}'] .lane"
-    expect attempts(tab, call.id) == log.size.with_commas()
+    expect attempts(tab, call.name) == log.size.with_commas()
     expect tab.count(css(lanes)) == min(log.size, max_bars)
 
     // Which attempts a crowded row keeps is left to bars.tests.
@@ -124,7 +124,7 @@ test "each piece's tip tells its own story" {
   tab = open_plan(refused_plan())
   tips = [(1, "refused"), (2, "refused"), (2, "pause"), (3, "abandoned"), (3, "fallback")].map(
     ((lane, kind)) => tab.attribute(
-      css("[data-call='{id_of("C")}'] .lane:nth-child({lane}) .{kind}"),
+      css(row_part(tab, "C", ".lane:nth-child({lane}) .{kind}")),
       "data-tip",
     ) else ""
   )

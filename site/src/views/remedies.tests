@@ -5,7 +5,7 @@ import ../rules/examples
 import ../rules/plan { Plan }
 import ../rules/samples { node }
 import ./driving { enter, open_screen, show_plan, show_report }
-import ./reading { saved_plan }
+import ./reading { saved_call, saved_plan }
 
 with test_tabs
 
@@ -37,10 +37,9 @@ fn press(tab: BrowserTab, target: Str, pointer: Pointer, times: Int = 1) {
   }
 }
 
-// Those of Checkout page, Place the order, Take payment and Score risk.
 fn retries(tab: BrowserTab) -> List<Int> {
-  calls = saved_plan(tab).tree.calls()
-  [0, 13, 15, 16].map(id => Int(calls[id].retries))
+  names = ["Checkout page", "Place the order", "Take payment", "Score risk"]
+  names.map(name => Int(saved_call(tab, name).retries))
 }
 
 test "a way out that's pressed while an entry is being typed changes no other call" {

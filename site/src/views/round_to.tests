@@ -6,7 +6,7 @@ import ../rules/samples { node }
 import ./driving {
   choose_file, choose_new, download_and_reopen, enter, open_plan, select, show_report,
 }
-import ./reading { cells, headline, messages, saved_plan }
+import ./reading { call_cells, cells, headline, messages, saved_plan }
 
 with test_tabs
 
@@ -113,7 +113,7 @@ test "a step changes nothing else in the checkout, and an older file has 1 ms" {
   tab = open_tab("/")
   show_report(tab, "Timeouts")
   expect tab.value("Round to") == "1" and tab.texts(css(".offer b")) == ["1.40×"]
-  expect cells(tab, 1)[..3] == ["Check session", "100 ms", "17 ms"]
+  expect call_cells(tab, "Check session")[..3] == ["Check session", "100 ms", "17 ms"]
   round_to(tab, 10)
   expect saved_plan(tab).tree == examples.checkout().tree
   expect headline(tab) == "The shopper gets an error after 2,100 ms"
@@ -121,13 +121,13 @@ test "a step changes nothing else in the checkout, and an older file has 1 ms" {
 
   tab.click(css(".budget .link", text: "Check session"))
   enter(tab, "Timeout (ms)", "333")
-  expect cells(tab, 1)[1] == "333 ms" and tab.value("Timeout (ms)") == "333"
+  expect call_cells(tab, "Check session")[1] == "333 ms" and tab.value("Timeout (ms)") == "333"
 
   older = write_plan(examples.checkout()).replace(`"round_to":1,`, "")
   expect not older.contains("round_to")
   choose_file(tab, older.bytes)
   tab.click("Replace without downloading")
-  expect tab.value("Round to") == "1" and cells(tab, 1)[2] == "17 ms"
+  expect tab.value("Round to") == "1" and call_cells(tab, "Check session")[2] == "17 ms"
 }
 
 test "“Use these timeouts” sets just those in the table, and they fit, with a lock kept" {

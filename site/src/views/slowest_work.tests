@@ -3,7 +3,7 @@ import ../rules/examples
 import ../rules/plan { Plan }
 import ../rules/samples { node }
 import ./driving { download_and_reopen, enter, open_plan, select, show_report }
-import ./reading { cells, headline, saved_plan }
+import ./reading { call_cells, headline, row_part, saved_call, saved_plan }
 
 with test_tabs
 
@@ -23,17 +23,18 @@ test "the proposal leaves a service its slowest normal work, if that's more than
     css(".offer"),
     "1.35× its usual time, or its slowest normal work if that's more,",
   )
-  expect (cells(tab, 0)[2], cells(tab, 1)[..3])
+  expect (call_cells(tab, "Checkout page")[2], call_cells(tab, "Check session")[..3])
     == ("1,944 ms", ["Check session", "100 ms", "40 ms"])
 
   enter(tab, field, "120")
   expect tab.texts(css(".offer b")) == ["1.20×"]
-  expect cells(tab, 1)[1..3] == ["20 short 100 ms", "120 ms"]
+  expect call_cells(tab, "Check session")[1..3] == ["20 short 100 ms", "120 ms"]
   expect tab.has_text(css(".fit"), "may need 120 ms, so this timeout is 20 ms too short.")
 
   for text in ["5", ""] {
     enter(tab, field, text)
-    expect tab.texts(css(".offer b")) == ["1.40×"] and cells(tab, 1)[1..3] == ["100 ms", "17 ms"]
+    expect tab.texts(css(".offer b")) == ["1.40×"]
+      and call_cells(tab, "Check session")[1..3] == ["100 ms", "17 ms"]
   }
 
   expect saved_plan(tab) == examples.checkout()
@@ -43,7 +44,7 @@ test "the Timeline marks the timeout, but goes by usual work, as a slow fault do
   tab = checkout_with("Check session", each("40", "120"))
   expect headline(tab) == "The shopper gets an error after 2,100 ms"
   expect tab.texts(css(".costs dd"))[0] == "66"
-  expect tab.count(css("[data-call='1'] .too-short"))
+  expect tab.count(css(row_part(tab, "Check session", ".too-short")))
     == if tab.value(field) == "120" { 1 } else { 0 }
 
   tab.click("Close the call")
@@ -58,11 +59,11 @@ test "a slowest normal work that's out of range is refused, and doesn't blank th
   for text in ["60001", "-1", "1.5"] {
     enter(tab, field, text)
     tab.focus("Retries")
-    expect saved_plan(tab).tree.calls()[1].slowest_work == 60_000 and tab.value(field) == "60000"
+    expect saved_call(tab, "Check session").slowest_work == 60_000 and tab.value(field) == "60000"
   }
 
   enter(tab, field, "0")
-  expect saved_plan(tab).tree.calls()[1].slowest_work == 0 and tab.value(field) == "0"
+  expect saved_call(tab, "Check session").slowest_work == 0 and tab.value(field) == "0"
 }
 
 // The card is asked 8 times, and each takes 120 ms more than in the usual 3,084.

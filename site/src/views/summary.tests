@@ -46,7 +46,7 @@ test "a service that's down fails quickly, and is still retried at every level" 
 
   // A payment takes 10 + 63, an order 35 + 2 × 73 + 25, and the page 140 + 2 × 206 + 50.
   expect headline(tab) == "The shopper gets an error after 1,304 ms"
-  expect attempts(tab, 16) == "24"
+  expect attempts(tab, "Score risk") == "24"
 }
 
 test "the slider finds the point where a slow service tips over" {
@@ -55,7 +55,7 @@ test "the slider finds the point where a slow service tips over" {
   tab.click("Fraud: Slow")
   expect headline(tab) == "The shopper gets the whole page after 468 ms"
   tab.type("Slowdown of Fraud", "6")
-  expect attempts(tab, 16) == "24"
+  expect attempts(tab, "Score risk") == "24"
 }
 
 test "each incident shows what its button says" {

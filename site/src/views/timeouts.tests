@@ -2,7 +2,7 @@ import test_tabs { css, open_tab }
 import ../rules/plan { Plan }
 import ../rules/samples { node }
 import ./driving { enter, open_plan, show_plan, show_report }
-import ./reading { cells, headline, saved_plan, share }
+import ./reading { call_cells, headline, saved_plan, share }
 
 with test_tabs
 
@@ -14,10 +14,11 @@ test "with room for twice the work, each service gets twice its usual time" {
   show_report(tab, "Timeouts")
   enter(tab, "Deadline (ms)", "{3084 + 2214}")
   expect tab.texts(css(".offer b")) == ["2.00×"]
-  expect cells(tab, 15)
+  expect call_cells(tab, "Take payment")
     == ["Take payment", "470 short 300 ms", "420 ms", "2 × 420 + 25 paused", "865 of 959"]
-  expect cells(tab, 16) == ["Score risk", "150 ms", "60 ms", "3 × 60 + 60 paused", "240 of 420"]
-  expect cells(tab, 0)[4] == "5,298 of 5,298"
+  expect call_cells(tab, "Score risk")
+    == ["Score risk", "150 ms", "60 ms", "3 × 60 + 60 paused", "240 of 420"]
+  expect call_cells(tab, "Checkout page")[4] == "5,298 of 5,298"
 
   // A payment then fails in 250, an order in 35 + 525, and the page in 140 + 1,170.
   expect tab.has_text(
@@ -37,8 +38,10 @@ test "a deadline that's a millisecond too short is shown as a conflict" {
   expect tab.has_text(css(".conflict"), "need 3,084 ms. That's 1 ms too long.")
   expect tab.texts(css(".spending li > span"))[..4]
     == ["Score risk, 24 attempts", "1,200 ms", "Authorize card, 8 attempts", "640 ms"]
-  expect cells(tab, 0)[2..] == ["1,492 ms", "2 × 1,492 + 100 paused", "3,084 of 3,083"]
-  expect cells(tab, 9)[2..] == ["145 ms", "1 × 145 + 15 fallback", "160 of 3,083"]
+  expect call_cells(tab, "Checkout page")[2..]
+    == ["1,492 ms", "2 × 1,492 + 100 paused", "3,084 of 3,083"]
+  expect call_cells(tab, "Quote shipping")[2..]
+    == ["145 ms", "1 × 145 + 15 fallback", "160 of 3,083"]
 }
 
 test "using the proposal stops a hung optional call from sinking the page" {
@@ -91,7 +94,7 @@ test "timeouts that fit with nothing to spare aren't a problem" {
     "Your timeouts fit",
     "Each covers every retry and pause beneath it. At worst the page takes 80 ms, which is within the deadline.",
   ]
-  expect cells(tab, 0) == ["A", "80 ms", "80 ms", "1 × 80", "80 of 80"]
+  expect call_cells(tab, "A") == ["A", "80 ms", "80 ms", "1 × 80", "80 of 80"]
   expect share(tab, "tbody tr:nth-child(2) .gauge i", "width", 80) == 70
   expect tab.count(css(".gauge.over")) == 0 and tab.count(css("[role=tab] .tag")) == 0
   tab.click(css(".budget .link", text: "A"))
@@ -115,7 +118,7 @@ test "a conflict marks the calls that overrun, and dropping pauses is a way out"
   show_report(tab, "Timeouts")
   expect tab.texts(css(".budget .gauge.over")) == ["80 of 70"]
   tab.click(css("span", text: "Drop the pauses from “B”"))
-  expect cells(tab, 1) == ["B", "20 ms", "28 ms", "2 × 28", "56 of 70"]
+  expect call_cells(tab, "B") == ["B", "20 ms", "28 ms", "2 × 28", "56 of 70"]
 }
 
 test "a conflict that no single change would end offers no way out" {
@@ -147,9 +150,6 @@ test "“Use these timeouts” goes by an entry that's still being typed" {
   tab.type("Deadline (ms)", "5298")
   tab.click("Use these timeouts")
   expect saved_plan(tab).deadline == 5298
-  expect [0, 15, 16].map(row => (cells(tab, row)[0], cells(tab, row)[1])) == [
-    ("Checkout page", "2,599 ms"),
-    ("Take payment", "420 ms"),
-    ("Score risk", "60 ms"),
-  ]
+  expect ["Checkout page", "Take payment", "Score risk"].map(name => call_cells(tab, name)[1])
+    == ["2,599 ms", "420 ms", "60 ms"]
 }
