@@ -1,9 +1,10 @@
 import test_tabs { css, open_tab }
 import ./rules/calls { Call, CallTree, Millis }
 import ./rules/plan { Plan }
+import ./rules/plan_text { read_plan }
 import ./rules/samples { chain, node }
-import ./views/driving { choose_file, enter, open_plan, select, show_plan, show_report }
-import ./views/reading { attempts, call_cells, cells, headline, row_part }
+import ./views/driving { choose_file, choose_new, enter, open_plan, select, show_plan, show_report }
+import ./views/reading { attempts, call_cells, cells, headline, row_part, saved_plan }
 
 with test_tabs
 
@@ -221,4 +222,33 @@ test "the README's example gives the figures that it shows" {
   expect tab.texts(css(".offer b")) == ["3.82×"]
   expect cells(tab, 0)[..3] == ["Page", "60 short 250 ms", "498 ms"]
   expect cells(tab, 1)[..3] == ["Check stock", "100 ms", "153 ms"]
+
+  tab.click("Use these timeouts")
+  expect tab.is_visible("Your timeouts fit")
+  expect headline(tab) == "The shopper gets an error after 938 ms"
+  tab.type("Slowdown of Stock", "3")
+  expect headline(tab) == "The shopper gets the whole page after 130 ms"
+
+  // The file's own timeouts don't allow that.
+  show_plan(tab, read_plan(stock_file))
+  tab.type("Slowdown of Stock", "3")
+  expect headline(tab) == "The shopper gets an error after 500 ms"
+}
+
+test "the README's steps lead to the plan in its file" {
+  set_time_limit(120s)
+  tab = open_tab("/")
+  choose_new(tab, "Start with one call")
+  enter(tab, "Deadline (ms)", "1000")
+  select(tab, "Page")
+  fields = ["Service", "Own work (ms)", "Timeout (ms)", "Retries"]
+  for at, text in ["Shop", "10", "250", "1"] { enter(tab, fields[at], text) }
+
+  tab.click("Add call inside")
+  enter(tab, "Call", "Check stock")
+  for at, text in ["Stock", "40", "100", "2"] { enter(tab, fields[at], text) }
+
+  tab.click("Stock: Slow")
+  tab.type("Slowdown of Stock", "5")
+  expect saved_plan(tab) == read_plan(stock_file)
 }
