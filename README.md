@@ -55,7 +55,7 @@ A proof holds for every plan, and not just for those that someone has tried.
   tried until it is answered or has no retries left, and each retry repeats all that is beneath it.
 - **A failed optional call never fails its parent, though its waiting time still counts.** A service
   only passes on an error from a required call, and never answers if one has failed.
-- **Proposed timeouts fit, or the conflict is shown.** Timeouts *fit* if each covers its service's
+- **Proposed timeouts fit, or a conflict is reported.** Timeouts *fit* if each covers its service's
   usual and slowest normal work, and every attempt, pause and fallback of the calls beneath it, and
   the deadline covers the top call in the same way.
 - **Timeouts that fit protect the shopper,** who gets a page or an error by the deadline whatever is
