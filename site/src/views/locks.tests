@@ -2,7 +2,9 @@ import test_tabs { BrowserTab, css, open_tab }
 import ../rules/examples
 import ../rules/plan { Plan }
 import ../rules/samples { node }
-import ./driving { choose_file, choose_new, download, download_and_reopen, enter, open_plan, select, show_report }
+import ./driving {
+  choose_file, choose_new, download, download_and_reopen, enter, open_plan, select, show_report,
+}
 import ./reading { call_cells, saved_plan }
 
 with test_tabs

@@ -3,7 +3,9 @@ import ../rules/examples
 import ../rules/plan { Plan }
 import ../rules/plan_text { write_plan }
 import ../rules/samples { node }
-import ./driving { choose_file, choose_new, download_and_reopen, enter, open_plan, select, show_report }
+import ./driving {
+  choose_file, choose_new, download_and_reopen, enter, open_plan, select, show_report,
+}
 import ./reading { call_cells, cells, headline, messages, saved_plan }
 
 with test_tabs
